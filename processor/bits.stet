@@ -1,0 +1,73 @@
+// Operations on streams that are packed sixty-four bits to a word.
+//
+// Bit t of a stream is bit t % 64 of word t / 64. The bits past the end of the stream are always
+// zero, so counting needs no mask.
+
+// The number of bits in a stream.
+pub type Length = Size where it >= 1
+
+pub fn word_count(length: Length) -> Size { length.ceil_div(64) }
+
+// Clears the bits of the last word that are past the end of the stream.
+pub fn clear_padding(edit words: [u64], length: Length) {
+  require words.size == word_count(length)
+
+  words[words.size - 1] &= u64.max_value() >> (64 * words.size - length)
+}
+
+pub simd fn multiply(edit out: [u64], left: [u64], right: [u64]) {
+  require left.size == out.size, right.size == out.size
+
+  for i in 0..out.size { out[i] = left[i] & right[i] }
+}
+
+pub simd fn blend(edit out: [u64], when_zero: [u64], when_one: [u64], selector: [u64]) {
+  require when_zero.size == out.size, when_one.size == out.size, selector.size == out.size
+
+  for i in 0..out.size {
+    out[i] = (when_zero[i] & ~selector[i]) | (when_one[i] & selector[i])
+  }
+}
+
+pub simd fn count(words: [u64]) -> Int {
+  var ones = 0
+  for word in words { ones += word.count_ones() }
+  ones
+}
+
+// Moves each bit later by `steps`. Those that fall off the end come round to the front.
+pub fn delay(edit out: [u64], input: [u64], length: Length, steps: Size) {
+  require out.size == word_count(length), input.size == out.size
+
+  shift = steps % length
+  out[..shift / 64].fill(0)
+  shift_later(edit out[shift / 64..], input, shift % 64)
+  clear_padding(edit out, length)
+
+  wrapped_from = length - shift
+  merge_earlier(edit out, input[wrapped_from / 64..], wrapped_from % 64)
+}
+
+// Fills `out` with the input, moved later by less than a word. Here and below, the carry between
+// words is shifted in two steps, since a shift of 0 would otherwise need one of 64.
+simd fn shift_later(edit out: [u64], input: [u64], shift: Size) {
+  require 1 <= out.size <= input.size, shift < 64
+
+  out[0] = input[0] <<% shift
+  for i in 1..out.size {
+    out[i] = (input[i] <<% shift) | ((input[i - 1] >> 1) >> (63 - shift))
+  }
+}
+
+// Adds the input's ones to `out`, moved earlier by less than a word.
+simd fn merge_earlier(edit out: [u64], input: [u64], shift: Size) {
+  require input.size <= out.size, shift < 64
+
+  if input.is_empty() { return }
+  last = input.size - 1
+  for i in 0..last {
+    out[i] |= (input[i] >> shift) | ((input[i + 1] <<% 1) <<% (63 - shift))
+  }
+
+  out[last] |= input[last] >> shift
+}
