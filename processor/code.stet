@@ -1,0 +1,54 @@
+// The processor's instruction set.
+import ./noise { Fraction }
+
+// Each instruction makes one stream, which later ones refer to by that instruction's position.
+pub type Position = Size
+
+// Generators are numbered from 0, in the order that they're added to a program.
+pub type GeneratorNumber = Size
+
+pub type Instruction =
+  | generate(Fraction, GeneratorNumber)
+  | multiply(Position, Position)
+  | blend(Position, Position, Position)  // The last one is the selector.
+  | delay(Position, Size)
+
+// A count instruction. These make no stream, so they're kept apart from the others.
+pub data Counter { name: Text, stream: Position }
+
+pub data Code {
+  instructions: List<Instruction> = [],
+  counters: List<Counter> = [],
+  generator_count: Size = 0,
+}
+
+// The streams whose bits go into this instruction's stream.
+pub fn Instruction.inputs(self) -> List<Position> {
+  match self {
+    :generate(_, _) => []
+    :multiply(left, right) => [left, right]
+    :blend(when_zero, when_one, selector) => [when_zero, when_one, selector]
+    :delay(input, _) => [input]
+  }
+}
+
+pub fn Code.add(edit self, instruction: Instruction) -> Position {
+  @instructions.push(instruction)
+  @instructions.size - 1
+}
+
+pub fn Code.add_generator(edit self) -> GeneratorNumber {
+  @generator_count += 1
+  @generator_count - 1
+}
+
+// For each stream, the last instruction that has it as an input, or else the one that made it.
+pub fn last_uses(instructions: [Instruction]) -> List<Position> {
+  var last_use = List<Position>()
+  for at, instruction in instructions {
+    last_use.push(at)
+    for input in instruction.inputs() { last_use[input] = at }
+  }
+
+  last_use
+}

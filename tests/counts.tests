@@ -1,0 +1,50 @@
+import ./model
+import ./scripts { Call }
+
+type ShortLength = Int where 1 <= it <= 200
+
+test "the counts are those of one bit at a time" (
+  calls: List<Call>,
+  length: ShortLength,
+  seed: u64,
+) {
+  expect scripts.build(calls).program.counts(length, seed) == model.counts(calls, length, seed)
+}
+
+// This uses every instruction, and reads early streams after their neighbors have been dropped.
+const sample: List<Call> = [
+  :generate(:large, :own),
+  :generate(:half, :first_shared),
+  :delay(2, 777),
+  :blend(0, 2, 1),
+  :count(0),
+  :multiply(0, 0),
+  :generate(:small, :second_shared),
+  :blend(1, 5, 0),
+  :multiply(0, 7),
+  :count(4),
+]
+
+test "long streams have the counts of one bit at a time too" {
+  length = each(2047, 2048, 5000)
+  expect scripts.build(sample).program.counts(length, 9) == model.counts(sample, length, 9)
+}
+
+test "a run isn't changed by the runs before it" (
+  calls: List<Call>,
+  length: ShortLength,
+  seed: u64,
+) {
+  program = scripts.build(calls).program
+  first = program.counts(length, seed)
+  _ = program.counts(length + 1, seed +% 1)
+  expect program.counts(length, seed) == first
+  expect scripts.build(calls).program.counts(length, seed) == first
+}
+
+// Users keep their results, so these numbers mustn't change from one version to the next.
+test "a seed's counts are fixed, and another seed's differ" {
+  program = scripts.build(sample).program
+  expect program.counts(100_000, 1) == [61_598, 61_598, 29_985]
+  expect program.counts(100_000, 2) == [62_071, 62_071, 30_421]
+}

@@ -1,0 +1,52 @@
+// A plain processor that works on one bit at a time, and calls nothing of the package's.
+import ./scripts { Call, picked }
+
+const gamma: u64 = 0x9e37_79b9_7f4a_7c15
+
+fn splitmix(state: u64) -> u64 {
+  var z = state
+  z = (z ^ (z >> 30)) *% 0xbf58_476d_1ce4_e5b9
+  z = (z ^ (z >> 27)) *% 0x94d0_49bb_1331_11eb
+  z ^ (z >> 31)
+}
+
+fn generated(value: F64, generator: Size, length: Size, seed: u64) -> List<Bool> {
+  key = splitmix(splitmix(seed) +% u64(generator + 1) *% gamma)
+  List.filled_by(length, t => {
+    var draw = 0
+    for digit in 0..32 {
+      draw = 2 * draw + Int((splitmix(key +% u64(t / 64 * 32 + digit) *% gamma) >> (t % 64)) & 1)
+    }
+
+    F64(draw) < (value * 4_294_967_296.0).round()
+  })
+}
+
+pub fn counts(calls: [Call], length: Size, seed: u64) -> List<Int> {
+  var streams = List<List<Bool>>(), totals = List<Int>(), generators = 2
+  for call in scripts.completed(calls) {
+    match call {
+      :generate(value, :own) => {
+        streams.push(generated(value.fraction, generators, length, seed))
+        generators += 1
+      }
+      :generate(value, :first_shared) => streams.push(generated(value.fraction, 0, length, seed))
+      :generate(value, :second_shared) => streams.push(generated(value.fraction, 1, length, seed))
+      :multiply(a, b) => {
+        (left, right) = (picked(streams, a), picked(streams, b))
+        streams.push(List.filled_by(length, t => left[t] and right[t]))
+      }
+      :blend(a, b, s) => {
+        (zero, one, selector) = (picked(streams, a), picked(streams, b), picked(streams, s))
+        streams.push(List.filled_by(length, t => if selector[t] { one[t] } else { zero[t] }))
+      }
+      :delay(a, steps) => {
+        input = picked(streams, a)
+        streams.push(List.filled_by(length, t => input[(t - steps).floor_mod(length)]))
+      }
+      :count(a) => totals.push(picked(streams, a).count(bit => bit))
+    }
+  }
+
+  totals
+}

@@ -1,0 +1,56 @@
+// Turns generated lists of calls into programs.
+import coinflip { Builder, Fraction, Program, Stream }
+
+pub table Value | fraction: F64 {
+  zero          | 0.0
+  small         | 0.1
+  third         | 0.333
+  half          | 0.5
+  large         | 0.9
+  one           | 1.0
+}
+
+// There are only two generators to share, so that streams often do.
+pub type Source = own | first_shared | second_shared
+
+// A u8 picks one of the streams so far, counting back from the latest.
+pub type Call =
+  | generate(Value, Source)
+  | multiply(u8, u8)
+  | blend(u8, u8, u8)
+  | delay(u8, u16)
+  | count(u8)
+
+// Every program starts with a stream, so that there's one to pick, and ends by counting its last.
+pub fn completed(calls: [Call]) -> List<Call> {
+  var all: List<Call> = [:generate(:third, :first_shared)]
+  all.extend(calls)
+  all.push(:count(0))
+  all
+}
+
+pub fn picked<T: Copy>(streams: [T], pick: u8) -> T {
+  streams[streams.size - 1 - Int(pick) % streams.size]
+}
+
+pub data Built { program: Program, streams: List<Stream> }
+
+pub fn build(calls: [Call]) -> Built {
+  var builder = Builder.new(), streams = List<Stream>()
+  (first, second) = (builder.add_generator(), builder.add_generator())
+  for call in completed(calls) {
+    match call {
+      :generate(value, :own) => streams.push(builder.generate(value.fraction))
+      :generate(value, :first_shared) => streams.push(builder.generate(value.fraction, first))
+      :generate(value, :second_shared) => streams.push(builder.generate(value.fraction, second))
+      :multiply(a, b) => streams.push(builder.multiply(picked(streams, a), picked(streams, b)))
+      :blend(a, b, selector) => streams.push(
+        builder.blend(picked(streams, a), picked(streams, b), picked(streams, selector))
+      )
+      :delay(a, steps) => streams.push(builder.delay(picked(streams, a), steps))
+      :count(a) => builder.count("answer", picked(streams, a))
+    }
+  }
+
+  Built { program: builder.build(), streams }
+}
