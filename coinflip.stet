@@ -54,6 +54,11 @@ pub fn Builder.delay(edit self, input: Stream, steps: Size) -> Stream {
   @add(:delay(@position_of(input), steps))
 }
 
+// Counts a stream, and makes one with that fraction of ones from a generator of its own.
+pub fn Builder.regenerate(edit self, input: Stream) -> Stream {
+  Stream { position: @code.add_regeneration(@position_of(input)) }
+}
+
 // Has each run count the stream's ones.
 pub fn Builder.count(edit self, name: Str, stream: Stream) {
   @code.counters.push(Counter { name, stream: @position_of(stream) })
@@ -79,3 +84,9 @@ fn program_of(take built: Code) -> Program { Program { plan: Plan.new(built), co
 pub fn Program.counts(self, length: Length, seed: u64) -> List<Int> uses nothing {
   machine.run(@code, @plan, length, seed)
 }
+
+// The time that a run takes: `length` cycles for each instruction, and twice that for a
+// regeneration.
+pub fn Program.cycles(self, length: Length) -> Int { @code.cycles(length) }
+
+pub fn Program.regeneration_count(self) -> Size { @code.regeneration_count() }

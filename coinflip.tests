@@ -28,3 +28,27 @@ test "a stream or a generator that this Builder never made is refused" {
     builder.generate(0.5, generator)
   }) fails tasks.StopReport { .. }
 }
+
+test "regenerating turns x AND x from x into its square" {
+  var builder = Builder.new()
+  x = builder.generate(0.5)
+  builder.count("stale", builder.multiply(x, x))
+  builder.count("fresh", builder.multiply(x, builder.regenerate(x)))
+  counts = builder.build().counts(10_000, 1)
+  expect 4800 < counts[0] < 5200 and 2300 < counts[1] < 2700
+}
+
+test "zero and one stay exact through every instruction" {
+  var builder = Builder.new()
+  (zero, one, other) = (builder.generate(0.0), builder.generate(1.0), builder.generate(0.4))
+  for exact in [zero, one] {
+    builder.count("generated", exact)
+    builder.count("multiplied", builder.multiply(exact, one))
+    builder.count("blended", builder.blend(exact, exact, other))
+    builder.count("delayed", builder.delay(exact, 70))
+    builder.count("regenerated", builder.regenerate(exact))
+  }
+
+  length = each(1, 63, 64, 65, 1000, 100_001)
+  expect builder.build().counts(length, 3) == List.filled(5, 0) + List.filled(5, length)
+}

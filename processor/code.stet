@@ -1,4 +1,5 @@
 // The processor's instruction set.
+import ./bits { Length }
 import ./noise { Fraction }
 
 // Each instruction makes one stream, which later ones refer to by that instruction's position.
@@ -12,6 +13,7 @@ pub type Instruction =
   | multiply(Position, Position)
   | blend(Position, Position, Position)  // The last one is the selector.
   | delay(Position, Size)
+  | regenerate(Position, GeneratorNumber)
 
 // A count instruction. These make no stream, so they're kept apart from the others.
 pub data Counter { name: Text, stream: Position }
@@ -22,10 +24,11 @@ pub data Code {
   generator_count: Size = 0,
 }
 
-// The streams whose bits go into this instruction's stream.
+// The streams whose bits go into this instruction's stream. A regeneration has none, since it only
+// reads a count.
 pub fn Instruction.inputs(self) -> List<Position> {
   match self {
-    :generate(_, _) => []
+    :generate(_, _) | :regenerate(_, _) => []
     :multiply(left, right) => [left, right]
     :blend(when_zero, when_one, selector) => [when_zero, when_one, selector]
     :delay(input, _) => [input]
@@ -40,6 +43,21 @@ pub fn Code.add(edit self, instruction: Instruction) -> Position {
 pub fn Code.add_generator(edit self) -> GeneratorNumber {
   @generator_count += 1
   @generator_count - 1
+}
+
+// No other instruction ever draws from a regeneration's generator.
+pub fn Code.add_regeneration(edit self, stream: Position) -> Position {
+  @add(:regenerate(stream, @add_generator()))
+}
+
+pub fn Code.regeneration_count(self) -> Size {
+  @instructions.count(instruction => instruction is :regenerate(_, _))
+}
+
+// Every instruction takes a cycle for each bit. A regeneration counts and then generates, so it's
+// charged a second time.
+pub fn Code.cycles(self, length: Length) -> Int {
+  length * (@instructions.size + @counters.size + @regeneration_count())
 }
 
 // For each stream, the last instruction that has it as an input, or else the one that made it.

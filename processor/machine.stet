@@ -17,6 +17,7 @@ pub fn Plan.new(program: Code) -> Plan {
     register = free.pop() else plan.add_register()
     plan.steps.push(Step { register })
     if last_use[at] == at { free.push(register) }
+    if instruction is :regenerate(source, _) { plan.steps[source].is_counted = true }
 
     inputs = instruction.inputs()
     for i, input in inputs {
@@ -57,6 +58,10 @@ pub fn run(program: Code, plan: Plan, length: Length, seed: u64) -> List<Int> us
         registers[steps[selector].register],
       )
       :delay(input, by) => bits.delay(edit out, registers[steps[input].register], length, by)
+      :regenerate(source, generator) => {
+        level = noise.level_of_count(ones[source], length)
+        noise.generate(edit out, length, noise.key_of(seed, generator), level)
+      }
     }
 
     if steps[at].is_counted { ones[at] = bits.count(out) }

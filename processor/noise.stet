@@ -27,6 +27,12 @@ pub fn level_of(value: Fraction) -> Level {
   (value * F64(full_level)).round().to_int() else panic("a fraction is finite")
 }
 
+pub fn level_of_count(ones: Int, length: Length) -> Level {
+  require 0 <= ones <= length
+
+  Int((i128(ones) * full_level + length / 2) / length)
+}
+
 // Says where a generator's draws start. No two generators of a run have the same key.
 pub fn key_of(seed: u64, generator: Size) -> u64 {
   mix(mix(seed) +% (u64(generator) + 1) *% stride)

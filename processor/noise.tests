@@ -21,6 +21,7 @@ fn draw(key: u64, t: Size) -> Int {
 expect mix(stride) == 0xe220_a839_7b1d_cdaf
 
 expect level_of(0.0) == 0 and level_of(0.25) == 1 << 30 and level_of(1.0) == full_level
+expect level_of_count(2, 3) == 0xaaaa_aaab and level_of_count(1 << 40, 1 << 40) == full_level
 
 test "a bit is one exactly when its draw is below the level" {
   length = each(1, 64, 65, 512, 513, 2048, 2049, 4700)

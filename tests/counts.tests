@@ -23,6 +23,8 @@ const sample: List<Call> = [
   :blend(1, 5, 0),
   :multiply(0, 7),
   :count(4),
+  :count(0),
+  :regenerate(0),
 ]
 
 test "long streams have the counts of one bit at a time too" {
@@ -45,6 +47,16 @@ test "a run isn't changed by the runs before it" (
 // Users keep their results, so these numbers mustn't change from one version to the next.
 test "a seed's counts are fixed, and another seed's differ" {
   program = scripts.build(sample).program
-  expect program.counts(100_000, 1) == [61_598, 61_598, 29_985]
-  expect program.counts(100_000, 2) == [62_071, 62_071, 30_421]
+  expect program.counts(100_000, 1) == [61_598, 61_598, 29_985, 29_735]
+  expect program.counts(100_000, 2) == [62_071, 62_071, 30_421, 30_372]
+}
+
+test "each call is charged for every bit, and a regeneration twice" (
+  calls: List<Call>,
+  length: ShortLength,
+) {
+  program = scripts.build(calls).program
+  expect program.regeneration_count() == calls.count(call => call is :regenerate(_))
+  expect program.cycles(length) == scripts.completed(calls)
+    .sum(call => if call is :regenerate(_) { 2 * length } else { length })
 }

@@ -44,6 +44,11 @@ pub fn counts(calls: [Call], length: Size, seed: u64) -> List<Int> {
         input = picked(streams, a)
         streams.push(List.filled_by(length, t => input[(t - steps).floor_mod(length)]))
       }
+      :regenerate(a) => {
+        ones = picked(streams, a).count(bit => bit)
+        streams.push(generated(F64(ones) / F64(length), generators, length, seed))
+        generators += 1
+      }
       :count(a) => totals.push(picked(streams, a).count(bit => bit))
     }
   }

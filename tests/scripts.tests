@@ -19,6 +19,7 @@ pub type Call =
   | multiply(u8, u8)
   | blend(u8, u8, u8)
   | delay(u8, u16)
+  | regenerate(u8)
   | count(u8)
 
 // Every program starts with a stream, so that there's one to pick, and ends by counting its last.
@@ -48,6 +49,7 @@ pub fn build(calls: [Call]) -> Built {
         builder.blend(picked(streams, a), picked(streams, b), picked(streams, selector))
       )
       :delay(a, steps) => streams.push(builder.delay(picked(streams, a), steps))
+      :regenerate(a) => streams.push(builder.regenerate(picked(streams, a)))
       :count(a) => builder.count("answer", picked(streams, a))
     }
   }
