@@ -3,6 +3,7 @@
 
 pub module
 
+import ./processor/ancestry
 import ./processor/bits
 import ./processor/code { Code, Counter, GeneratorNumber, Instruction, Position }
 import ./processor/machine { Plan }
@@ -15,10 +16,10 @@ pub type Fraction = noise.Fraction
 pub type Length = bits.Length
 
 // The result of an instruction. Use it only with the Builder that it came from.
-pub type Stream { position: Position }
+pub type Stream { pub readonly position: Position }
 
 // A source of randomness. Use it only with the Builder that it came from.
-pub type Generator { number: GeneratorNumber }
+pub type Generator { pub readonly number: GeneratorNumber }
 
 pub Stream is Equal
 pub Generator is Equal
@@ -76,9 +77,34 @@ fn Builder.position_of(self, stream: Stream) -> Position {
   stream.position
 }
 
-pub type Program { code: Code, plan: Plan }
+// Says that the multiplication or blend that made `stream` combines two descendants of `generator`.
+pub data Flag { stream: Stream, generator: Generator }
 
-fn program_of(take built: Code) -> Program { Program { plan: Plan.new(built), code: built } }
+Flag is Shown {
+  fn text(self) -> Text {
+    "s{@stream.position} combines two streams that descend from g{@generator.number}"
+  }
+}
+
+// `shared` has an entry for each instruction, which is a generator if the instruction is flagged.
+pub type Program { code: Code, plan: Plan, shared: List<GeneratorNumber?> }
+
+fn program_of(take built: Code) -> Program {
+  shared = ancestry.shared_generators(built.instructions)
+  Program { plan: Plan.new(built), shared, code: built }
+}
+
+// Lists each multiplication whose operands descend from one generator without being regenerated,
+// and each blend whose selector is related in that way to one of its inputs.
+pub fn Program.flags(self) -> List<Flag> {
+  var flags = List<Flag>()
+  for position, shared in @shared {
+    number = shared else continue
+    flags.push(Flag { stream: Stream { position }, generator: Generator { number } })
+  }
+
+  flags
+}
 
 // Runs the program, and returns the number of ones for each count, in the order they were added.
 pub fn Program.counts(self, length: Length, seed: u64) -> List<Int> uses nothing {

@@ -35,6 +35,14 @@ pub fn Instruction.inputs(self) -> List<Position> {
   }
 }
 
+// The generator that this instruction draws from.
+pub fn Instruction.generator(self) -> GeneratorNumber? {
+  match self {
+    :generate(_, generator) | :regenerate(_, generator) => generator
+    :multiply(_, _) | :blend(_, _, _) | :delay(_, _) => none
+  }
+}
+
 pub fn Code.add(edit self, instruction: Instruction) -> Position {
   @instructions.push(instruction)
   @instructions.size - 1

@@ -55,3 +55,34 @@ pub fn counts(calls: [Call], length: Size, seed: u64) -> List<Int> {
 
   totals
 }
+
+// For each stream, the generators that are behind both sides of a product in its instruction.
+pub fn shared_generators(calls: [Call]) -> List<Set<Int>> {
+  var behind = List<Set<Int>>(), shared = List<Set<Int>>(), generators = 2
+  for call in scripts.completed(calls) {
+    var clash = Set<Int>()
+    match call {
+      :generate(_, :own) | :regenerate(_) => {
+        behind.push(Set.of([generators]))
+        generators += 1
+      }
+      :generate(_, :first_shared) => behind.push(Set.of([0]))
+      :generate(_, :second_shared) => behind.push(Set.of([1]))
+      :multiply(a, b) => {
+        clash = picked(behind, a).intersection(picked(behind, b))
+        behind.push(picked(behind, a).union(picked(behind, b)))
+      }
+      :blend(a, b, s) => {
+        inputs = picked(behind, a).union(picked(behind, b))
+        clash = inputs.intersection(picked(behind, s))
+        behind.push(inputs.union(picked(behind, s)))
+      }
+      :delay(a, _) => behind.push(picked(behind, a))
+      :count(_) => continue
+    }
+
+    shared.push(clash)
+  }
+
+  shared
+}
