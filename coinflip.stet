@@ -4,6 +4,7 @@
 pub module
 
 import ./processor/ancestry
+import ./processor/arithmetic
 import ./processor/bits
 import ./processor/code { Code, Counter, GeneratorNumber, Instruction, Position }
 import ./processor/machine { Plan }
@@ -98,17 +99,95 @@ fn program_of(take built: Code) -> Program {
 // and each blend whose selector is related in that way to one of its inputs.
 pub fn Program.flags(self) -> List<Flag> {
   var flags = List<Flag>()
-  for position, shared in @shared {
-    number = shared else continue
-    flags.push(Flag { stream: Stream { position }, generator: Generator { number } })
+  for position in 0..@shared.size {
+    if @flag_at(position) is some(flag) { flags.push(flag) }
   }
 
   flags
 }
 
+fn Program.flag_at(self, position: Position) -> Flag? {
+  Flag { stream: Stream { position }, generator: Generator { number: try @shared[position] } }
+}
+
 // Runs the program, and returns the number of ones for each count, in the order they were added.
 pub fn Program.counts(self, length: Length, seed: u64) -> List<Int> uses nothing {
   machine.run(@code, @plan, length, seed)
+}
+
+pub type Verdict =
+  | within_noise
+  | shared_randomness(Flag)  // Too far off for chance. This is the first flag that feeds the count.
+  | unexplained  // Too far off with no flag to blame, as happens in under one run in a thousand.
+
+// One count, beside what ordinary arithmetic gives.
+pub data Reading {
+  name: Text,
+  ones: Int,
+  measured: F64,
+  exact: F64,
+
+  // Chance alone would keep `measured` between these.
+  likely_low: F64,
+  likely_high: F64,
+  verdict: Verdict,
+}
+
+pub fn Reading.error(self) -> F64 { @measured - @exact }
+
+Reading is Shown {
+  fn text(self) -> Text {
+    remark = match @verdict {
+      :within_noise => "within noise"
+      :shared_randomness(flag) => "spoiled: {flag}"
+      :unexplained => "beyond the usual noise"
+    }
+
+    "{@name}: measured {@measured.to_fixed(4)}, exact {@exact.to_fixed(4)}, {remark}"
+  }
+}
+
+// Runs the program, and compares each count with ordinary arithmetic.
+pub fn Program.compare(self, length: Length, seed: u64) -> List<Reading> uses nothing {
+  estimates = arithmetic.estimates(@code.instructions, length)
+  causes = @first_flags()
+  var readings = List<Reading>()
+  for i, ones in @counts(length, seed) {
+    counter = @code.counters[i]
+    estimate = estimates[counter.stream]
+    likely = estimate.likely_range(length)
+    measured = F64(ones) / F64(length)
+    readings.push(Reading {
+      name: counter.name,
+      ones,
+      measured,
+      exact: estimate.exact,
+      likely_low: likely.low,
+      likely_high: likely.high,
+      verdict: verdict_of(likely.low <= measured <= likely.high, causes[counter.stream]),
+    })
+  }
+
+  readings
+}
+
+fn verdict_of(is_likely: Bool, cause: Flag?) -> Verdict {
+  if is_likely { return :within_noise }
+  if cause is some(flag) { :shared_randomness(flag) } else { :unexplained }
+}
+
+// For each stream, the earliest flag that its value depends on. A regeneration ends a stream's
+// descent, but it keeps any error that was already there.
+fn Program.first_flags(self) -> List<Flag?> {
+  var first = List<Flag?>()
+  for position, instruction in @code.instructions {
+    sources = if instruction is :regenerate(source, _) { [source] } else { instruction.inputs() }
+    earliest =
+      sources.filter_map(each_source => first[each_source]).min_by(flag => flag.stream.position)
+    first.push(earliest else @flag_at(position))
+  }
+
+  first
 }
 
 // The time that a run takes: `length` cycles for each instruction, and twice that for a

@@ -52,3 +52,6 @@ test "zero and one stay exact through every instruction" {
   length = each(1, 63, 64, 65, 1000, 100_001)
   expect builder.build().counts(length, 3) == List.filled(5, 0) + List.filled(5, length)
 }
+
+// No seed that's quick to find gives this verdict, so it's tried by itself.
+expect verdict_of(false, none) == :unexplained

@@ -86,3 +86,21 @@ pub fn shared_generators(calls: [Call]) -> List<Set<Int>> {
 
   shared
 }
+
+// What each count stands for in ordinary arithmetic.
+pub fn exact_values(calls: [Call]) -> List<F64> {
+  var values = List<F64>(), counted = List<F64>()
+  for call in scripts.completed(calls) {
+    match call {
+      :generate(value, _) => values.push(value.fraction)
+      :multiply(a, b) => values.push(picked(values, a) * picked(values, b))
+      :blend(a, b, s) => {
+        values.push(picked(values, a) + picked(values, s) * (picked(values, b) - picked(values, a)))
+      }
+      :delay(a, _) | :regenerate(a) => values.push(picked(values, a))
+      :count(a) => counted.push(picked(values, a))
+    }
+  }
+
+  counted
+}

@@ -1,0 +1,78 @@
+// Works a program out in ordinary arithmetic, along with how far chance alone could move each
+// answer if no related streams were combined.
+import ./bits { Length }
+import ./code { Instruction }
+
+pub data Range { low: F64, high: F64 }
+
+pub type Estimate {
+  pub readonly exact: F64,
+
+  // The chance that a bit is one. This is a range because a regeneration keeps its count's error.
+  chance: Range,
+
+  // A blend of a stream with its delayed self repeats some bits and loses others. This is about how
+  // many times noisier that makes a count, as a variance.
+  variance_factor: F64 = 1.0,
+  is_delayed: Bool = false,
+}
+
+// Returns an estimate for each instruction's stream.
+pub fn estimates(instructions: [Instruction], length: Length) -> List<Estimate> {
+  var all = List<Estimate>()
+  for instruction in instructions {
+    all.push(match instruction {
+      :generate(value, _) => Estimate { exact: value, chance: Range { low: value, high: value } }
+      :multiply(left, right) => product(all[left], all[right])
+      :blend(when_zero, when_one, selector) => mixture(all[when_zero], all[when_one], all[selector])
+      :delay(input, _) => Estimate { ..all[input], is_delayed: true }
+      :regenerate(source, _) => {
+        Estimate { exact: all[source].exact, chance: all[source].likely_range(length) }
+      }
+    })
+  }
+
+  all
+}
+
+// The range that the stream's fraction of ones will be in, in all but about one run in a thousand.
+pub fn Estimate.likely_range(self, length: Length) -> Range {
+  flips = F64(length) / @variance_factor
+  Range {
+    low: max(@chance.low - margin(@chance.low, flips), 0.0),
+    high: min(@chance.high + margin(@chance.high, flips), 1.0),
+  }
+}
+
+// Bernstein's bound: four standard deviations, and a little more that matters when ones or zeros
+// are rare. Independent flips stray further with a chance of at most 2 * e^-8.
+fn margin(chance: F64, flips: F64) -> F64 {
+  if chance == 0.0 or chance == 1.0 { return 0.0 }
+  4.0 * (chance * (1.0 - chance) / flips).sqrt() + 16.0 / (3.0 * flips)
+}
+
+fn product(a: Estimate, b: Estimate) -> Estimate {
+  Estimate {
+    exact: a.exact * b.exact,
+    chance: Range { low: a.chance.low * b.chance.low, high: a.chance.high * b.chance.high },
+    variance_factor: max(a.variance_factor, b.variance_factor),
+    is_delayed: a.is_delayed or b.is_delayed,
+  }
+}
+
+fn mixture(a: Estimate, b: Estimate, selector: Estimate) -> Estimate {
+  (least, most) = (selector.chance.low, selector.chance.high)
+  is_delayed = a.is_delayed or b.is_delayed or selector.is_delayed
+  inherited_factor = max(max(a.variance_factor, b.variance_factor), selector.variance_factor)
+  Estimate {
+    exact: mix(a.exact, b.exact, selector.exact),
+    chance: Range {
+      low: min(mix(a.chance.low, b.chance.low, least), mix(a.chance.low, b.chance.low, most)),
+      high: max(mix(a.chance.high, b.chance.high, least), mix(a.chance.high, b.chance.high, most)),
+    },
+    variance_factor: inherited_factor + if is_delayed { 0.5 } else { 0.0 },
+    is_delayed,
+  }
+}
+
+fn mix(a: F64, b: F64, weight: F64) -> F64 { (1.0 - weight) * a + weight * b }
