@@ -9,6 +9,7 @@ import ./processor/bits
 import ./processor/code { Code, Counter, GeneratorNumber, Instruction, Position }
 import ./processor/machine { Plan }
 import ./processor/noise
+import ./processor/repair
 
 // A number from 0 to 1.
 pub type Fraction = noise.Fraction
@@ -105,6 +106,10 @@ pub fn Program.flags(self) -> List<Flag> {
 
   flags
 }
+
+// Returns a program for the same arithmetic that has no flags, with regenerations inserted where
+// they're needed. Its counts have the same names and order.
+pub fn Program.repaired(self) -> Program { program_of(repair.repaired(@code)) }
 
 fn Program.flag_at(self, position: Position) -> Flag? {
   Flag { stream: Stream { position }, generator: Generator { number: try @shared[position] } }

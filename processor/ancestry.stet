@@ -51,7 +51,8 @@ pub fn Tracker.push(edit self, inputs: [Position], generator: GeneratorNumber?) 
   @drop_if_finished(at)
 }
 
-fn Tracker.drop_if_finished(edit self, stream: Position) {
+// Frees a stream's set if no later instruction uses it.
+pub fn Tracker.drop_if_finished(edit self, stream: Position) {
   if @last_use[stream] < @ancestors.size { @ancestors[stream] = Set() }
 }
 

@@ -1,0 +1,50 @@
+// Rewrites a program so that nothing in it is flagged.
+import ./ancestry { Tracker }
+import ./code { Code, Counter, Instruction, Position }
+
+// Gives each flagged instruction a regenerated copy of its last input, which is a multiplication's
+// right operand or a blend's selector. Descent is followed through the repairs so far, so an
+// instruction that an earlier repair has already cleared costs nothing.
+pub fn repaired(original: Code) -> Code {
+  var out = Code { generator_count: original.generator_count }
+  var tracker = Tracker.new(original.instructions), moved_to = List<Position>()
+  for instruction in original.instructions {
+    var rewritten = moved(instruction, moved_to)
+    var inputs = instruction.inputs()
+    if tracker.shared_generator(instruction) is none {
+      tracker.push(inputs, instruction.generator())
+    } else {
+      stale = inputs.pop() else panic("a flagged instruction has inputs")
+      fresh = out.add_regeneration(moved_to[stale])
+      rewritten = with_last_input(rewritten, fresh)
+      tracker.push(inputs, out.instructions[fresh].generator())
+      tracker.drop_if_finished(stale)
+    }
+
+    moved_to.push(out.add(rewritten))
+  }
+
+  out.counters =
+    original.counters.map(counter => Counter { ..counter, stream: moved_to[counter.stream] })
+  out
+}
+
+fn moved(instruction: Instruction, moved_to: [Position]) -> Instruction {
+  match instruction {
+    :generate(_, _) => instruction
+    :multiply(left, right) => :multiply(moved_to[left], moved_to[right])
+    :blend(when_zero, when_one, selector) => {
+      :blend(moved_to[when_zero], moved_to[when_one], moved_to[selector])
+    }
+    :delay(input, steps) => :delay(moved_to[input], steps)
+    :regenerate(source, generator) => :regenerate(moved_to[source], generator)
+  }
+}
+
+fn with_last_input(instruction: Instruction, input: Position) -> Instruction {
+  match instruction {
+    :multiply(left, _) => :multiply(left, input)
+    :blend(when_zero, when_one, _) => :blend(when_zero, when_one, input)
+    :generate(_, _) | :delay(_, _) | :regenerate(_, _) => panic("only a product can be flagged")
+  }
+}

@@ -1,0 +1,82 @@
+import coinflip { Builder }
+import random
+import ./scripts { Call, Value }
+
+test "a repaired program has no flags, and the same arithmetic" (calls: List<Call>) {
+  program = scripts.build(calls).program
+  repaired = program.repaired()
+  expect repaired.flags().is_empty()
+  expect repaired.compare(64, 1).map(reading => (reading.name, reading.exact))
+    == program.compare(64, 1).map(reading => (reading.name, reading.exact))
+}
+
+test "each inserted regeneration is charged, and answers a flag" (calls: List<Call>) {
+  program = scripts.build(calls).program
+  repaired = program.repaired()
+  inserted = repaired.regeneration_count() - program.regeneration_count()
+  expect min(1, program.flags().size) <= inserted <= program.flags().size
+  expect repaired.cycles(100) == program.cycles(100) + 200 * inserted
+}
+
+test "repairing a sound program changes no count" (calls: List<Call>, seed: u64) {
+  sound = scripts.build(calls).program.repaired()
+  expect sound.repaired().counts(100, seed) == sound.counts(100, seed)
+}
+
+test "a repair mends a spoiled count, and leaves a sound one as it was" {
+  var builder = Builder.new()
+  x = builder.generate(0.6)
+  builder.count("cube", builder.multiply(builder.multiply(x, x), x))
+  builder.count("sound", builder.multiply(x, builder.generate(0.5)))
+  program = builder.build()
+  (before, after) = (program.compare(1 << 16, 1), program.repaired().compare(1 << 16, 1))
+  expect before[0].verdict is :shared_randomness(_) and after[0].error().abs() < 0.005
+  expect after[1] == before[1]
+}
+
+test "a flag that an earlier repair clears gets no regeneration" {
+  var builder = Builder.new()
+  (x, y) = (builder.generate(0.5), builder.generate(0.5))
+  _ = builder.multiply(builder.multiply(x, builder.multiply(x, y)), y)
+  program = builder.build()
+  expect program.flags().size == 2 and program.repaired().regeneration_count() == 1
+}
+
+test "two uses of one repaired product are still related" {
+  var builder = Builder.new()
+  x = builder.generate(0.9)
+  square = builder.multiply(x, x)
+  _ = builder.multiply(square, square)
+  expect builder.build().repaired().regeneration_count() == 2
+}
+
+fn tangled_calls(seed: Int) -> List<Call> {
+  var rng = random.new(seed)
+  List.filled_by(20, _ => {
+    (a, b, c) = (u8(rng.below(5)), u8(rng.below(5)), u8(rng.below(5)))
+    match rng.below(8) {
+      0 => :generate(Value.all[rng.below(6)], :first_shared)
+      1 => :generate(Value.all[rng.below(6)], :own)
+      2 | 3 => :multiply(a, b)
+      4 | 5 => :blend(a, b, c)
+      6 => :delay(a, u16(b))
+      else => :count(a)
+    }
+  })
+}
+
+// This judges the flags by the harm that they're meant to stop, and not by their rule.
+test "once tangled programs are repaired, their answers are right" {
+  var spoiled = 0
+  for seed in 0..200 {
+    program = scripts.build(tangled_calls(seed)).program
+    before = program.compare(1 << 16, u64(seed))
+    expect not before.any(reading => reading.verdict is :unexplained)
+    if before.any(reading => reading.error().abs() > 0.02) { spoiled += 1 }
+    for reading in program.repaired().compare(1 << 16, u64(seed)) {
+      expect reading.verdict == :within_noise and reading.error().abs() <= 0.02
+    }
+  }
+
+  expect spoiled > 100
+}
