@@ -200,3 +200,24 @@ fn Program.first_flags(self) -> List<Flag?> {
 pub fn Program.cycles(self, length: Length) -> Int { @code.cycles(length) }
 
 pub fn Program.regeneration_count(self) -> Size { @code.regeneration_count() }
+
+// The number of streams that a run holds at once. Each takes a byte of memory for every 8 bits.
+pub fn Program.register_count(self) -> Size { @plan.register_count }
+
+// The program as assembly code, with its flags marked. Streams are s0, s1 and so on by their
+// positions, and generators are g0, g1 and so on by their numbers.
+pub fn Program.listing(self) -> Text {
+  var lines = List<Text>()
+  for position, instruction in @code.instructions {
+    mark = if @shared[position] is some(generator) {
+      "  ; flagged: shares g{generator}"
+    } else {
+      ""
+    }
+
+    lines.push("s{position} = {instruction}{mark}")
+  }
+
+  for counter in @code.counters { lines.push("count s{counter.stream} as {counter.name}") }
+  lines.join("\n")
+}

@@ -55,3 +55,18 @@ test "zero and one stay exact through every instruction" {
 
 // No seed that's quick to find gives this verdict, so it's tried by itself.
 expect verdict_of(false, none) == :unexplained
+
+test "a listing shows each instruction, flag and count" {
+  var builder = Builder.new()
+  x = builder.generate(0.25)
+  square = builder.multiply(x, builder.delay(x, 3))
+  builder.count("answer", builder.blend(x, square, builder.regenerate(x)))
+  expect builder.build().listing() == """
+    s0 = generate 0.25 from g0
+    s1 = delay s0 by 3
+    s2 = multiply s0 s1  ; flagged: shares g0
+    s3 = regenerate s0 from g1
+    s4 = blend s0 s2 by s3
+    count s4 as answer
+    """
+}

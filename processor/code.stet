@@ -24,6 +24,18 @@ pub data Code {
   generator_count: Size = 0,
 }
 
+pub Instruction is Shown {
+  fn text(self) -> Text {
+    match self {
+      :generate(value, generator) => "generate {value} from g{generator}"
+      :multiply(left, right) => "multiply s{left} s{right}"
+      :blend(when_zero, when_one, selector) => "blend s{when_zero} s{when_one} by s{selector}"
+      :delay(input, steps) => "delay s{input} by {steps}"
+      :regenerate(source, generator) => "regenerate s{source} from g{generator}"
+    }
+  }
+}
+
 // The streams whose bits go into this instruction's stream. A regeneration has none, since it only
 // reads a count.
 pub fn Instruction.inputs(self) -> List<Position> {

@@ -4,7 +4,7 @@ import ./code { Code }
 import ./noise
 
 // What the machine works out about a program once, for all of its runs.
-pub type Plan { steps: List<Step>, register_count: Size }
+pub type Plan { steps: List<Step>, pub readonly register_count: Size }
 
 // A stream is counted as soon as it's made, so a count doesn't keep its register in use.
 type Step { register: Size, is_counted: Bool = false }
