@@ -1,10 +1,11 @@
 // Works out which generators each stream descends from, and so which streams are too closely
 // related to combine.
 import ./code { GeneratorNumber, Instruction, Position }
+import ./generator_set { GeneratorSet }
 
 // Follows a program one instruction at a time. A stream's set is handed on or dropped at its last
 // use, since keeping them all would take quadratic time and memory on a long chain.
-pub type Tracker { ancestors: List<Set<GeneratorNumber>>, last_use: List<Position> }
+pub type Tracker { ancestors: List<GeneratorSet>, last_use: List<Position> }
 
 pub fn Tracker.new(instructions: [Instruction]) -> Tracker {
   Tracker { ancestors: [], last_use: code.last_uses(instructions) }
@@ -23,27 +24,19 @@ pub fn Tracker.shared_generator(self, instruction: Instruction) -> GeneratorNumb
 }
 
 fn Tracker.common_ancestor(self, a: Position, b: Position) -> GeneratorNumber? {
-  (fewer, more) = if @ancestors[a].size <= @ancestors[b].size { (a, b) } else { (b, a) }
-  for generator in @ancestors[fewer] {
-    if @ancestors[more].has(generator) { return generator }
-  }
-
-  none
+  generator_set.common(@ancestors[a], @ancestors[b])
 }
 
 // Records the next instruction's stream, given the streams and the generator that it's made from.
 pub fn Tracker.push(edit self, inputs: [Position], generator: GeneratorNumber?) {
   at = @ancestors.size
-  var all = Set<GeneratorNumber>()
+  var all = GeneratorSet.new()
   for input in inputs {
-    var inherited = if @last_use[input] == at {
-      replace(edit @ancestors[input], Set())
+    if @last_use[input] == at {
+      all.merge(replace(edit @ancestors[input], GeneratorSet.new()))
     } else {
-      copy @ancestors[input]
+      all.merge(@ancestors[input])
     }
-
-    if inherited.size > all.size { swap(edit all, edit inherited) }
-    all.add_all(inherited)
   }
 
   if generator is some(own) { all.add(own) }
@@ -53,7 +46,7 @@ pub fn Tracker.push(edit self, inputs: [Position], generator: GeneratorNumber?) 
 
 // Frees a stream's set if no later instruction uses it.
 pub fn Tracker.drop_if_finished(edit self, stream: Position) {
-  if @last_use[stream] < @ancestors.size { @ancestors[stream] = Set() }
+  if @last_use[stream] < @ancestors.size { @ancestors[stream] = GeneratorSet.new() }
 }
 
 // For each instruction, a generator that gets it flagged, or none if it's sound.
