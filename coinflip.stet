@@ -90,6 +90,8 @@ Flag is Shown {
 
 // `shared` has an entry for each instruction, which is a generator if the instruction is flagged.
 pub type Program { code: Code, plan: Plan, shared: List<GeneratorNumber?> }
+  claim @shared.size == @code.instructions.size
+  claim every at, entry in @shared { ancestry.is_right_flag(@code.instructions, at, entry) }
 
 fn program_of(take built: Code) -> Program {
   shared = ancestry.shared_generators(built.instructions)
@@ -99,6 +101,18 @@ fn program_of(take built: Code) -> Program {
 // Lists each multiplication whose operands descend from one generator without being regenerated,
 // and each blend whose selector is related in that way to one of its inputs.
 pub fn Program.flags(self) -> List<Flag> {
+  claim every at in 0..@code.instructions.size {
+    every g: GeneratorNumber {
+      if ancestry.clashes(@code.instructions, at, g) {
+        any flag in result { flag.stream.position == at }
+      }
+    }
+  }
+
+  claim every flag in result {
+    ancestry.clashes(@code.instructions, flag.stream.position, flag.generator.number)
+  }
+
   var flags = List<Flag>()
   for position in 0..@shared.size {
     if @flag_at(position) is some(flag) { flags.push(flag) }

@@ -29,9 +29,37 @@ fn Tracker.common_ancestor(self, a: Position, b: Position) -> GeneratorNumber? {
 
 // Records the next instruction's stream, given the streams and the generator that it's made from.
 pub fn Tracker.push(edit self, inputs: [Position], generator: GeneratorNumber?) {
+  spec before = old @ancestors
+  claim @last_use == old @last_use and @ancestors.size == before.size + 1
+  claim every input in inputs { input < before.size }
+  claim every stream in 0..before.size {
+    if stream < @last_use.size and @last_use[stream] > before.size {
+      identical(@ancestors[stream], before[stream])
+    }
+  }
+
+  claim if @last_use[before.size] > before.size {
+    every g: GeneratorNumber {
+      @ancestors[before.size].has(g)
+        == (generator == g or any input in inputs { before[input].has(g) })
+    }
+  }
+
   at = @ancestors.size
   var all = GeneratorSet.new()
-  for input in inputs {
+  for i, input in inputs {
+    invariant @ancestors.size == at and every done in inputs[..i] { done < at }
+    invariant every stream in 0..at {
+      identical(@ancestors[stream], before[stream])
+        or (inputs[..i].has(stream)
+          and @last_use[stream] == at
+          and every g: GeneratorNumber { not @ancestors[stream].has(g) })
+    }
+
+    invariant every g: GeneratorNumber {
+      all.has(g) == any done in inputs[..i] { before[done].has(g) }
+    }
+
     if @last_use[input] == at {
       all.merge(replace(edit @ancestors[input], GeneratorSet.new()))
     } else {
@@ -51,11 +79,63 @@ pub fn Tracker.drop_if_finished(edit self, stream: Position) {
 
 // For each instruction, a generator that gets it flagged, or none if it's sound.
 pub fn shared_generators(instructions: [Instruction]) -> List<GeneratorNumber?> {
+  claim result.size == instructions.size
+  claim every at, entry in result { is_right_flag(instructions, at, entry) }
+
   var tracker = Tracker.new(instructions), shared = List<GeneratorNumber?>()
-  for instruction in instructions {
+  for at, instruction in instructions {
+    invariant tracker.ancestors.size == at and shared.size == at
+    invariant every stream in 0..at {
+      if tracker.last_use[stream] >= at {
+        every g: GeneratorNumber {
+          tracker.ancestors[stream].has(g) == descends(instructions, stream, g)
+        }
+      }
+    }
+
+    invariant every i, entry in shared { is_right_flag(instructions, i, entry) }
+
     shared.push(tracker.shared_generator(instruction))
     tracker.push(instruction.inputs(), instruction.generator())
   }
 
   shared
+}
+
+// The rule in the spec's words: whether a stream descends from a generator without being
+// regenerated on the way.
+pub spec fn descends(instructions: [Instruction], stream: Int, generator: Int) -> Bool {
+  decreases stream
+
+  if not 0 <= stream < instructions.size { return false }
+  match instructions[stream] {
+    :generate(_, own) | :regenerate(_, own) => own == generator
+    :delay(a, _) => a < stream and descends(instructions, a, generator)
+    :multiply(a, b) => {
+      (a < stream and descends(instructions, a, generator))
+        or (b < stream and descends(instructions, b, generator))
+    }
+    :blend(a, b, selector) => {
+      (a < stream and descends(instructions, a, generator))
+        or (b < stream and descends(instructions, b, generator))
+        or (selector < stream and descends(instructions, selector, generator))
+    }
+  }
+}
+
+// Whether an instruction multiplies two descendants of a generator.
+pub spec fn clashes(instructions: [Instruction], at: Int, generator: Int) -> Bool {
+  0 <= at < instructions.size and match instructions[at] {
+    :multiply(a, b) => descends(instructions, a, generator) and descends(instructions, b, generator)
+    :blend(a, b, selector) => {
+      descends(instructions, selector, generator)
+        and (descends(instructions, a, generator) or descends(instructions, b, generator))
+    }
+    :generate(_, _) | :delay(_, _) | :regenerate(_, _) => false
+  }
+}
+
+pub spec fn is_right_flag(instructions: [Instruction], at: Int, flag: GeneratorNumber?) -> Bool {
+  if flag is some(generator) { return clashes(instructions, at, generator) }
+  every generator: GeneratorNumber { not clashes(instructions, at, generator) }
 }

@@ -82,6 +82,11 @@ pub fn Code.cycles(self, length: Length) -> Int {
 
 // For each stream, the last instruction that has it as an input, or else the one that made it.
 pub fn last_uses(instructions: [Instruction]) -> List<Position> {
+  claim result.size == instructions.size
+  claim every at, instruction in instructions {
+    every input in instruction.inputs() { input < result.size and result[input] >= at }
+  }
+
   var last_use = List<Position>()
   for at, instruction in instructions {
     last_use.push(at)
