@@ -59,6 +59,11 @@ pub fn Builder.delay(edit self, input: Stream, steps: Size) -> Stream {
 
 // Counts a stream, and makes one with that fraction of ones from a generator of its own.
 pub fn Builder.regenerate(edit self, input: Stream) -> Stream {
+  // No regeneration is free.
+  claim every length: Length {
+    @code.cycles(length) == (old @code).cycles(length) + 2 * length
+  }
+
   Stream { position: @code.add_regeneration(@position_of(input)) }
 }
 
@@ -211,7 +216,13 @@ fn Program.first_flags(self) -> List<Flag?> {
 
 // The time that a run takes: `length` cycles for each instruction, and twice that for a
 // regeneration.
-pub fn Program.cycles(self, length: Length) -> Int { @code.cycles(length) }
+pub fn Program.cycles(self, length: Length) -> Int {
+  spec regenerations = @code.instructions.count(instruction => instruction is :regenerate(_, _))
+  spec others = @code.instructions.count(instruction => instruction is not :regenerate(_, _))
+  claim result == 2 * length * regenerations + length * (others + @code.counters.size)
+
+  @code.cycles(length)
+}
 
 pub fn Program.regeneration_count(self) -> Size { @code.regeneration_count() }
 

@@ -29,6 +29,9 @@ pub fn level_of(value: Fraction) -> Level {
 
 pub fn level_of_count(ones: Int, length: Length) -> Level {
   require 0 <= ones <= length
+  claim if ones == 0 { result == 0 }
+  claim if ones == length { result == full_level }
+  claim 2 * (result * length - ones * full_level).abs() <= length  // It's the nearest level.
 
   Int((i128(ones) * full_level + length / 2) / length)
 }
