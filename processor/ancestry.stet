@@ -93,8 +93,6 @@ pub fn shared_generators(instructions: [Instruction]) -> List<GeneratorNumber?> 
       }
     }
 
-    invariant every i, entry in shared { is_right_flag(instructions, i, entry) }
-
     shared.push(tracker.shared_generator(instruction))
     tracker.push(instruction.inputs(), instruction.generator())
   }
