@@ -13,3 +13,14 @@
 4. Every regeneration is charged in the cycle total, whoever inserted it.
 5. A repaired program has no flags, and stands for the same arithmetic as the original.
 6. Working on sixty-four bits at a time gives the counts that working on one at a time would.
+
+## Other rules that a user would notice
+- A value is rounded to the nearest multiple of 2^-32 before it's generated. `exact` uses the value as it was given.
+- Streams that share a generator are compared with the same draws, so their AND is the smaller of them.
+- A product is flagged by descent alone, even if an operand is zero or one and no harm is done.
+- A delay that's a multiple of the length leaves a stream as it was.
+- A repair regenerates a multiplication's right operand or a blend's selector. It skips a flag that an earlier repair has cleared, but doesn't search for the fewest regenerations.
+- A repair moves the positions in a listing, but keeps the generators' numbers. So a count that depended on no flag stays exactly the same.
+- A reading blames the earliest flag that its count depends on, even through a regeneration.
+- An instruction is run and charged even if nothing uses its stream.
+- Counts may have the same name. They're reported in the order that they were added.

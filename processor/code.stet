@@ -65,7 +65,7 @@ pub fn Code.add_generator(edit self) -> GeneratorNumber {
   @generator_count - 1
 }
 
-// No other instruction ever draws from a regeneration's generator.
+// A regeneration takes a generator that no earlier instruction has drawn from.
 pub fn Code.add_regeneration(edit self, stream: Position) -> Position {
   @add(:regenerate(stream, @add_generator()))
 }
