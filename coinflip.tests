@@ -70,3 +70,16 @@ test "a listing shows each instruction, flag and count" {
     count s4 as answer
     """
 }
+
+expect [-0.1, 1.1, 0.0 / 0.0, F64.infinity()].all(value => Fraction.of(value) is none)
+expect Length.of(0) is none and Length.of(1) == 1
+
+test "a delay keeps the count, and a blend of one and zero gives its complement" {
+  var builder = Builder.new()
+  x = builder.generate(0.3)
+  builder.count("x", x)
+  builder.count("delayed", builder.delay(x, each(0, 1000, 1001, 1 << 56)))
+  builder.count("complement", builder.blend(builder.generate(1.0), builder.generate(0.0), x))
+  counts = builder.build().counts(1000, 1)
+  expect counts[1] == counts[0] and counts[2] == 1000 - counts[0]
+}
