@@ -8,7 +8,8 @@ test "the counts are those of one bit at a time" (
   length: ShortLength,
   seed: u64,
 ) {
-  expect scripts.build(calls).program.counts(length, seed) == model.counts(calls, length, seed)
+  expect scripts.build(calls).program.counts(length, seed)
+    == model.assembled(calls).counts(length, seed)
 }
 
 // This uses every instruction, and reads early streams after their neighbors have been dropped.
@@ -29,7 +30,8 @@ const sample: List<Call> = [
 
 test "long streams have the counts of one bit at a time too" {
   length = each(2047, 2048, 5000)
-  expect scripts.build(sample).program.counts(length, 9) == model.counts(sample, length, 9)
+  expect scripts.build(sample).program.counts(length, 9)
+    == model.assembled(sample).counts(length, 9)
 }
 
 test "a run isn't changed by the runs before it" (

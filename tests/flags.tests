@@ -7,7 +7,7 @@ fn flagged(builder: Builder) -> List<Stream> { builder.build().flags().map(flag 
 test "exactly the products of related streams are flagged" (calls: List<Call>) {
   built = scripts.build(calls)
   flags = built.program.flags()
-  shared = model.shared_generators(calls)
+  shared = model.assembled(calls).shared_generators()
   expect flags.size == shared.count(generators => not generators.is_empty())
   for i, stream in built.streams {
     flag = flags.first_where(candidate => candidate.stream == stream)

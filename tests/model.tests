@@ -22,63 +22,75 @@ fn generated(value: F64, generator: Size, length: Size, seed: u64) -> List<Bool>
   })
 }
 
-pub fn counts(calls: [Call], length: Size, seed: u64) -> List<Int> {
-  var streams = List<List<Bool>>(), totals = List<Int>(), generators = 2
+// An instruction, whose operands are the positions of earlier ones.
+pub type Step =
+  | generate(F64, Size)
+  | multiply(Size, Size)
+  | blend(Size, Size, Size)
+  | delay(Size, Size)
+  | regenerate(Size, Size)
+
+pub data Assembly { steps: List<Step>, counted: List<Size>, generators: Size }
+
+fn Assembly.new_generator(edit self) -> Size {
+  @generators += 1
+  @generators - 1
+}
+
+// The program that the calls ask for.
+pub fn assembled(calls: [Call]) -> Assembly {
+  var out = Assembly { steps: [], counted: [], generators: 2 }
   for call in scripts.completed(calls) {
+    made = List.filled_by(out.steps.size, at => at)
     match call {
-      :generate(value, :own) => {
-        streams.push(generated(value.fraction, generators, length, seed))
-        generators += 1
-      }
-      :generate(value, :first_shared) => streams.push(generated(value.fraction, 0, length, seed))
-      :generate(value, :second_shared) => streams.push(generated(value.fraction, 1, length, seed))
-      :multiply(a, b) => {
-        (left, right) = (picked(streams, a), picked(streams, b))
-        streams.push(List.filled_by(length, t => left[t] and right[t]))
-      }
-      :blend(a, b, s) => {
-        (zero, one, selector) = (picked(streams, a), picked(streams, b), picked(streams, s))
-        streams.push(List.filled_by(length, t => if selector[t] { one[t] } else { zero[t] }))
-      }
-      :delay(a, steps) => {
-        input = picked(streams, a)
-        streams.push(List.filled_by(length, t => input[(t - steps).floor_mod(length)]))
-      }
-      :regenerate(a) => {
-        ones = picked(streams, a).count(bit => bit)
-        streams.push(generated(F64(ones) / F64(length), generators, length, seed))
-        generators += 1
-      }
-      :count(a) => totals.push(picked(streams, a).count(bit => bit))
+      :generate(value, :own) => out.steps.push(:generate(value.fraction, out.new_generator()))
+      :generate(value, :first_shared) => out.steps.push(:generate(value.fraction, 0))
+      :generate(value, :second_shared) => out.steps.push(:generate(value.fraction, 1))
+      :multiply(a, b) => out.steps.push(:multiply(picked(made, a), picked(made, b)))
+      :blend(a, b, s) => out.steps.push(:blend(picked(made, a), picked(made, b), picked(made, s)))
+      :delay(a, steps) => out.steps.push(:delay(picked(made, a), steps))
+      :regenerate(a) => out.steps.push(:regenerate(picked(made, a), out.new_generator()))
+      :count(a) => out.counted.push(picked(made, a))
     }
   }
 
-  totals
+  out
+}
+
+pub fn Assembly.counts(self, length: Size, seed: u64) -> List<Int> {
+  var streams = List<List<Bool>>()
+  for step in @steps {
+    streams.push(match step {
+      :generate(value, generator) => generated(value, generator, length, seed)
+      :multiply(a, b) => List.filled_by(length, t => streams[a][t] and streams[b][t])
+      :blend(a, b, s) => List.filled_by(length, t => streams[if streams[s][t] { b } else { a }][t])
+      :delay(a, steps) => List.filled_by(length, t => streams[a][(t - steps).floor_mod(length)])
+      :regenerate(a, generator) => {
+        generated(F64(streams[a].count(bit => bit)) / F64(length), generator, length, seed)
+      }
+    })
+  }
+
+  @counted.map(at => streams[at].count(bit => bit))
 }
 
 // For each stream, the generators that are behind both sides of a product in its instruction.
-pub fn shared_generators(calls: [Call]) -> List<Set<Int>> {
-  var behind = List<Set<Int>>(), shared = List<Set<Int>>(), generators = 2
-  for call in scripts.completed(calls) {
+pub fn Assembly.shared_generators(self) -> List<Set<Int>> {
+  var behind = List<Set<Int>>(), shared = List<Set<Int>>()
+  for step in @steps {
     var clash = Set<Int>()
-    match call {
-      :generate(_, :own) | :regenerate(_) => {
-        behind.push(Set.of([generators]))
-        generators += 1
-      }
-      :generate(_, :first_shared) => behind.push(Set.of([0]))
-      :generate(_, :second_shared) => behind.push(Set.of([1]))
+    match step {
+      :generate(_, generator) | :regenerate(_, generator) => behind.push(Set<Int>.of([generator]))
       :multiply(a, b) => {
-        clash = picked(behind, a).intersection(picked(behind, b))
-        behind.push(picked(behind, a).union(picked(behind, b)))
+        clash = behind[a].intersection(behind[b])
+        behind.push(behind[a].union(behind[b]))
       }
       :blend(a, b, s) => {
-        inputs = picked(behind, a).union(picked(behind, b))
-        clash = inputs.intersection(picked(behind, s))
-        behind.push(inputs.union(picked(behind, s)))
+        inputs = behind[a].union(behind[b])
+        clash = inputs.intersection(behind[s])
+        behind.push(inputs.union(behind[s]))
       }
-      :delay(a, _) => behind.push(picked(behind, a))
-      :count(_) => continue
+      :delay(a, _) => behind.push(behind[a])
     }
 
     shared.push(clash)
@@ -88,19 +100,70 @@ pub fn shared_generators(calls: [Call]) -> List<Set<Int>> {
 }
 
 // What each count stands for in ordinary arithmetic.
-pub fn exact_values(calls: [Call]) -> List<F64> {
-  var values = List<F64>(), counted = List<F64>()
-  for call in scripts.completed(calls) {
-    match call {
-      :generate(value, _) => values.push(value.fraction)
-      :multiply(a, b) => values.push(picked(values, a) * picked(values, b))
-      :blend(a, b, s) => {
-        values.push(picked(values, a) + picked(values, s) * (picked(values, b) - picked(values, a)))
-      }
-      :delay(a, _) | :regenerate(a) => values.push(picked(values, a))
-      :count(a) => counted.push(picked(values, a))
-    }
+pub fn Assembly.exact_values(self) -> List<F64> {
+  var values = List<F64>()
+  for step in @steps {
+    values.push(match step {
+      :generate(value, _) => value
+      :multiply(a, b) => values[a] * values[b]
+      :blend(a, b, s) => values[a] + values[s] * (values[b] - values[a])
+      :delay(a, _) | :regenerate(a, _) => values[a]
+    })
   }
 
-  counted
+  @counted.map(at => values[at])
+}
+
+// Mends the first flag and then looks again from the top, until there's none left.
+pub fn Assembly.repaired(self) -> Assembly {
+  var out = copy self
+  while out.shared_generators().find_where(clash => not clash.is_empty()) is some(at) {
+    out.regenerate_before(at)
+  }
+
+  out
+}
+
+// Inserts a regeneration of a product's right operand, or of a blend's selector.
+fn Assembly.regenerate_before(edit self, at: Size) {
+  (stale, mended): (Size, Step) = match @steps[at] {
+    :multiply(a, b) => (b, :multiply(a, at))
+    :blend(a, b, s) => (s, :blend(a, b, at))
+    else => panic("only a product can be flagged")
+  }
+
+  @steps = @steps.map(step => match step {
+    :generate(_, _) => step
+    :multiply(a, b) => :multiply(past(at, a), past(at, b))
+    :blend(a, b, s) => :blend(past(at, a), past(at, b), past(at, s))
+    :delay(a, steps) => :delay(past(at, a), steps)
+    :regenerate(a, generator) => :regenerate(past(at, a), generator)
+  })
+
+  @counted = @counted.map(stream => past(at, stream))
+  @steps[at] = mended
+  fresh = @new_generator()
+  @steps.insert(at, :regenerate(stale, fresh))
+}
+
+// Where a stream is once an instruction has been inserted.
+fn past(inserted: Size, stream: Size) -> Size {
+  if stream < inserted { stream } else { stream + 1 }
+}
+
+// The lines of the program's listing, without any marks for flags.
+pub fn Assembly.lines(self) -> List<Text> {
+  var lines = List<Text>()
+  for at, step in @steps {
+    lines.push(match step {
+      :generate(value, generator) => "s{at} = generate {value} from g{generator}"
+      :multiply(a, b) => "s{at} = multiply s{a} s{b}"
+      :blend(a, b, s) => "s{at} = blend s{a} s{b} by s{s}"
+      :delay(a, steps) => "s{at} = delay s{a} by {steps}"
+      :regenerate(a, generator) => "s{at} = regenerate s{a} from g{generator}"
+    })
+  }
+
+  for i, at in @counted { lines.push("count s{at} as answer {i}") }
+  lines
 }

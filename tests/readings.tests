@@ -16,7 +16,7 @@ test "a reading has the count and the ordinary answer" (calls: List<Call>, seed:
   program = scripts.build(calls).program
   readings = program.compare(100, seed)
   expect readings.map(reading => reading.ones) == program.counts(100, seed)
-  for i, exact in model.exact_values(calls) {
+  for i, exact in model.assembled(calls).exact_values() {
     reading = readings[i]
     expect (reading.exact - exact).abs() < 1e-12
     expect reading.measured == F64(reading.ones) / 100.0

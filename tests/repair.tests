@@ -1,5 +1,6 @@
 import coinflip { Builder }
 import random
+import ./model
 import ./scripts { Call, Value }
 
 test "a repaired program has no flags, and the same arithmetic" (calls: List<Call>) {
@@ -8,6 +9,34 @@ test "a repaired program has no flags, and the same arithmetic" (calls: List<Cal
   expect repaired.flags().is_empty()
   expect repaired.compare(64, 1).map(reading => (reading.name, reading.exact))
     == program.compare(64, 1).map(reading => (reading.name, reading.exact))
+}
+
+fn expect_plain_repair(calls: [Call], seed: u64) {
+  repaired = scripts.build(calls).program.repaired()
+  expected = model.assembled(calls).repaired()
+  expect repaired.listing() == expected.lines().join("\n")
+  expect repaired.counts(70, seed) == expected.counts(70, seed)
+}
+
+test "a repair has the instructions and counts of a plain one" (calls: List<Call>, seed: u64) {
+  expect_plain_repair(calls, seed)
+}
+
+test "so does the repair of a tangled program" {
+  for seed in 0..100 { expect_plain_repair(tangled_calls(seed), u64(seed)) }
+}
+
+test "a repair leaves a sound count as it was, even if it depends on how far a stream is delayed" {
+  var builder = Builder.new()
+  (x, y) = (builder.generate(0.5), builder.generate(0.5))
+  _ = builder.multiply(x, x)
+  for steps in [0, 1, 64, 999] {
+    builder.count("sound", builder.multiply(x, builder.delay(y, steps)))
+  }
+
+  program = builder.build()
+  expect Set.of(program.counts(1_000_000, 1)).size == 4
+  expect program.repaired().counts(1_000_000, 1) == program.counts(1_000_000, 1)
 }
 
 test "each inserted regeneration is charged, and answers a flag" (calls: List<Call>) {

@@ -37,7 +37,7 @@ pub fn picked<T: Copy>(streams: [T], pick: u8) -> T {
 pub data Built { program: Program, streams: List<Stream> }
 
 pub fn build(calls: [Call]) -> Built {
-  var builder = Builder.new(), streams = List<Stream>()
+  var builder = Builder.new(), streams = List<Stream>(), counts = 0
   (first, second) = (builder.add_generator(), builder.add_generator())
   for call in completed(calls) {
     match call {
@@ -50,7 +50,10 @@ pub fn build(calls: [Call]) -> Built {
       )
       :delay(a, steps) => streams.push(builder.delay(picked(streams, a), steps))
       :regenerate(a) => streams.push(builder.regenerate(picked(streams, a)))
-      :count(a) => builder.count("answer", picked(streams, a))
+      :count(a) => {
+        builder.count("answer {counts}", picked(streams, a))
+        counts += 1
+      }
     }
   }
 
