@@ -114,6 +114,88 @@ pub fn Assembly.exact_values(self) -> List<F64> {
   @counted.map(at => values[at])
 }
 
+// The streams that a step reads, whether for their bits or for their count.
+fn Step.operands(self) -> List<Size> {
+  match self {
+    :generate(_, _) => []
+    :multiply(a, b) => [a, b]
+    :blend(a, b, s) => [a, b, s]
+    :delay(a, _) | :regenerate(a, _) => [a]
+  }
+}
+
+// For each count, the earliest flagged step that it depends on.
+pub fn Assembly.first_flags(self) -> List<Size?> {
+  shared = @shared_generators()
+  @counted.map(counted => {
+    var needed = Set.of([counted]), first: Size? = none
+    for at, step in reverse @steps {
+      if not needed.has(at) { continue }
+      needed.extend(step.operands())
+      if not shared[at].is_empty() { first = at }
+    }
+
+    first
+  })
+}
+
+// A bit is one with a chance from `low` to `high`. `filters` is the most blends of delayed streams
+// that any of the bits has been through.
+data Spread { low: F64, high: F64, filters: Int = 0, is_delayed: Bool = false }
+
+fn Spread.counted(self, length: Size) -> (F64, F64) {
+  flips = F64(length) / (1.0 + F64(@filters) / 2.0)
+  [below, above] = [@low, @high].map(chance => {
+    variance = chance * (1.0 - chance) / flips
+    if chance == 0.0 or chance == 1.0 { 0.0 } else { 4.0 * variance.sqrt() + 16.0 / 3.0 / flips }
+  }) else panic("a range has two ends")
+
+  ((@low - below).clamp(0.0, 1.0), (@high + above).clamp(0.0, 1.0))
+}
+
+// Tries every combination of the operands' ends.
+fn combined(a: Spread, b: Spread, c: Spread, value: fn(F64, F64, F64) -> F64) -> Spread {
+  var out = Spread {
+    low: 1.0,
+    high: 0.0,
+    filters: max(a.filters, max(b.filters, c.filters)),
+    is_delayed: a.is_delayed or b.is_delayed or c.is_delayed,
+  }
+
+  for x in [a.low, a.high] {
+    for y in [b.low, b.high] {
+      for z in [c.low, c.high] {
+        out.low = min(out.low, value(x, y, z))
+        out.high = max(out.high, value(x, y, z))
+      }
+    }
+  }
+
+  out
+}
+
+// For each count, the ends of the range that chance would keep it in.
+pub fn Assembly.likely_ranges(self, length: Size) -> List<(F64, F64)> {
+  var all = List<Spread>()
+  for step in @steps {
+    all.push(match step {
+      :generate(value, _) => Spread { low: value, high: value }
+      :multiply(a, b) => combined(all[a], all[b], all[b], (x, y, _) => x * y)
+      :blend(a, b, s) => {
+        mixed = combined(all[a], all[b], all[s], (x, y, z) => x * (1.0 - z) + y * z)
+        Spread { ..mixed, filters: mixed.filters + Int(mixed.is_delayed) }
+      }
+      :delay(a, _) => Spread { ..all[a], is_delayed: true }
+      :regenerate(a, _) => {
+        (low, high) = all[a].counted(length)
+        Spread { low, high }
+      }
+    })
+  }
+
+  @counted.map(at => all[at].counted(length))
+}
+
 // Mends the first flag and then looks again from the top, until there's none left.
 pub fn Assembly.repaired(self) -> Assembly {
   var out = copy self
