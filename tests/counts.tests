@@ -1,3 +1,4 @@
+import coinflip { Builder }
 import ./model
 import ./scripts { Call }
 
@@ -61,4 +62,24 @@ test "each call is charged for every bit, and a regeneration twice" (
   expect program.regeneration_count() == calls.count(call => call is :regenerate(_))
   expect program.cycles(length) == scripts.completed(calls)
     .sum(call => if call is :regenerate(_) { 2 * length } else { length })
+}
+
+test "a run holds only the streams that it still needs" (calls: List<Call>) {
+  (program, assembly) = (scripts.build(calls).program, model.assembled(calls))
+  expect program.register_count() == assembly.register_count()
+  expect program.repaired().register_count() == assembly.repaired().register_count()
+}
+
+test "a product of many factors holds three streams, unless the factors are all made first" {
+  var streamed = Builder.new(), gathered = Builder.new()
+  expect streamed.build().register_count() == 0
+
+  var product = streamed.generate(0.5)
+  for _ in 0..100 { product = streamed.multiply(product, streamed.generate(0.5)) }
+  expect streamed.build().register_count() == 3
+
+  factors = List.filled_by(100, _ => gathered.generate(0.5))
+  product = factors[0]
+  for factor in factors[1..] { product = gathered.multiply(product, factor) }
+  expect gathered.build().register_count() == 101
 }

@@ -196,6 +196,18 @@ pub fn Assembly.likely_ranges(self, length: Size) -> List<(F64, F64)> {
   @counted.map(at => all[at].counted(length))
 }
 
+// The most streams that are needed at once. A step needs its own, and each earlier one whose bits
+// it or a later step reads.
+pub fn Assembly.register_count(self) -> Int {
+  held = List.filled_by(@steps.size, now => {
+    read =
+      @steps[now..].filter(step => step is not :regenerate(_, _)).flat_map(step => step.operands())
+    1 + Set.of(read).count(stream => stream < now)
+  })
+
+  held.max() else 0
+}
+
 // Mends the first flag and then looks again from the top, until there's none left.
 pub fn Assembly.repaired(self) -> Assembly {
   var out = copy self
