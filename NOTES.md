@@ -13,9 +13,11 @@
 4. Every regeneration is charged in the cycle total, whoever inserted it.
 5. A repaired program has no flags, and stands for the same arithmetic as the original.
 6. Working on sixty-four bits at a time gives the counts that working on one at a time would.
+7. A regeneration, and a `generate` that isn't given a generator, each have a generator that nothing else draws from.
 
 ## Other rules that a user would notice
 - A value is rounded to the nearest multiple of 2^-32 before it's generated. `exact` uses the value as it was given.
+- Only a generator from `add_generator` can be shared. A Flag may name another, and passing that to `generate` panics.
 - Streams that share a generator are compared with the same draws, so their AND is the smaller of them.
 - A product is flagged by descent alone, even if an operand is zero or one and no harm is done.
 - A delay that's a multiple of the length leaves a stream as it was.

@@ -28,37 +28,68 @@ pub Generator is Equal
 
 pub type Builder { code: Code }
 
-pub fn Builder.new() -> Builder { Builder { code: Code {} } }
+pub fn Builder.new() -> Builder {
+  claim result.code.instructions.is_empty() and result.code.counters.is_empty()
+
+  Builder { code: Code.new() }
+}
 
 // Adds a generator for several streams to share, as a chip does to save room.
-pub fn Builder.add_generator(edit self) -> Generator { Generator { number: @code.add_generator() } }
+pub fn Builder.add_generator(edit self) -> Generator {
+  claim result.number == (old @code).generators.size
+  claim @code.generators == (old @code).generators + [:shared]
+  claim identical(@code.instructions, (old @code).instructions)
+  claim @code.counters == (old @code).counters
+
+  Generator { number: @code.add_generator(:shared) }
+}
 
 // Makes a stream in which each bit is one with the chance `value`. It has a generator to itself,
-// unless it's given one.
+// unless it's given one from `add_generator`.
 pub fn Builder.generate(edit self, value: Fraction, generator: Generator? = none) -> Stream {
-  source = generator else @add_generator()
-  if source.number >= @code.generator_count { panic("that generator is from another Builder") }
-  @add(:generate(value, source.number))
+  spec fresh = (old @code).generators.size
+  claim @has_added(old self, result, :generate(value, generator?.number else fresh))
+  claim if generator is none { @code.generators.get(fresh) == :private }
+
+  number = if generator is some(shared) {
+    @number_of(shared)
+  } else {
+    @code.add_generator(:private)
+  }
+
+  @add(:generate(value, number))
 }
 
 // ANDs two streams, which stands for left * right.
 pub fn Builder.multiply(edit self, left: Stream, right: Stream) -> Stream {
+  claim @has_added(old self, result, :multiply(left.position, right.position))
+
   @add(:multiply(@position_of(left), @position_of(right)))
 }
 
 // Lets each bit of the selector choose one of two streams, which stands for
 // (1 - selector) * when_zero + selector * when_one.
 pub fn Builder.blend(edit self, when_zero: Stream, when_one: Stream, selector: Stream) -> Stream {
+  claim @has_added(
+    old self,
+    result,
+    :blend(when_zero.position, when_one.position, selector.position),
+  )
+
   @add(:blend(@position_of(when_zero), @position_of(when_one), @position_of(selector)))
 }
 
 // Moves each bit later by `steps`. The last bits come round to the front, so the count is the same.
 pub fn Builder.delay(edit self, input: Stream, steps: Size) -> Stream {
+  claim @has_added(old self, result, :delay(input.position, steps))
+
   @add(:delay(@position_of(input), steps))
 }
 
 // Counts a stream, and makes one with that fraction of ones from a generator of its own.
 pub fn Builder.regenerate(edit self, input: Stream) -> Stream {
+  claim @has_added(old self, result, :regenerate(input.position, (old @code).generators.size))
+
   // No regeneration is free.
   claim every length: Length {
     @code.cycles(length) == (old @code).cycles(length) + 2 * length
@@ -69,19 +100,55 @@ pub fn Builder.regenerate(edit self, input: Stream) -> Stream {
 
 // Has each run count the stream's ones.
 pub fn Builder.count(edit self, name: Str, stream: Stream) {
-  @code.counters.push(Counter { name, stream: @position_of(stream) })
+  claim @code.counters == (old @code).counters + [Counter { name, stream: stream.position }]
+  claim identical(@code.instructions, (old @code).instructions)
+  claim @code.generators == (old @code).generators
+
+  @code.add_counter(name, @position_of(stream))
 }
 
 // Returns the program so far. The Builder can go on to make a longer one.
-pub fn Builder.build(self) -> Program { program_of(@code) }
+pub fn Builder.build(self) -> Program {
+  claim identical(result.code, @code)
+
+  program_of(@code)
+}
+
+// Whether this is the earlier Builder with one more instruction, which makes the stream.
+spec fn Builder.has_added(
+  self,
+  earlier: Builder,
+  stream: Stream,
+  instruction: Instruction,
+) -> Bool {
+  identical(@code.instructions, earlier.code.instructions + [instruction])
+    and stream.position == earlier.code.instructions.size
+    and @code.counters == earlier.code.counters
+    and earlier.code.generators.is_prefix_of(@code.generators)
+}
 
 fn Builder.add(edit self, instruction: Instruction) -> Stream {
+  proved require @code.can_add(instruction)
+
   Stream { position: @code.add(instruction) }
 }
 
 fn Builder.position_of(self, stream: Stream) -> Position {
   if stream.position >= @code.instructions.size { panic("that stream is from another Builder") }
   stream.position
+}
+
+fn Builder.number_of(self, generator: Generator) -> GeneratorNumber {
+  sharing = @code.generators.get(generator.number) else {
+    panic("that generator is from another Builder")
+  }
+
+  // A Flag can name such a generator.
+  if sharing is :private {
+    panic("that generator belongs to one stream, and can't be shared")
+  }
+
+  generator.number
 }
 
 // Says that the multiplication or blend that made `stream` combines two descendants of `generator`.

@@ -29,6 +29,29 @@ test "a stream or a generator that this Builder never made is refused" {
   }) fails tasks.StopReport { .. }
 }
 
+test "a flag's generator can't be shared if it belongs to one stream" {
+  sim.allow_panics(1)
+  var builder = Builder.new()
+  x = builder.generate(0.5)
+  own = if each(false, true) { builder.regenerate(x) } else { x }
+  _ = builder.multiply(own, own)
+  generator = builder.build().flags()[0].generator
+  expect tasks.isolated(() => {
+    var same = copy builder
+    same.generate(0.5, generator)
+  }) fails tasks.StopReport { .. }
+}
+
+test "a flag's generator can be shared again if it came from add_generator" {
+  var builder = Builder.new()
+  shared = builder.add_generator()
+  x = builder.generate(0.5, shared)
+  _ = builder.multiply(x, x)
+  generator = builder.build().flags()[0].generator
+  _ = builder.multiply(x, builder.generate(0.5, generator))
+  expect builder.build().flags().map(flag => flag.generator) == [shared, shared]
+}
+
 test "regenerating turns x AND x from x into its square" {
   var builder = Builder.new()
   x = builder.generate(0.5)

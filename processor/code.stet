@@ -18,10 +18,60 @@ pub type Instruction =
 // A count instruction. These make no stream, so they're kept apart from the others.
 pub data Counter { name: Text, stream: Position }
 
-pub data Code {
-  instructions: List<Instruction> = [],
-  counters: List<Counter> = [],
-  generator_count: Size = 0,
+// Any number of generate instructions may draw from a shared generator.
+pub type Sharing = shared | private
+
+pub type Code {
+  pub readonly instructions: List<Instruction> = [],
+  pub readonly counters: List<Counter> = [],
+  pub readonly generators: List<Sharing> = [],
+}
+  claim is_ordered(@instructions)
+  claim every counter in @counters { counter.stream < @instructions.size }
+  claim every instruction in @instructions { instruction.has_generator_in(@generators) }
+
+  // No two instructions draw from one private generator.
+  claim every a, first in @instructions {
+    every b, second in @instructions {
+      if a != b and first.generator() is some(g) and second.generator() == g {
+        @generators.get(g) == :shared
+      }
+    }
+  }
+
+// Whether each instruction reads only the streams of earlier ones.
+pub spec fn is_ordered(instructions: [Instruction]) -> Bool {
+  every at, instruction in instructions { instruction.reads_before(at) }
+}
+
+pub spec fn Instruction.reads_before(self, at: Int) -> Bool {
+  match self {
+    :generate(_, _) => true
+    :multiply(left, right) => left < at and right < at
+    :blend(when_zero, when_one, selector) => when_zero < at and when_one < at and selector < at
+    :delay(input, _) | :regenerate(input, _) => input < at
+  }
+}
+
+// Whether the instruction's generator exists, and is private if this is a regeneration.
+pub spec fn Instruction.has_generator_in(self, generators: [Sharing]) -> Bool {
+  match self {
+    :generate(_, generator) => generator < generators.size
+    :regenerate(_, generator) => generators.get(generator) == :private
+    :multiply(_, _) | :blend(_, _, _) | :delay(_, _) => true
+  }
+}
+
+pub spec fn Code.can_add(self, instruction: Instruction) -> Bool {
+  instruction.reads_before(@instructions.size)
+    and instruction.has_generator_in(@generators)
+    and if instruction.generator() is some(generator) { @is_available(generator) }
+}
+
+// Whether one more instruction may draw from the generator.
+pub spec fn Code.is_available(self, generator: GeneratorNumber) -> Bool {
+  @generators.get(generator) == :shared
+    or every instruction in @instructions { instruction.generator() != generator }
 }
 
 pub Instruction is Shown {
@@ -55,19 +105,31 @@ pub fn Instruction.generator(self) -> GeneratorNumber? {
   }
 }
 
+// Starts a program that has these generators, and no instructions yet.
+pub fn Code.new(take generators: List<Sharing> = []) -> Code { Code { generators } }
+
 pub fn Code.add(edit self, instruction: Instruction) -> Position {
+  proved require @can_add(instruction)
+
   @instructions.push(instruction)
   @instructions.size - 1
 }
 
-pub fn Code.add_generator(edit self) -> GeneratorNumber {
-  @generator_count += 1
-  @generator_count - 1
+pub fn Code.add_generator(edit self, sharing: Sharing) -> GeneratorNumber {
+  @generators.push(sharing)
+  @generators.size - 1
 }
 
-// A regeneration takes a generator that no earlier instruction has drawn from.
 pub fn Code.add_regeneration(edit self, stream: Position) -> Position {
-  @add(:regenerate(stream, @add_generator()))
+  proved require stream < @instructions.size
+
+  @add(:regenerate(stream, @add_generator(:private)))
+}
+
+pub fn Code.add_counter(edit self, name: Str, stream: Position) {
+  proved require stream < @instructions.size
+
+  @counters.push(Counter { name, stream })
 }
 
 pub fn Code.regeneration_count(self) -> Size {

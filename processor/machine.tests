@@ -1,9 +1,9 @@
 test "a long chain of instructions needs only three registers" {
-  var program = Code {}
-  var product = program.add(:generate(0.5, program.add_generator()))
+  var program = Code.new()
+  var product = program.add(:generate(0.5, program.add_generator(:private)))
   for _ in 0..1000 {
-    factor = program.add(:generate(0.5, program.add_generator()))
-    program.counters.push(code.Counter { name: "factor", stream: factor })
+    factor = program.add(:generate(0.5, program.add_generator(:private)))
+    program.add_counter("factor", factor)
     product = program.add(:multiply(product, factor))
   }
 

@@ -1,14 +1,21 @@
 // Rewrites a program so that nothing in it is flagged.
 import ./ancestry { Tracker }
-import ./code { Code, Counter, Instruction, Position }
+import ./code { Code, Instruction, Position }
 
 // Gives each flagged instruction a regenerated copy of its last input, which is a multiplication's
 // right operand or a blend's selector. Descent is followed through the repairs so far, so an
 // instruction that an earlier repair has already cleared costs nothing.
 pub fn repaired(original: Code) -> Code {
-  var out = Code { generator_count: original.generator_count }
+  var out = Code.new(original.generators)
   var tracker = Tracker.new(original.instructions), moved_to = List<Position>()
-  for instruction in original.instructions {
+  for at, instruction in original.instructions {
+    invariant moved_to.size == at
+      and every position in moved_to { position < out.instructions.size }
+    invariant original.generators.is_prefix_of(out.generators)
+    invariant every later in at..original.instructions.size {
+      if original.instructions[later].generator() is some(g) { out.is_available(g) }
+    }
+
     var rewritten = moved(instruction, moved_to)
     var inputs = instruction.inputs()
     if tracker.shared_generator(instruction) is none {
@@ -24,8 +31,7 @@ pub fn repaired(original: Code) -> Code {
     moved_to.push(out.add(rewritten))
   }
 
-  out.counters =
-    original.counters.map(counter => Counter { ..counter, stream: moved_to[counter.stream] })
+  for counter in original.counters { out.add_counter(counter.name, moved_to[counter.stream]) }
   out
 }
 
