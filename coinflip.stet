@@ -7,6 +7,7 @@ import ./processor/ancestry
 import ./processor/arithmetic
 import ./processor/bits
 import ./processor/code { Code, Counter, GeneratorNumber, Instruction, Position }
+import ./processor/formula
 import ./processor/machine { Plan }
 import ./processor/noise
 import ./processor/repair
@@ -195,7 +196,26 @@ pub fn Program.flags(self) -> List<Flag> {
 
 // Returns a program for the same arithmetic that has no flags, with regenerations inserted where
 // they're needed. Its counts have the same names and order.
-pub fn Program.repaired(self) -> Program { program_of(repair.repaired(@code)) }
+pub fn Program.repaired(self) -> Program {
+  claim repair.is_same_arithmetic(@code, result.code)
+  claim every i, counter in @code.counters {
+    identical(result.exact_value(i), @exact_value(i))
+  } by {
+    formula.decides_value(@code.instructions, counter.stream, @code.generators.size)
+    formula.decides_value(
+      result.code.instructions,
+      result.code.counters[i].stream,
+      @code.generators.size,
+    )
+  }
+
+  program_of(repair.repaired(@code))
+}
+
+// What ordinary arithmetic gives for one of the program's counts.
+spec fn Program.exact_value(self, count: Int) -> F64 {
+  formula.value(@code.instructions, @code.counters.get(count)?.stream else -1)
+}
 
 fn Program.flag_at(self, position: Position) -> Flag? {
   Flag { stream: Stream { position }, generator: Generator { number: try @shared[position] } }
@@ -240,6 +260,11 @@ Reading is Shown {
 
 // Runs the program, and compares each count with ordinary arithmetic.
 pub fn Program.compare(self, length: Length, seed: u64) -> List<Reading> uses nothing {
+  claim result.size == @code.counters.size
+  claim every i, reading in result {
+    reading.name == @code.counters[i].name and identical(reading.exact, @exact_value(i))
+  }
+
   estimates = arithmetic.estimates(@code.instructions, length)
   causes = @first_flags()
   var readings = List<Reading>()

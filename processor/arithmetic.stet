@@ -2,6 +2,7 @@
 // answer if no related streams were combined.
 import ./bits { Length }
 import ./code { Instruction }
+import ./formula
 
 pub data Range { low: F64, high: F64 }
 
@@ -19,6 +20,9 @@ pub type Estimate {
 
 // Returns an estimate for each instruction's stream.
 pub fn estimates(instructions: [Instruction], length: Length) -> List<Estimate> {
+  claim result.size == instructions.size
+  claim every at, estimate in result { identical(estimate.exact, formula.value(instructions, at)) }
+
   var all = List<Estimate>()
   for instruction in instructions {
     all.push(match instruction {

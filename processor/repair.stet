@@ -1,11 +1,15 @@
 // Rewrites a program so that nothing in it is flagged.
 import ./ancestry { Tracker }
+import ./formula
 import ./code { Code, Instruction, Position }
 
 // Gives each flagged instruction a regenerated copy of its last input, which is a multiplication's
 // right operand or a blend's selector. Descent is followed through the repairs so far, so an
 // instruction that an earlier repair has already cleared costs nothing.
 pub fn repaired(original: Code) -> Code {
+  claim is_same_arithmetic(original, result)
+
+  spec added_from = original.generators.size
   var out = Code.new(original.generators)
   var tracker = Tracker.new(original.instructions), moved_to = List<Position>()
   for at, instruction in original.instructions {
@@ -16,23 +20,45 @@ pub fn repaired(original: Code) -> Code {
       if original.instructions[later].generator() is some(g) { out.is_available(g) }
     }
 
+    invariant every stream, position in moved_to {
+      identical(
+        formula.of(out.instructions, position, added_from),
+        formula.of(original.instructions, stream, added_from),
+      )
+    }
+
     var rewritten = moved(instruction, moved_to)
     var inputs = instruction.inputs()
     if tracker.shared_generator(instruction) is none {
       tracker.push(inputs, instruction.generator())
     } else {
       stale = inputs.pop() else panic("a flagged instruction has inputs")
+      spec before = out.instructions
       fresh = out.add_regeneration(moved_to[stale])
+      proof formula.is_kept(before, out.instructions[fresh], added_from)
       rewritten = with_last_input(rewritten, fresh)
       tracker.push(inputs, out.instructions[fresh].generator())
       tracker.drop_if_finished(stale)
     }
 
+    proof formula.is_kept(out.instructions, rewritten, added_from)
     moved_to.push(out.add(rewritten))
   }
 
   for counter in original.counters { out.add_counter(counter.name, moved_to[counter.stream]) }
   out
+}
+
+// Whether each count has its name and its formula, once the inserted regenerations are left out.
+pub spec fn is_same_arithmetic(original: Code, copied: Code) -> Bool {
+  added_from = original.generators.size
+  copied.counters.size == original.counters.size and every i, counter in original.counters {
+    copied.counters[i].name == counter.name
+      and identical(
+        formula.of(copied.instructions, copied.counters[i].stream, added_from),
+        formula.of(original.instructions, counter.stream, added_from),
+      )
+  }
 }
 
 fn moved(instruction: Instruction, moved_to: [Position]) -> Instruction {
