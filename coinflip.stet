@@ -197,6 +197,7 @@ pub fn Program.flags(self) -> List<Flag> {
 // Returns a program for the same arithmetic that has no flags, with regenerations inserted where
 // they're needed. Its counts have the same names and order.
 pub fn Program.repaired(self) -> Program {
+  claim result.flags().is_empty()
   claim repair.is_same_arithmetic(@code, result.code)
   claim every i, counter in @code.counters {
     identical(result.exact_value(i), @exact_value(i))

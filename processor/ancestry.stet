@@ -5,7 +5,10 @@ import ./generator_set { GeneratorSet }
 
 // Follows a program one instruction at a time. A stream's set is handed on or dropped at its last
 // use, since keeping them all would take quadratic time and memory on a long chain.
-pub type Tracker { ancestors: List<GeneratorSet>, last_use: List<Position> }
+pub type Tracker {
+  pub readonly ancestors: List<GeneratorSet>,
+  pub readonly last_use: List<Position>,
+}
 
 pub fn Tracker.new(instructions: [Instruction]) -> Tracker {
   Tracker { ancestors: [], last_use: code.last_uses(instructions) }
@@ -136,4 +139,39 @@ pub spec fn clashes(instructions: [Instruction], at: Int, generator: Int) -> Boo
 pub spec fn is_right_flag(instructions: [Instruction], at: Int, flag: GeneratorNumber?) -> Bool {
   if flag is some(generator) { return clashes(instructions, at, generator) }
   every generator: GeneratorNumber { not clashes(instructions, at, generator) }
+}
+
+// Whether no instruction multiplies two descendants of any generator.
+pub spec fn is_sound(instructions: [Instruction]) -> Bool {
+  every at in 0..instructions.size {
+    every generator: GeneratorNumber { not clashes(instructions, at, generator) }
+  }
+}
+
+// A new instruction changes no earlier stream's descent.
+pub proof fn descent_is_kept(instructions: [Instruction], next: Instruction) {
+  claim every stream in 0..instructions.size {
+    every g: GeneratorNumber {
+      descends(instructions + [next], stream, g) == descends(instructions, stream, g)
+    }
+  }
+}
+
+pub proof fn stays_sound(instructions: [Instruction], next: Instruction) {
+  require is_sound(instructions), code.is_ordered(instructions)
+  require every g: GeneratorNumber { not clashes(instructions + [next], instructions.size, g) }
+  claim is_sound(instructions + [next])
+
+  descent_is_kept(instructions, next)
+  prove every at in 0..instructions.size {
+    every g: GeneratorNumber {
+      clashes(instructions + [next], at, g) == clashes(instructions, at, g)
+    }
+  }
+}
+
+// No stream descends from a generator that no instruction draws from.
+pub proof fn unused_has_no_descendants(instructions: [Instruction], generator: GeneratorNumber) {
+  require every instruction in instructions { instruction.generator() != generator }
+  claim every stream in 0..instructions.size { not descends(instructions, stream, generator) }
 }

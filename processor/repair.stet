@@ -1,13 +1,14 @@
 // Rewrites a program so that nothing in it is flagged.
 import ./ancestry { Tracker }
 import ./formula
-import ./code { Code, Instruction, Position }
+import ./code { Code, GeneratorNumber, Instruction, Position }
 
 // Gives each flagged instruction a regenerated copy of its last input, which is a multiplication's
 // right operand or a blend's selector. Descent is followed through the repairs so far, so an
 // instruction that an earlier repair has already cleared costs nothing.
 pub fn repaired(original: Code) -> Code {
   claim is_same_arithmetic(original, result)
+  claim ancestry.is_sound(result.instructions)
 
   spec added_from = original.generators.size
   var out = Code.new(original.generators)
@@ -27,6 +28,15 @@ pub fn repaired(original: Code) -> Code {
       )
     }
 
+    invariant ancestry.is_sound(out.instructions) and tracker.ancestors.size == at
+    invariant every stream, position in moved_to {
+      if tracker.last_use[stream] >= at {
+        every g: GeneratorNumber {
+          tracker.ancestors[stream].has(g) == ancestry.descends(out.instructions, position, g)
+        }
+      }
+    }
+
     var rewritten = moved(instruction, moved_to)
     var inputs = instruction.inputs()
     if tracker.shared_generator(instruction) is none {
@@ -36,12 +46,17 @@ pub fn repaired(original: Code) -> Code {
       spec before = out.instructions
       fresh = out.add_regeneration(moved_to[stale])
       proof formula.is_kept(before, out.instructions[fresh], added_from)
+      proof ancestry.unused_has_no_descendants(before, out.generators.size - 1)
+      proof ancestry.descent_is_kept(before, out.instructions[fresh])
+      proof ancestry.stays_sound(before, out.instructions[fresh])
       rewritten = with_last_input(rewritten, fresh)
       tracker.push(inputs, out.instructions[fresh].generator())
       tracker.drop_if_finished(stale)
     }
 
     proof formula.is_kept(out.instructions, rewritten, added_from)
+    proof ancestry.descent_is_kept(out.instructions, rewritten)
+    proof ancestry.stays_sound(out.instructions, rewritten)
     moved_to.push(out.add(rewritten))
   }
 
