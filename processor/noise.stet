@@ -5,6 +5,8 @@
 // sixty-four bits at once. Each digit settles half of the comparisons that are still tied, so the
 // lower digits are seldom drawn. A word of digits depends only on its position, and so skipping
 // some, or changing the size of a block, changes no stream.
+part proofs/noise
+
 import cpu/simd512
 import ./bits { Length }
 
@@ -24,6 +26,12 @@ const narrow_block = 8
 const stride: u64 = 0x9e37_79b9_7f4a_7c15
 
 pub fn level_of(value: Fraction) -> Level {
+  claim if value == 0.0 { result == 0 }
+  claim if value == 1.0 { result == full_level }
+
+  // It's the nearest level.
+  claim F64(result) == (value * 4_294_967_296.0).round()
+
   (value * F64(full_level)).round().to_int() else panic("a fraction is finite")
 }
 
@@ -41,8 +49,31 @@ pub fn key_of(seed: u64, generator: Size) -> u64 {
   mix(mix(seed) +% (u64(generator) + 1) *% stride)
 }
 
+// The number that a generator draws for bit t.
+pub spec fn draw(key: u64, t: Int) -> Int {
+  claim 0 <= result < full_level
+
+  leading_digits(key, t / 64, t % 64, level_digits)
+}
+
+// The number that a draw's first few digits make. `lane` says which bit of the word it's for.
+spec fn leading_digits(key: u64, word: Int, lane: Int, count: Int) -> Int {
+  claim 0 <= result and if count >= 0 { result < 1 << count }
+
+  if count <= 0 { return 0 }
+  2 * leading_digits(key, word, lane, count - 1)
+    + Int(has_bit(mix(position_of(key, word, count - 1)), lane))
+}
+
+// The generator's state for one digit of one word's draws.
+spec fn position_of(key: u64, word: Int, digit: Int) -> u64 {
+  u64((key + (level_digits * word + digit) * stride).floor_mod(1 << 64))
+}
+
 pub fn generate(edit out: [u64], length: Length, key: u64, level: Level) {
   require out.size == bits.word_count(length)
+  claim bits.is_stream(out, length)
+  claim every t in 0..length { bits.bit(out, t) == (draw(key, t) < level) }
 
   if level == 0 {
     out.fill(0)
@@ -56,6 +87,8 @@ pub fn generate(edit out: [u64], length: Length, key: u64, level: Level) {
 }
 
 simd fn compare_draws(edit out: [u64], key: u64, level: u32) {
+  claim every word in 0..out.size { is_compared(out[word], key, level, word) }
+
   simd512.enable()
   wide_end = out.size.round_down(wide_block)
   for at in 0..wide_end by wide_block {
@@ -71,16 +104,35 @@ simd fn compare_draws(edit out: [u64], key: u64, level: u32) {
 
 // Returns n words of a stream, starting at `first_word`.
 inline fn compare_block<n>(key: u64, level: u32, first_word: Size) -> [u64; n] {
+  claim every k in 0..n { is_compared(result[k], key, level, first_word + k) }
+
   var below = [u64(0); n], tied = [u64.max_value(); n], position = [u64(0); n]
   for k in 0..n {
     position[k] = key +% (u64(first_word) + u64(k)) *% (stride *% level_digits)
   }
 
   // A draw that's still tied after the level's last one can't be below it.
+  spec var done = 0
   for place in reverse level.trailing_zeros()..level_digits {
+    invariant done == level_digits - place
+    invariant every k in 0..n {
+      position[k] == position_of(key, first_word + k, done)
+        and is_compared_to(below[k], tied[k], key, level, first_word + k, done)
+    }
+
     level_digit = u64(0) -% u64((level >> place) & 1)
     var any_tied: u64 = 0
     for k in 0..n {
+      invariant every j in 0..n {
+        position[j] == position_of(key, first_word + j, done + Int(j < k))
+          and is_compared_to(below[j], tied[j], key, level, first_word + j, done + Int(j < k))
+      }
+
+      invariant if any_tied == 0 {
+        every j in 0..k { tied[j] == 0 }
+      }
+
+      proof compares_digit(below[k], tied[k], key, level, first_word + k, done)
       drawn = mix(position[k])
       position[k] = position[k] +% stride
       below[k] |= tied[k] & level_digit & ~drawn
@@ -88,7 +140,12 @@ inline fn compare_block<n>(key: u64, level: u32, first_word: Size) -> [u64; n] {
       any_tied |= tied[k]
     }
 
+    spec done += 1
     if any_tied == 0 { break }
+  }
+
+  prove every k in 0..n { is_compared(below[k], key, level, first_word + k) } by {
+    is_settled(below[k], tied[k], key, level, first_word + k, done)
   }
 
   below

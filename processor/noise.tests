@@ -7,7 +7,7 @@ fn generated(length: Length, key: u64, level: Level) -> List<u64> {
 fn is_one(words: [u64], t: Size) -> Bool { (words[t / 64] >> (t % 64)) & 1 == 1 }
 
 // The whole number that's drawn for bit t, with no digit skipped.
-fn draw(key: u64, t: Size) -> Int {
+fn plain_draw(key: u64, t: Size) -> Int {
   var number = 0
   for digit in 0..32 {
     word = mix(key +% u64(32 * (t / 64) + digit) *% stride)
@@ -28,14 +28,14 @@ test "a bit is one exactly when its draw is below the level" {
   level = each(0, 1, 1 << 31, 3 << 29, 0x5555_5555, 0xe000_0001, full_level - 1, full_level)
   words = generated(length, 7, level)
   for t in 0..64 * words.size {
-    expect is_one(words, t) == (t < length and draw(7, t) < level)
+    expect is_one(words, t) == (t < length and plain_draw(7, t) < level)
   }
 }
 
 test "a tie is settled by the very last digit" (key: u64) {
   for t in [0, 2047, 2100] {
-    expect not is_one(generated(2101, key, draw(key, t)), t)
-    expect is_one(generated(2101, key, draw(key, t) + 1), t)
+    expect not is_one(generated(2101, key, plain_draw(key, t)), t)
+    expect is_one(generated(2101, key, plain_draw(key, t) + 1), t)
   }
 }
 

@@ -1,0 +1,31 @@
+// Lemmas that relate words to the bits in them.
+part of bits
+
+proof fn counts_word(words: [u64], i: Int) {
+  require 0 <= i < words.size
+  claim ones_before(words, 64 * i + 64) == ones_before(words, 64 * i) + words[i].count_ones()
+
+  word = words[i]
+  prove every k in 0..65 {
+    ones_before(words, 64 * i + k) == ones_before(words, 64 * i) + low_ones(word, k)
+  }
+
+  counts_bits(word)
+}
+
+spec fn low_ones(word: u64, end: Int) -> Int {
+  if end <= 0 { 0 } else { low_ones(word, end - 1) + Int(has_bit(word, end - 1)) }
+}
+
+proof fn counts_bits(word: u64) {
+  claim low_ones(word, 64) == word.count_ones()
+
+  prove every k in 0..64 {
+    low_ones(word, k) + (word >> k).count_ones() == word.count_ones()
+  }
+}
+
+proof fn skips_words(words: [u64], skipped: Int, t: Int) {
+  require 0 <= skipped <= words.size
+  claim bit(words[skipped..], t) == (t >= 0 and bit(words, 64 * skipped + t))
+}
