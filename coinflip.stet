@@ -9,6 +9,7 @@ import ./processor/bits
 import ./processor/code { Code, Counter, GeneratorNumber, Instruction, Position }
 import ./processor/formula
 import ./processor/machine { Plan }
+import ./processor/meaning
 import ./processor/noise
 import ./processor/repair
 
@@ -163,6 +164,7 @@ Flag is Shown {
 
 // `shared` has an entry for each instruction, which is a generator if the instruction is flagged.
 pub type Program { code: Code, plan: Plan, shared: List<GeneratorNumber?> }
+  claim @plan.suits(@code)
   claim @shared.size == @code.instructions.size
   claim every at, entry in @shared { ancestry.is_right_flag(@code.instructions, at, entry) }
 
@@ -224,6 +226,11 @@ fn Program.flag_at(self, position: Position) -> Flag? {
 
 // Runs the program, and returns the number of ones for each count, in the order they were added.
 pub fn Program.counts(self, length: Length, seed: u64) -> List<Int> uses nothing {
+  claim result.size == @code.counters.size
+  claim every i, counter in @code.counters {
+    result[i] == meaning.ones(@code.instructions, length, seed, counter.stream)
+  }
+
   machine.run(@code, @plan, length, seed)
 }
 

@@ -20,6 +20,11 @@ pub spec fn is_stream(words: [u64], length: Int) -> Bool {
   words.size == (length + 63) / 64 and every t in length..64 * words.size { not bit(words, t) }
 }
 
+// Whether the words are this stream.
+pub spec fn holds(words: [u64], stream: [Bool]) -> Bool {
+  is_stream(words, stream.size) and every t in 0..stream.size { bit(words, t) == stream[t] }
+}
+
 // Clears the bits of the last word that are past the end of the stream.
 pub fn clear_padding(edit words: [u64], length: Length) {
   require words.size == word_count(length)

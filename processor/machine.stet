@@ -1,6 +1,7 @@
 // Runs code, one instruction at a time over the whole of its streams.
 import ./bits { Length }
 import ./code { Code }
+import ./meaning
 import ./noise
 
 // What the machine works out about a program once, for all of its runs.
@@ -9,11 +10,54 @@ pub type Plan { steps: List<Step>, pub readonly register_count: Size }
 // A stream is counted as soon as it's made, so a count doesn't keep its register in use.
 type Step { register: Size, is_counted: Bool = false }
 
+// Whether the plan keeps each stream until it's been read, and takes each count that's needed.
+pub spec fn Plan.suits(self, program: Code) -> Bool {
+  @steps.size == program.instructions.size
+    and (every step in @steps { step.register < @register_count })
+    and (every at, instruction in program.instructions {
+      every input in instruction.inputs() { is_kept(@steps, input, at + 1) }
+    })
+    and (every instruction in program.instructions {
+      if instruction is :regenerate(source, _) { @steps[source].is_counted }
+    })
+    and every counter in program.counters { @steps[counter.stream].is_counted }
+}
+
+// Whether no step before `end` overwrites the stream.
+spec fn is_kept(steps: [Step], stream: Int, end: Int) -> Bool {
+  0 <= stream < end <= steps.size
+    and every later in stream + 1..end { steps[later].register != steps[stream].register }
+}
+
+// Whether the free registers are different ones, and each stream that's needed has its own.
+spec fn is_allocated(plan: Plan, free: [Size], is_needed: fn(Int) -> Bool) -> Bool {
+  (every step in plan.steps { step.register < plan.register_count })
+    and (every i, register in free {
+      register < plan.register_count and every j in 0..i { free[j] != register }
+    })
+    and every stream, step in plan.steps {
+      if is_needed(stream) { not free.has(step.register) }
+    }
+}
+
 // Gives each stream a register that holds nothing that's still needed.
 pub fn Plan.new(program: Code) -> Plan {
+  claim result.suits(program)
+
   last_use = code.last_uses(program.instructions)
   var plan = Plan { steps: [], register_count: 0 }, free = List<Size>()
   for at, instruction in program.instructions {
+    invariant plan.steps.size == at and is_allocated(plan, free, stream => last_use[stream] >= at)
+    invariant every stream in 0..at {
+      every later in stream + 1..at {
+        if later <= last_use[stream] { plan.steps[later].register != plan.steps[stream].register }
+      }
+    }
+
+    invariant every done in 0..at {
+      if program.instructions[done] is :regenerate(source, _) { plan.steps[source].is_counted }
+    }
+
     register = free.pop() else plan.add_register()
     plan.steps.push(Step { register })
     if last_use[at] == at { free.push(register) }
@@ -21,6 +65,13 @@ pub fn Plan.new(program: Code) -> Plan {
 
     inputs = instruction.inputs()
     for i, input in inputs {
+      invariant is_allocated(
+        plan,
+        free,
+        stream => last_use[stream] > at
+          or (last_use[stream] == at and stream < at and not inputs[..i].has(stream)),
+      )
+
       if last_use[input] == at and not inputs[..i].has(input) {
         free.push(plan.steps[input].register)
       }
@@ -38,11 +89,34 @@ fn Plan.add_register(edit self) -> Size {
 
 // Returns the number of ones that each of the program's counters saw.
 pub fn run(program: Code, plan: Plan, length: Length, seed: u64) -> List<Int> uses nothing {
+  proved require plan.suits(program)
+  claim result.size == program.counters.size
+  claim every i, counter in program.counters {
+    result[i] == meaning.ones(program.instructions, length, seed, counter.stream)
+  }
+
   words = bits.word_count(length)
   var registers = List.filled_by(plan.register_count, _ => List.filled(words, u64(0)))
   var ones = List.filled(plan.steps.size, 0)
   steps = plan.steps
   for at, instruction in program.instructions {
+    invariant registers.size == plan.register_count
+      and every register in registers { register.size == words }
+    invariant ones.size == steps.size and every done in 0..at {
+      if steps[done].is_counted {
+        ones[done] == meaning.ones(program.instructions, length, seed, done)
+      }
+    }
+
+    invariant every done in 0..at {
+      if is_kept(steps, done, at) {
+        bits.holds(
+          registers[steps[done].register],
+          meaning.stream(program.instructions, length, seed, done),
+        )
+      }
+    }
+
     var out = replace(edit registers[steps[at].register], [])
     match instruction {
       :generate(value, generator) => {
@@ -64,6 +138,7 @@ pub fn run(program: Code, plan: Plan, length: Length, seed: u64) -> List<Int> us
       }
     }
 
+    proof bits.counts_stream(out, meaning.stream(program.instructions, length, seed, at))
     if steps[at].is_counted { ones[at] = bits.count(out) }
     registers[steps[at].register] = out
   }

@@ -31,9 +31,12 @@ pub fn level_of(value: Fraction) -> Level {
 
   // It's the nearest level.
   claim F64(result) == (value * 4_294_967_296.0).round()
+  claim result == nearest_level(value)
 
   (value * F64(full_level)).round().to_int() else panic("a fraction is finite")
 }
+
+pub spec fn nearest_level(value: F64) -> Int { (value * 4_294_967_296.0).round().to_int() else 0 }
 
 pub fn level_of_count(ones: Int, length: Length) -> Level {
   require 0 <= ones <= length

@@ -29,3 +29,16 @@ proof fn skips_words(words: [u64], skipped: Int, t: Int) {
   require 0 <= skipped <= words.size
   claim bit(words[skipped..], t) == (t >= 0 and bit(words, 64 * skipped + t))
 }
+
+pub proof fn counts_stream(words: [u64], stream: [Bool]) {
+  require holds(words, stream)
+  claim ones_before(words, 64 * words.size) == stream.count(is_one => is_one)
+
+  prove every end in 0..stream.size + 1 {
+    ones_before(words, end) == stream[..end].count(is_one => is_one)
+  }
+
+  prove every end in stream.size..64 * words.size + 1 {
+    ones_before(words, end) == ones_before(words, stream.size)
+  }
+}

@@ -1,0 +1,44 @@
+// Says what a program's streams are, one bit at a time, with no words and no registers. Only claims
+// use this module.
+import ./code { GeneratorNumber, Instruction }
+import ./noise
+
+pub spec fn stream(instructions: [Instruction], length: Int, seed: u64, at: Int) -> [Bool] {
+  claim result.size == max(length, 0)
+  decreases at
+
+  times = range_list(0, length)
+  if not (length >= 1 and 0 <= at < instructions.size and instructions[at].reads_before(at)) {
+    return times.map(_ => false)
+  }
+
+  match instructions[at] {
+    :generate(value, generator) => drawn_below(noise.nearest_level(value), generator, length, seed)
+    :multiply(a, b) => {
+      (left, right) = (stream(instructions, length, seed, a), stream(instructions, length, seed, b))
+      times.map(t => left[t] and right[t])
+    }
+    :blend(a, b, c) => {
+      when_zero = stream(instructions, length, seed, a)
+      when_one = stream(instructions, length, seed, b)
+      selector = stream(instructions, length, seed, c)
+      times.map(t => if selector[t] { when_one[t] } else { when_zero[t] })
+    }
+    :delay(a, steps) => {
+      input = stream(instructions, length, seed, a)
+      times.map(t => input[(t - steps).floor_mod(length)])
+    }
+    :regenerate(a, generator) => {
+      counted = stream(instructions, length, seed, a).count(bit => bit)
+      drawn_below((counted * noise.full_level + length / 2) / length, generator, length, seed)
+    }
+  }
+}
+
+spec fn drawn_below(level: Int, generator: GeneratorNumber, length: Int, seed: u64) -> [Bool] {
+  range_list(0, length).map(t => noise.draw(noise.key_of(seed, generator), t) < level)
+}
+
+pub spec fn ones(instructions: [Instruction], length: Int, seed: u64, at: Int) -> Int {
+  stream(instructions, length, seed, at).count(bit => bit)
+}
