@@ -231,6 +231,15 @@ pub fn Program.counts(self, length: Length, seed: u64) -> List<Int> uses nothing
     result[i] == meaning.ones(@code.instructions, length, seed, counter.stream)
   }
 
+  // Zero and one are exact.
+  claim every i, counter in @code.counters {
+    (if meaning.is_exactly(@code.instructions, counter.stream, false) { result[i] == 0 })
+      and if meaning.is_exactly(@code.instructions, counter.stream, true) { result[i] == length }
+  } by {
+    meaning.is_exact(@code.instructions, length, seed, counter.stream, false)
+    meaning.is_exact(@code.instructions, length, seed, counter.stream, true)
+  }
+
   machine.run(@code, @plan, length, seed)
 }
 
@@ -271,6 +280,10 @@ pub fn Program.compare(self, length: Length, seed: u64) -> List<Reading> uses no
   claim result.size == @code.counters.size
   claim every i, reading in result {
     reading.name == @code.counters[i].name and identical(reading.exact, @exact_value(i))
+  }
+
+  claim every i, reading in result {
+    reading.ones == meaning.ones(@code.instructions, length, seed, @code.counters[i].stream)
   }
 
   estimates = arithmetic.estimates(@code.instructions, length)

@@ -42,3 +42,53 @@ spec fn drawn_below(level: Int, generator: GeneratorNumber, length: Int, seed: u
 pub spec fn ones(instructions: [Instruction], length: Int, seed: u64, at: Int) -> Int {
   stream(instructions, length, seed, at).count(bit => bit)
 }
+
+// Whether ordinary arithmetic, with no rounding, makes a stream exactly one, or else exactly zero.
+pub spec fn is_exactly(instructions: [Instruction], at: Int, one: Bool) -> Bool {
+  decreases at
+
+  if not (0 <= at < instructions.size and instructions[at].reads_before(at)) { return false }
+  match instructions[at] {
+    :generate(value, _) => value == if one { 1.0 } else { 0.0 }
+    :multiply(a, b) => {
+      (left, right) = (is_exactly(instructions, a, one), is_exactly(instructions, b, one))
+      if one { left and right } else { left or right }
+    }
+
+    // An input doesn't matter if the selector never chooses it.
+    :blend(a, b, selector) => {
+      (is_exactly(instructions, a, one) or is_exactly(instructions, selector, true))
+        and (is_exactly(instructions, b, one) or is_exactly(instructions, selector, false))
+    }
+    :delay(a, _) | :regenerate(a, _) => is_exactly(instructions, a, one)
+  }
+}
+
+pub proof fn is_exact(instructions: [Instruction], length: Int, seed: u64, at: Int, one: Bool) {
+  require length >= 1
+  claim if is_exactly(instructions, at, one) {
+    (every bit in stream(instructions, length, seed, at) { bit == one })
+      and ones(instructions, length, seed, at) == if one { length } else { 0 }
+  }
+
+  decreases at
+
+  if is_exactly(instructions, at, one) {
+    match instructions[at] {
+      :generate(_, _) => {}
+      :multiply(a, b) => {
+        is_exact(instructions, length, seed, a, one)
+        is_exact(instructions, length, seed, b, one)
+      }
+      :blend(a, b, selector) => {
+        is_exact(instructions, length, seed, a, one)
+        is_exact(instructions, length, seed, b, one)
+        is_exact(instructions, length, seed, selector, true)
+        is_exact(instructions, length, seed, selector, false)
+      }
+      :delay(a, _) | :regenerate(a, _) => is_exact(instructions, length, seed, a, one)
+    }
+
+    prove every bit in stream(instructions, length, seed, at) { bit == one }
+  }
+}
