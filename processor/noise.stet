@@ -52,6 +52,14 @@ pub fn key_of(seed: u64, generator: Size) -> u64 {
   mix(mix(seed) +% (u64(generator) + 1) *% stride)
 }
 
+pub proof fn keys_differ(seed: u64, a: Size, b: Size) {
+  require a != b
+  claim key_of(seed, a) != key_of(seed, b)
+
+  key_is_reversible(seed, a)
+  key_is_reversible(seed, b)
+}
+
 // The number that a generator draws for bit t.
 pub spec fn draw(key: u64, t: Int) -> Int {
   claim 0 <= result < full_level

@@ -1,4 +1,5 @@
-// Why comparing a digit at a time, and stopping early, is the same as comparing whole draws.
+// Why comparing a digit at a time, and stopping early, is the same as comparing whole draws, and
+// why no two generators have the same key.
 part of noise
 
 // Whether each bit of a stream's word says if its draw is below the level.
@@ -61,4 +62,53 @@ proof fn is_settled(below: u64, tied: u64, key: u64, level: u32, word: Int, coun
     prove (below | (tied & digit & ~drawn)) == below
     is_settled(below, tied & ~(drawn ^ digit), key, level, word, count + 1)
   }
+}
+
+// Multiplying by a factor that has an inverse loses nothing.
+proof fn product_is_reversible(x: u64, factor: u64, inverse: u64) {
+  require factor * inverse % (1 << 64) == 1
+  claim (x *% factor) *% inverse == x
+
+  (lost, excess) = (x * factor / (1 << 64), factor * inverse / (1 << 64))
+  prove (x *% factor) == x * factor - lost * (1 << 64)
+  prove (x *% factor) * inverse == x + (x * excess - lost * inverse) * (1 << 64)
+}
+
+spec fn unshifted(x: u64, shift: Int) -> u64 {
+  require 22 <= shift < 32
+
+  x ^ (x >> shift) ^ (x >> (2 * shift))
+}
+
+spec fn unmixed(output: u64) -> u64 {
+  first = unshifted(unshifted(output, 31) *% 0x3196_42b2_d24d_8ec3, 27)
+  unshifted(first *% 0x96de_1b17_3f11_9089, 30)
+}
+
+proof fn shift_is_reversible(x: u64) {
+  claim unshifted(x ^ (x >> 27), 27) == x by bits
+  claim unshifted(x ^ (x >> 30), 30) == x by bits
+  claim unshifted(x ^ (x >> 31), 31) == x by bits
+}
+
+proof fn mix_is_reversible(position: u64) {
+  claim unmixed(mix(position)) == position
+
+  first = (position ^ (position >> 30)) *% 0xbf58_476d_1ce4_e5b9
+  second = (first ^ (first >> 27)) *% 0x94d0_49bb_1331_11eb
+  shift_is_reversible(position)
+  shift_is_reversible(first)
+  shift_is_reversible(second)
+  product_is_reversible(position ^ (position >> 30), 0xbf58_476d_1ce4_e5b9, 0x96de_1b17_3f11_9089)
+  product_is_reversible(first ^ (first >> 27), 0x94d0_49bb_1331_11eb, 0x3196_42b2_d24d_8ec3)
+}
+
+// A key gives its generator's number back.
+proof fn key_is_reversible(seed: u64, generator: Size) {
+  claim (unmixed(key_of(seed, generator)) -% mix(seed)) *% 0xf1de_83e1_9937_733d == generator + 1
+
+  offset = (u64(generator) + 1) *% stride
+  mix_is_reversible(mix(seed) +% offset)
+  prove unmixed(key_of(seed, generator)) -% mix(seed) == offset
+  product_is_reversible(u64(generator) + 1, stride, 0xf1de_83e1_9937_733d)
 }
