@@ -5,6 +5,7 @@
 - **Is a blend a multiplication?** It multiplies each input by the selector or its opposite. So it's flagged too when the selector shares a generator with an input. The two inputs may share one.
 - **What comes out of a delay first?** Zeros would spoil an exact one, so the stream's last bits come round to the front.
 - **What does an instruction cost?** The spec gives no figures. Each takes one cycle for each bit of the stream, and a regeneration takes two, since it counts and then generates.
+- **When is a Stream another Builder's?** A Builder is a plain value that can be copied, and building uses no randomness, so it's known only by its calls. If two have had exactly the same calls up to a Stream or a Generator, leaving counts aside, each accepts the other's as its own. That's the same stream, bit for bit. Telling such twins apart would take the Random port, and two builds of one program would then have unequal flags.
 
 ## Rules that must always hold
 1. The same program, length and seed always give exactly the same counts.
@@ -14,10 +15,12 @@
 5. A repaired program has no flags, and stands for the same arithmetic as the original.
 6. Working on sixty-four bits at a time gives the counts that working on one at a time would.
 7. A regeneration, and a `generate` that isn't given a generator, each have a generator that nothing else draws from.
+8. A Builder refuses a Stream or a Generator that was made by other calls than its own.
 
 ## Other rules that a user would notice
 - A value is rounded to the nearest multiple of 2^-32 before it's generated. `exact` uses the value as it was given.
 - Only a generator from `add_generator` can be shared. A Flag may name another, and passing that to `generate` panics.
+- A copy of a Builder accepts all that was made before the copy, and refuses what the other makes once their calls differ.
 - Streams that share a generator are compared with the same draws, so their AND is the smaller of them.
 - A product is flagged by descent alone, even if an operand is zero or one and no harm is done.
 - A delay that's a multiple of the length leaves a stream as it was.

@@ -6,8 +6,9 @@ pub module
 import ./processor/ancestry
 import ./processor/arithmetic
 import ./processor/bits
-import ./processor/code { Code, Counter, GeneratorNumber, Instruction, Position }
+import ./processor/code { Code, Counter, GeneratorNumber, Instruction, Position, Sharing }
 import ./processor/formula
+import ./processor/history { History, Mark }
 import ./processor/machine { Plan }
 import ./processor/meaning
 import ./processor/noise
@@ -19,31 +20,39 @@ pub type Fraction = noise.Fraction
 // The number of bits in each stream of a run, which is at least 1.
 pub type Length = bits.Length
 
-// The result of an instruction. Use it only with the Builder that it came from.
-pub type Stream { pub readonly position: Position }
+// The result of an instruction. A Builder panics if it's given another one's.
+pub type Stream { pub readonly position: Position, mark: Mark }
 
-// A source of randomness. Use it only with the Builder that it came from.
-pub type Generator { pub readonly number: GeneratorNumber }
+// A source of randomness. A Builder panics if it's given another one's.
+pub type Generator { pub readonly number: GeneratorNumber, mark: Mark }
 
 pub Stream is Equal
 pub Generator is Equal
 
-pub type Builder { code: Code }
+pub type Builder { code: Code, history: History }
+  claim @history.streams.size == @code.instructions.size
+  claim @history.generators.size == @code.generators.size
+
+  // A Builder never forgets a stream or a generator that it has made.
+  claim every pub method {
+    (old @history).streams.is_prefix_of(@history.streams)
+      and (old @history).generators.is_prefix_of(@history.generators)
+  }
 
 pub fn Builder.new() -> Builder {
   claim result.code.instructions.is_empty() and result.code.counters.is_empty()
 
-  Builder { code: Code.new() }
+  Builder { code: Code.new(), history: History.new() }
 }
 
 // Adds a generator for several streams to share, as a chip does to save room.
 pub fn Builder.add_generator(edit self) -> Generator {
-  claim result.number == (old @code).generators.size
+  claim result.number == (old @code).generators.size and @has_generator(result)
   claim @code.generators == (old @code).generators + [:shared]
   claim identical(@code.instructions, (old @code).instructions)
   claim @code.counters == (old @code).counters
 
-  Generator { number: @code.add_generator(:shared) }
+  @new_generator(:shared)
 }
 
 // Makes a stream in which each bit is one with the chance `value`. It has a generator to itself,
@@ -52,11 +61,12 @@ pub fn Builder.generate(edit self, value: Fraction, generator: Generator? = none
   spec fresh = (old @code).generators.size
   claim @has_added(old self, result, :generate(value, generator?.number else fresh))
   claim if generator is none { @code.generators.get(fresh) == :private }
+  claim if generator is some(given) { (old self).has_generator(given) }
 
   number = if generator is some(shared) {
     @number_of(shared)
   } else {
-    @code.add_generator(:private)
+    @new_generator(:private).number
   }
 
   @add(:generate(value, number))
@@ -65,6 +75,7 @@ pub fn Builder.generate(edit self, value: Fraction, generator: Generator? = none
 // ANDs two streams, which stands for left * right.
 pub fn Builder.multiply(edit self, left: Stream, right: Stream) -> Stream {
   claim @has_added(old self, result, :multiply(left.position, right.position))
+  claim (old self).has_stream(left) and (old self).has_stream(right)
 
   @add(:multiply(@position_of(left), @position_of(right)))
 }
@@ -78,12 +89,15 @@ pub fn Builder.blend(edit self, when_zero: Stream, when_one: Stream, selector: S
     :blend(when_zero.position, when_one.position, selector.position),
   )
 
+  claim every operand in [when_zero, when_one, selector] { (old self).has_stream(operand) }
+
   @add(:blend(@position_of(when_zero), @position_of(when_one), @position_of(selector)))
 }
 
 // Moves each bit later by `steps`. The last bits come round to the front, so the count is the same.
 pub fn Builder.delay(edit self, input: Stream, steps: Size) -> Stream {
   claim @has_added(old self, result, :delay(input.position, steps))
+  claim (old self).has_stream(input)
 
   @add(:delay(@position_of(input), steps))
 }
@@ -91,13 +105,15 @@ pub fn Builder.delay(edit self, input: Stream, steps: Size) -> Stream {
 // Counts a stream, and makes one with that fraction of ones from a generator of its own.
 pub fn Builder.regenerate(edit self, input: Stream) -> Stream {
   claim @has_added(old self, result, :regenerate(input.position, (old @code).generators.size))
+  claim (old self).has_stream(input)
 
   // No regeneration is free.
   claim every length: Length {
     @code.cycles(length) == (old @code).cycles(length) + 2 * length
   }
 
-  Stream { position: @code.add_regeneration(@position_of(input)) }
+  source = @position_of(input)
+  @add(:regenerate(source, @new_generator(:private).number))
 }
 
 // Has each run count the stream's ones.
@@ -105,6 +121,7 @@ pub fn Builder.count(edit self, name: Str, stream: Stream) {
   claim @code.counters == (old @code).counters + [Counter { name, stream: stream.position }]
   claim identical(@code.instructions, (old @code).instructions)
   claim @code.generators == (old @code).generators
+  claim (old self).has_stream(stream)
 
   @code.add_counter(name, @position_of(stream))
 }
@@ -113,7 +130,7 @@ pub fn Builder.count(edit self, name: Str, stream: Stream) {
 pub fn Builder.build(self) -> Program {
   claim identical(result.code, @code)
 
-  program_of(@code)
+  program_of(@code, @history)
 }
 
 // Whether this is the earlier Builder with one more instruction, which makes the stream.
@@ -125,6 +142,7 @@ spec fn Builder.has_added(
 ) -> Bool {
   identical(@code.instructions, earlier.code.instructions + [instruction])
     and stream.position == earlier.code.instructions.size
+    and @has_stream(stream)
     and @code.counters == earlier.code.counters
     and earlier.code.generators.is_prefix_of(@code.generators)
 }
@@ -132,21 +150,31 @@ spec fn Builder.has_added(
 fn Builder.add(edit self, instruction: Instruction) -> Stream {
   proved require @code.can_add(instruction)
 
-  Stream { position: @code.add(instruction) }
+  Stream { position: @code.add(instruction), mark: @history.add_stream(instruction) }
+}
+
+fn Builder.new_generator(edit self, sharing: Sharing) -> Generator {
+  Generator { number: @code.add_generator(sharing), mark: @history.add_generator() }
+}
+
+fn Builder.has_stream(self, stream: Stream) -> Bool {
+  @history.streams.get(stream.position) == stream.mark
+}
+
+fn Builder.has_generator(self, generator: Generator) -> Bool {
+  @history.generators.get(generator.number) == generator.mark
 }
 
 fn Builder.position_of(self, stream: Stream) -> Position {
-  if stream.position >= @code.instructions.size { panic("that stream is from another Builder") }
+  if not @has_stream(stream) { panic("that stream is from another Builder") }
   stream.position
 }
 
 fn Builder.number_of(self, generator: Generator) -> GeneratorNumber {
-  sharing = @code.generators.get(generator.number) else {
-    panic("that generator is from another Builder")
-  }
+  if not @has_generator(generator) { panic("that generator is from another Builder") }
 
   // A Flag can name such a generator.
-  if sharing is :private {
+  if @code.generators[generator.number] is :private {
     panic("that generator belongs to one stream, and can't be shared")
   }
 
@@ -163,19 +191,36 @@ Flag is Shown {
 }
 
 // `shared` has an entry for each instruction, which is a generator if the instruction is flagged.
-pub type Program { code: Code, plan: Plan, shared: List<GeneratorNumber?> }
+// `history` lets a flag name the Builder's own Stream and Generator.
+pub type Program { code: Code, plan: Plan, shared: List<GeneratorNumber?>, history: History }
   claim @plan.suits(@code)
   claim @shared.size == @code.instructions.size
   claim every at, entry in @shared { ancestry.is_right_flag(@code.instructions, at, entry) }
+  claim every at, entry in @shared {
+    if entry is some(g) { at < @history.streams.size and g < @history.generators.size }
+  }
 
-fn program_of(take built: Code) -> Program {
+fn program_of(take built: Code, take marks: History) -> Program {
+  proved require ancestry.is_sound(built.instructions)
+    or (marks.streams.size == built.instructions.size
+      and marks.generators.size == built.generators.size)
+
   shared = ancestry.shared_generators(built.instructions)
-  Program { plan: Plan.new(built), shared, code: built }
+  prove every entry in shared {
+    if entry is some(g) { g < built.generators.size }
+  } by {
+    if entry is some(g) and g >= built.generators.size {
+      ancestry.unused_has_no_descendants(built.instructions, g)
+    }
+  }
+
+  Program { plan: Plan.new(built), shared, code: built, history: marks }
 }
 
 // Lists each multiplication whose operands descend from one generator without being regenerated,
 // and each blend whose selector is related in that way to one of its inputs.
 pub fn Program.flags(self) -> List<Flag> {
+  claim never panics
   claim every at in 0..@code.instructions.size {
     every g: GeneratorNumber {
       if ancestry.clashes(@code.instructions, at, g) {
@@ -212,7 +257,8 @@ pub fn Program.repaired(self) -> Program {
     )
   }
 
-  program_of(repair.repaired(@code))
+  // With no flags, it never has to name a Stream.
+  program_of(repair.repaired(@code), History.new())
 }
 
 // What ordinary arithmetic gives for one of the program's counts.
@@ -221,7 +267,11 @@ spec fn Program.exact_value(self, count: Int) -> F64 {
 }
 
 fn Program.flag_at(self, position: Position) -> Flag? {
-  Flag { stream: Stream { position }, generator: Generator { number: try @shared[position] } }
+  number = try @shared[position]
+  Flag {
+    stream: Stream { position, mark: @history.streams[position] },
+    generator: Generator { number, mark: @history.generators[number] },
+  }
 }
 
 // Runs the program, and returns the number of ones for each count, in the order they were added.

@@ -163,7 +163,7 @@ inline fn compare_block<n>(key: u64, level: u32, first_word: Size) -> [u64; n] {
 }
 
 // SplitMix64's output function.
-inline fn mix(position: u64) -> u64 {
+pub inline fn mix(position: u64) -> u64 {
   first = (position ^ (position >> 30)) *% 0xbf58_476d_1ce4_e5b9
   second = (first ^ (first >> 27)) *% 0x94d0_49bb_1331_11eb
   second ^ (second >> 31)
