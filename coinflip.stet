@@ -204,6 +204,7 @@ fn program_of(take built: Code, take marks: History) -> Program {
   proved require ancestry.is_sound(built.instructions)
     or (marks.streams.size == built.instructions.size
       and marks.generators.size == built.generators.size)
+  claim identical(result.code, built)
 
   shared = ancestry.shared_generators(built.instructions)
   prove every entry in shared {
@@ -229,9 +230,7 @@ pub fn Program.flags(self) -> List<Flag> {
     }
   }
 
-  claim every flag in result {
-    ancestry.clashes(@code.instructions, flag.stream.position, flag.generator.number)
-  }
+  claim every flag in result { @is_true_flag(flag) }
 
   var flags = List<Flag>()
   for position in 0..@shared.size {
@@ -239,6 +238,10 @@ pub fn Program.flags(self) -> List<Flag> {
   }
 
   flags
+}
+
+spec fn Program.is_true_flag(self, flag: Flag) -> Bool {
+  ancestry.clashes(@code.instructions, flag.stream.position, flag.generator.number)
 }
 
 // Returns a program for the same arithmetic that has no flags, with regenerations inserted where
@@ -336,6 +339,16 @@ pub fn Program.compare(self, length: Length, seed: u64) -> List<Reading> uses no
     reading.ones == meaning.ones(@code.instructions, length, seed, @code.counters[i].stream)
   }
 
+  claim every reading in result {
+    (reading.verdict is :within_noise)
+      == (reading.likely_low <= reading.measured <= reading.likely_high)
+  }
+
+  // No sound instruction is blamed.
+  claim every reading in result {
+    if reading.verdict is :shared_randomness(flag) { @is_true_flag(flag) }
+  }
+
   estimates = arithmetic.estimates(@code.instructions, length)
   causes = @first_flags()
   var readings = List<Reading>()
@@ -366,6 +379,10 @@ fn verdict_of(is_likely: Bool, cause: Flag?) -> Verdict {
 // For each stream, the earliest flag that its value depends on. A regeneration ends a stream's
 // descent, but it keeps any error that was already there.
 fn Program.first_flags(self) -> List<Flag?> {
+  claim every entry in result {
+    if entry is some(flag) { @is_true_flag(flag) }
+  }
+
   var first = List<Flag?>()
   for position, instruction in @code.instructions {
     sources = if instruction is :regenerate(source, _) { [source] } else { instruction.inputs() }
@@ -387,7 +404,11 @@ pub fn Program.cycles(self, length: Length) -> Int {
   @code.cycles(length)
 }
 
-pub fn Program.regeneration_count(self) -> Size { @code.regeneration_count() }
+pub fn Program.regeneration_count(self) -> Size {
+  claim result == @code.instructions.count(instruction => instruction is :regenerate(_, _))
+
+  @code.regeneration_count()
+}
 
 // The number of streams that a run holds at once. Each takes a byte of memory for every 8 bits.
 pub fn Program.register_count(self) -> Size { @plan.register_count }

@@ -79,6 +79,20 @@ test "zero and one stay exact through every instruction" {
 // No seed that's quick to find gives this verdict, so it's tried by itself.
 expect verdict_of(false, none) == :unexplained
 
+test "a reading that nothing explains says so" {
+  reading = Reading {
+    name: "x",
+    ones: 9,
+    measured: 0.9,
+    exact: 0.1,
+    likely_low: 0.0,
+    likely_high: 0.8,
+    verdict: :unexplained,
+  }
+
+  expect "{reading}" == "x: measured 0.9000, exact 0.1000, beyond the usual noise"
+}
+
 test "a listing shows each instruction, flag and count" {
   var builder = Builder.new()
   x = builder.generate(0.25)
