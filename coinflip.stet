@@ -252,7 +252,10 @@ pub fn Program.repaired(self) -> Program {
   claim every i, counter in @code.counters {
     identical(result.exact_value(i), @exact_value(i))
   } by {
+    // The original's formula decides its value.
     formula.decides_value(@code.instructions, counter.stream, @code.generators.size)
+
+    // So does the repaired program's, which is the same formula.
     formula.decides_value(
       result.code.instructions,
       result.code.counters[i].stream,
@@ -289,8 +292,8 @@ pub fn Program.counts(self, length: Length, seed: u64) -> List<Int> uses nothing
     (if meaning.is_exactly(@code.instructions, counter.stream, false) { result[i] == 0 })
       and if meaning.is_exactly(@code.instructions, counter.stream, true) { result[i] == length }
   } by {
-    meaning.is_exact(@code.instructions, length, seed, counter.stream, false)
-    meaning.is_exact(@code.instructions, length, seed, counter.stream, true)
+    meaning.is_exact(@code.instructions, length, seed, counter.stream, false)  // Zero.
+    meaning.is_exact(@code.instructions, length, seed, counter.stream, true)   // One.
   }
 
   machine.run(@code, @plan, length, seed)

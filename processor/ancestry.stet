@@ -163,11 +163,6 @@ pub proof fn stays_sound(instructions: [Instruction], next: Instruction) {
   claim is_sound(instructions + [next])
 
   descent_is_kept(instructions, next)
-  prove every at in 0..instructions.size {
-    every g: GeneratorNumber {
-      clashes(instructions + [next], at, g) == clashes(instructions, at, g)
-    }
-  }
 }
 
 // No stream descends from a generator that no instruction draws from.

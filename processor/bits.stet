@@ -61,8 +61,6 @@ pub simd fn count(words: [u64]) -> Int {
 
   var ones = 0
   for i, word in words {
-    invariant ones == ones_before(words, 64 * i)
-
     proof counts_word(words, i)
     ones += word.count_ones()
   }
@@ -81,20 +79,11 @@ pub fn delay(edit out: [u64], input: [u64], length: Length, steps: Size) {
   shift = steps % length
   out[..shift / 64].fill(0)
   shift_later(edit out[shift / 64..], input, shift % 64)
-  prove every t in 0..length { bit(out, t) == bit(input, t - shift) } by {
-    skips_words(out, shift / 64, t - 64 * (shift / 64))
-  }
-
+  prove every t in 0..length { bit(out, t) == bit(input, t - shift) }
   clear_padding(edit out, length)
 
-  spec moved = out
   wrapped_from = length - shift
   merge_earlier(edit out, input[wrapped_from / 64..], wrapped_from % 64)
-  prove every t in 0..64 * out.size {
-    bit(out, t) == (bit(moved, t) or bit(input, t + wrapped_from))
-  } by {
-    skips_words(input, wrapped_from / 64, t + wrapped_from % 64)
-  }
 
   prove every t in 0..length {
     (t - steps).floor_mod(length) == if t < shift { t + wrapped_from } else { t - shift }

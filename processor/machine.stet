@@ -54,10 +54,6 @@ pub fn Plan.new(program: Code) -> Plan {
       }
     }
 
-    invariant every done in 0..at {
-      if program.instructions[done] is :regenerate(source, _) { plan.steps[source].is_counted }
-    }
-
     register = free.pop() else plan.add_register()
     plan.steps.push(Step { register })
     if last_use[at] == at { free.push(register) }

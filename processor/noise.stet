@@ -57,7 +57,7 @@ pub proof fn keys_differ(seed: u64, a: Size, b: Size) {
   claim key_of(seed, a) != key_of(seed, b)
 
   key_is_reversible(seed, a)
-  key_is_reversible(seed, b)
+  key_is_reversible(seed, b)  // So equal keys would give back the same number.
 }
 
 // The number that a generator draws for bit t.
@@ -126,6 +126,8 @@ inline fn compare_block<n>(key: u64, level: u32, first_word: Size) -> [u64; n] {
   spec var done = 0
   for place in reverse level.trailing_zeros()..level_digits {
     invariant done == level_digits - place
+
+    // Each word has been compared as far as the digits that are done.
     invariant every k in 0..n {
       position[k] == position_of(key, first_word + k, done)
         and is_compared_to(below[k], tied[k], key, level, first_word + k, done)

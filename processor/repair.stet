@@ -48,7 +48,6 @@ pub fn repaired(original: Code) -> Code {
       proof formula.is_kept(before, out.instructions[fresh], added_from)
       proof ancestry.unused_has_no_descendants(before, out.generators.size - 1)
       proof ancestry.descent_is_kept(before, out.instructions[fresh])
-      proof ancestry.stays_sound(before, out.instructions[fresh])
       rewritten = with_last_input(rewritten, fresh)
       tracker.push(inputs, out.instructions[fresh].generator())
       tracker.drop_if_finished(stale)

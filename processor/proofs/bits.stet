@@ -9,34 +9,15 @@ proof fn counts_word(words: [u64], i: Int) {
   prove every k in 0..65 {
     ones_before(words, 64 * i + k) == ones_before(words, 64 * i) + low_ones(word, k)
   }
-
-  counts_bits(word)
 }
 
 spec fn low_ones(word: u64, end: Int) -> Int {
   if end <= 0 { 0 } else { low_ones(word, end - 1) + Int(has_bit(word, end - 1)) }
 }
 
-proof fn counts_bits(word: u64) {
-  claim low_ones(word, 64) == word.count_ones()
-
-  prove every k in 0..64 {
-    low_ones(word, k) + (word >> k).count_ones() == word.count_ones()
-  }
-}
-
-proof fn skips_words(words: [u64], skipped: Int, t: Int) {
-  require 0 <= skipped <= words.size
-  claim bit(words[skipped..], t) == (t >= 0 and bit(words, 64 * skipped + t))
-}
-
 pub proof fn counts_stream(words: [u64], stream: [Bool]) {
   require holds(words, stream)
   claim ones_before(words, 64 * words.size) == stream.count(is_one => is_one)
-
-  prove every end in 0..stream.size + 1 {
-    ones_before(words, end) == stream[..end].count(is_one => is_one)
-  }
 
   prove every end in stream.size..64 * words.size + 1 {
     ones_before(words, end) == ones_before(words, stream.size)

@@ -44,7 +44,6 @@ proof fn compares_digit(below: u64, tied: u64, key: u64, level: u32, word: Int, 
   )
 
   prefix_grows(level, count)
-  prove every lane in 0..64 { has_bit(digit, lane) == ((level >> (31 - count)) & 1 == 1) }
 }
 
 // The rest of the digits can be skipped once no draw is tied, or once the level has only zeros
@@ -59,7 +58,6 @@ proof fn is_settled(below: u64, tied: u64, key: u64, level: u32, word: Int, coun
     drawn = mix(position_of(key, word, count))
     digit = u64(0) -% u64((level >> (31 - count)) & 1)
     compares_digit(below, tied, key, level, word, count)
-    prove (below | (tied & digit & ~drawn)) == below
     is_settled(below, tied & ~(drawn ^ digit), key, level, word, count + 1)
   }
 }
@@ -68,10 +66,6 @@ proof fn is_settled(below: u64, tied: u64, key: u64, level: u32, word: Int, coun
 proof fn product_is_reversible(x: u64, factor: u64, inverse: u64) {
   require factor * inverse % (1 << 64) == 1
   claim (x *% factor) *% inverse == x
-
-  (lost, excess) = (x * factor / (1 << 64), factor * inverse / (1 << 64))
-  prove (x *% factor) == x * factor - lost * (1 << 64)
-  prove (x *% factor) * inverse == x + (x * excess - lost * inverse) * (1 << 64)
 }
 
 spec fn unshifted(x: u64, shift: Int) -> u64 {
@@ -96,7 +90,6 @@ proof fn mix_is_reversible(position: u64) {
 
   first = (position ^ (position >> 30)) *% 0xbf58_476d_1ce4_e5b9
   second = (first ^ (first >> 27)) *% 0x94d0_49bb_1331_11eb
-  shift_is_reversible(position)
   shift_is_reversible(first)
   shift_is_reversible(second)
   product_is_reversible(position ^ (position >> 30), 0xbf58_476d_1ce4_e5b9, 0x96de_1b17_3f11_9089)
