@@ -29,7 +29,7 @@ square: measured 0.3607, exact 0.3600, within noise
 demo/main.stet is a longer example, which also shows how length trades time for accuracy. Build and run it with `stet run demo/main.stet`.
 
 ## Writing a program
-Each of a Builder's instructions returns a new Stream, apart from `count`. Use a Stream or a Generator only with the Builder that it came from.
+Each of a Builder's instructions returns a new Stream, apart from `count`. Use a Stream or a Generator only with the Builder that it came from, or with a later copy of that Builder.
 
 | Call | What the processor does | It stands for | Cycles a bit |
 |-|-|-|-|
@@ -61,17 +61,27 @@ A verdict is `:within_noise`, `:shared_randomness(flag)` if the count is out of 
 On one core with AVX-512, bench/main.stet generates about 22 billion bits a second, and multiplies about 400 billion, on streams of a million bits.
 
 ## What's proved
-- A multiplication is flagged exactly when both operands descend from one generator without being regenerated, and the flag names such a generator. The same goes for a blend's selector and either input. This is proved of a program's instructions. That the Builder records the calls you made, and gives out new generators, is only tested.
-- The cycle total charges every regeneration twice for each bit, and every other instruction once.
-- A regeneration aims at the multiple of 2^-32 that's nearest to the fraction it counted, so at exactly zero or one if it counted no ones or all ones.
+These hold for every program, length and seed. They're about calls that return, and don't rule out a panic.
 
-The compiler also checks that a run uses no clock, system randomness or anything else outside its arguments, so the same program, length and seed always give the same counts.
+- **Building.** Each call adds just the instruction or count that it asks for, and `build()` keeps them all.
+- **Generators.** A regeneration, or a `generate` that isn't given a generator, has one that no other instruction draws from, even after a repair. In a run, no two generators start from the same state.
+- **Counts.** They're those of a processor that works one bit at a time, which processor/meaning.stet describes. So they depend only on the program, the length and the seed. That description shares the code's hash function, and the proof doesn't say that its draws look random.
+- **Zero and one.** If ordinary arithmetic with no rounding makes a stream exactly zero, its count is 0, and if exactly one, its count is the length. That's so through every instruction, flagged or not.
+- **Flags.** A multiplication is flagged exactly when both operands descend from one generator without being regenerated, and the flag names such a generator. The same goes for a blend's selector and either input.
+- **Repair.** A repaired program has no flags. Its counts have the same names, order and exact values, and apart from the inserted regenerations each is made by the same operations, with the same values, generators and delays. The proof doesn't say where regenerations are inserted or how many, or what becomes of an instruction that feeds no count.
+- **Cycles.** The total charges every regeneration twice for each bit, and every other instruction once.
+- **Readings.** Each has its count's name and ones, and the value that ordinary floating-point arithmetic gives. It's `:within_noise` exactly when `measured` is in its likely range, and any instruction that it blames is a flagged one. Whether the range is a good one is only tested.
 
 ## What's only tested
-- The counts equal those of a plain processor that works one bit at a time, on generated programs.
-- Zero and one are exact through every instruction.
-- A repaired program has no flags and the same arithmetic, and its answers are within noise.
-- The exact values, ranges and verdicts, and that different generators' streams look unrelated.
+- The likely ranges. They match a plain model, and for a set of sound programs they're compared with the spread of a thousand runs, to see that they're neither too narrow nor too wide.
+- That different generators' streams look random and unrelated, and that a seed's counts don't change from one version to the next.
+- That a repair inserts just the regenerations that a plain one would and keeps every other instruction, that a count which depended on no flag stays the same, and that repaired answers are within noise.
+- That a reading's `measured` is its ones over the length, and that it blames the earliest flag that feeds it.
+- That `register_count()` is the most streams that are needed at once.
+- That a Builder accepts its own streams and generators, and that Builders with different calls mark theirs differently.
+- The text of listings, flags and readings.
 
 ## What's checked at run time
-A value, a length or a delay that's out of range panics, as does a cycle total too large for an Int, or a run too large for memory. So does another Builder's Stream or Generator, but only if this Builder has none with that number.
+A value, a length or a delay that's out of range panics, as does a cycle total too large for an Int, or a run too large for memory. So does sharing a generator that didn't come from `add_generator()`.
+
+A Builder panics if it's given another one's Stream or Generator. Each is marked with a 64-bit hash of the calls up to its own, and every call checks that mark. So two Builders that have had exactly the same calls up to there, apart from counts, accept each other's, which then means the same bits in both.
