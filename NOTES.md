@@ -26,7 +26,7 @@
 - A delay that's a multiple of the length leaves a stream as it was.
 - A repair regenerates a multiplication's right operand or a blend's selector. It skips a flag that an earlier repair has cleared, but doesn't search for the fewest regenerations.
 - A repair moves the positions in a listing, but keeps the generators' numbers. So a count that depended on no flag stays exactly the same.
-- A count's likely range reaches `4 * sqrt(p * (1 - p) / n) + 16 / (3 * n)` past each end of the range of its chance p, and no further than that end if it's 0 or 1. Here n is the length, divided by 1 plus a half for each blend on the stream's longest path that has a delayed stream behind it.
+- A count's likely range reaches `4 * sqrt(p * (1 - p) / n) + 16 / (3 * n)` past each end of the range of its chance p, and no further than that end if it's 0 or 1. Here n is the length, divided by 1 plus a half for each blend that has a delayed stream behind it, along the path to the count that has the most of those.
 - A regeneration's chance is anywhere in its source's likely range, and it forgets the delays and blends before it. A product's or a blend's chance is anything that its operands' chances could give.
 - A reading blames the earliest flag that its count depends on, even through a regeneration.
 - An instruction is run and charged even if nothing uses its stream.
