@@ -48,6 +48,27 @@ test "so is its generator" {
   expect second.generate(0.5, own).position == 1
 }
 
+test "a stream with a generator of its own isn't taken for one from a shared generator" {
+  sim.allow_panics(2)
+  var alone = Builder.new(), sharing = Builder.new()
+  private = alone.generate(0.5)
+  shared = sharing.generate(0.5, sharing.add_generator())
+  expect is_refused(sharing, private) and is_refused(alone, shared)
+}
+
+test "nor is the generator, which a flag can name, taken for the shared one" {
+  sim.allow_panics(1)
+  var alone = Builder.new(), sharing = Builder.new()
+  x = alone.generate(0.5)
+  _ = alone.multiply(x, x)
+  _ = sharing.add_generator()
+  private = alone.build().flags()[0].generator
+  expect tasks.isolated(() => {
+    var same = copy sharing
+    same.generate(0.5, private)
+  }) fails tasks.StopReport { .. }
+}
+
 // Each choice differs from another in just one operand, or just in its kind.
 const choices = 15
 
