@@ -1,6 +1,6 @@
 // A Stream or a Generator that strays to another Builder has to be refused, and not taken for the
 // one with the same number there.
-import coinflip { Builder, Stream }
+import coinflip { Builder, Generator, Stream }
 import sim
 import tasks
 
@@ -115,4 +115,58 @@ test "a flag's stream can be passed back to its Builder" {
   x = builder.generate(0.5)
   _ = builder.multiply(x, x)
   expect not is_refused(builder, builder.build().flags()[0].stream)
+}
+
+type Made = stream(Stream) | generator(Generator)
+
+// A Builder, and what each of its calls returned.
+data Attempt { builder: Builder, made: List<Made> }
+
+fn Attempt.then(self, call: fn(edit Builder) -> Made) -> Attempt {
+  var next = copy self
+  made = call(edit next.builder)
+  next.made.push(made)
+  next
+}
+
+// Makes each call that could come next, with each choice of operands.
+fn Attempt.successors(self) -> List<Attempt> {
+  streams = @made.filter_map(made => if made is :stream(stream) { stream } else { none })
+  var all: List<Attempt> = [@then((edit builder) => :generator(builder.add_generator()))]
+  for value in [0.0, 0.5] {
+    all.push(@then((edit builder) => :stream(builder.generate(value))))
+    for made in @made {
+      :generator(shared) = made else continue
+      all.push(@then((edit builder) => :stream(builder.generate(value, shared))))
+    }
+  }
+
+  for a in streams {
+    all.push(@then((edit builder) => :stream(builder.regenerate(a))))
+    for steps in 0..2 {
+      all.push(@then((edit builder) => :stream(builder.delay(a, steps))))
+    }
+
+    for b in streams {
+      all.push(@then((edit builder) => :stream(builder.multiply(a, b))))
+      for c in streams {
+        all.push(@then((edit builder) => :stream(builder.blend(a, b, c))))
+      }
+    }
+  }
+
+  all
+}
+
+test "no two ways of making up to three calls end with the same Stream or Generator" {
+  var attempts: List<Attempt> = [Attempt { builder: Builder.new(), made: [] }], seen = List<Made>()
+  for calls in 0..3 {
+    attempts = attempts.flat_map(attempt => attempt.successors())
+    for attempt in attempts {
+      expect not seen.has(attempt.made[calls])
+      seen.push(attempt.made[calls])
+    }
+  }
+
+  expect seen.size == 3 + 21 + 361  // The ways to make one, two and three calls.
 }
