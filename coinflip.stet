@@ -154,7 +154,7 @@ fn Builder.add(edit self, instruction: Instruction) -> Stream {
 }
 
 fn Builder.new_generator(edit self, sharing: Sharing) -> Generator {
-  Generator { number: @code.add_generator(sharing), mark: @history.add_generator() }
+  Generator { number: @code.add_generator(sharing), mark: @history.add_generator(sharing) }
 }
 
 fn Builder.has_stream(self, stream: Stream) -> Bool {

@@ -1,7 +1,7 @@
 // Tells one Builder's streams and generators from another's. A Builder is a plain value that can be
 // copied, and it uses no clock or randomness, so it has no identity but the calls that it has had.
 // Each stream and generator is therefore marked with a hash of the calls up to its own.
-import ./code { Instruction }
+import ./code { Instruction, Sharing }
 import ./noise
 
 pub type Mark = u64
@@ -28,8 +28,12 @@ pub fn History.add_stream(edit self, instruction: Instruction) -> Mark {
   @latest
 }
 
-pub fn History.add_generator(edit self) -> Mark {
-  @absorb(6)
+pub fn History.add_generator(edit self, sharing: Sharing) -> Mark {
+  @absorb(match sharing {
+    :shared => 6
+    :private => 7
+  })
+
   @generators.push(@latest)
   @latest
 }
