@@ -18,7 +18,7 @@
 8. A Builder refuses a Stream or a Generator that was made by other calls than its own.
 
 ## Other rules that a user would notice
-- A value is rounded to the nearest multiple of 2^-32 before it's generated. `exact` uses the value as it was given.
+- A value, or a regeneration's fraction of ones, is rounded to the nearest multiple of 2^-32 before it's generated. `exact` uses the value as it was given, and the likely range allows for both, so rounding counts as noise.
 - Only a generator from `add_generator` can be shared. A Flag may name another, and passing that to `generate` panics.
 - A copy of a Builder accepts all that was made before the copy, and refuses what the other makes once their calls differ.
 - Streams that share a generator are compared with the same draws, so their AND is the smaller of them.

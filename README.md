@@ -49,7 +49,7 @@ A value is a `Fraction`, from 0 to 1, and a stream's `Length` is at least 1. Che
 | Call | What it returns |
 |-|-|
 | `counts(length, seed)` | The number of ones for each count |
-| `compare(length, seed)` | A Reading for each count: the measured and exact values, the range that chance alone would keep it in, and a verdict |
+| `compare(length, seed)` | A Reading for each count: the measured and exact values, the range that chance and rounding would keep it in, and a verdict |
 | `flags()` | Each multiplication of two descendants of one generator, and each blend whose selector is related in that way to an input. A regeneration ends a stream's descent, and a delay doesn't |
 | `repaired()` | The program with regenerations inserted, so that it has no flags |
 | `cycles(length)`, `regeneration_count()` | What a run costs the processor |

@@ -311,7 +311,7 @@ pub data Reading {
   measured: F64,
   exact: F64,
 
-  // Chance alone would keep `measured` between these.
+  // Chance, and the rounding of values to 2^-32, would keep `measured` between these.
   likely_low: F64,
   likely_high: F64,
   verdict: Verdict,

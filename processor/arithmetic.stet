@@ -3,13 +3,15 @@
 import ./bits { Length }
 import ./code { Instruction }
 import ./formula
+import ./noise
 
 pub data Range { low: F64, high: F64 }
 
 pub type Estimate {
   pub readonly exact: F64,
 
-  // The chance that a bit is one. This is a range because a regeneration keeps its count's error.
+  // The chance that a bit is one. This is a range because values are rounded, and because a
+  // regeneration keeps its count's error.
   chance: Range,
 
   // A blend of a stream with its delayed self repeats some bits and loses others. This is about how
@@ -26,13 +28,11 @@ pub fn estimates(instructions: [Instruction], length: Length) -> List<Estimate> 
   var all = List<Estimate>()
   for instruction in instructions {
     all.push(match instruction {
-      :generate(value, _) => Estimate { exact: value, chance: Range { low: value, high: value } }
+      :generate(value, _) => generated(value, Range { low: value, high: value })
       :multiply(left, right) => product(all[left], all[right])
       :blend(when_zero, when_one, selector) => mixture(all[when_zero], all[when_one], all[selector])
       :delay(input, _) => Estimate { ..all[input], is_delayed: true }
-      :regenerate(source, _) => {
-        Estimate { exact: all[source].exact, chance: all[source].likely_range(length) }
-      }
+      :regenerate(source, _) => generated(all[source].exact, all[source].likely_range(length))
     })
   }
 
@@ -53,6 +53,14 @@ pub fn Estimate.likely_range(self, length: Length) -> Range {
 fn margin(chance: F64, flips: F64) -> F64 {
   if chance == 0.0 or chance == 1.0 { return 0.0 }
   4.0 * (chance * (1.0 - chance) / flips).sqrt() + 16.0 / (3.0 * flips)
+}
+
+// A stream that's generated from a value in the range, which is first rounded to a level. That's a
+// tiny error, but a longer stream doesn't shrink it, and it adds up over many streams.
+fn generated(exact: F64, value: Range) -> Estimate {
+  low = min(value.low, noise.rounded(value.low))
+  high = max(value.high, noise.rounded(value.high))
+  Estimate { exact, chance: Range { low, high } }
 }
 
 fn product(a: Estimate, b: Estimate) -> Estimate {

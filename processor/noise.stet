@@ -38,6 +38,9 @@ pub fn level_of(value: Fraction) -> Level {
 
 pub spec fn nearest_level(value: F64) -> Int { (value * 4_294_967_296.0).round().to_int() else 0 }
 
+// The chance of a one in a stream that's generated from the value.
+pub fn rounded(value: Fraction) -> F64 { F64(level_of(value)) / F64(full_level) }
+
 pub fn level_of_count(ones: Int, length: Length) -> Level {
   require 0 <= ones <= length
   claim if ones == 0 { result == 0 }

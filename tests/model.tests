@@ -153,6 +153,12 @@ fn Spread.counted(self, length: Size) -> (F64, F64) {
   ((@low - below).clamp(0.0, 1.0), (@high + above).clamp(0.0, 1.0))
 }
 
+// Reaches out to the multiples of 2^-32 that the ends are rounded to.
+fn with_rounding(low: F64, high: F64) -> Spread {
+  ends = [low, high].flat_map(end => [end, (end * 4_294_967_296.0).round() / 4_294_967_296.0])
+  Spread { low: ends.min() else low, high: ends.max() else high }
+}
+
 // Tries every combination of the operands' ends.
 fn combined(a: Spread, b: Spread, c: Spread, value: fn(F64, F64, F64) -> F64) -> Spread {
   var out = Spread {
@@ -179,7 +185,7 @@ pub fn Assembly.likely_ranges(self, length: Size) -> List<(F64, F64)> {
   var all = List<Spread>()
   for step in @steps {
     all.push(match step {
-      :generate(value, _) => Spread { low: value, high: value }
+      :generate(value, _) => with_rounding(value, value)
       :multiply(a, b) => combined(all[a], all[b], all[b], (x, y, _) => x * y)
       :blend(a, b, s) => {
         mixed = combined(all[a], all[b], all[s], (x, y, z) => x * (1.0 - z) + y * z)
@@ -188,7 +194,7 @@ pub fn Assembly.likely_ranges(self, length: Size) -> List<(F64, F64)> {
       :delay(a, _) => Spread { ..all[a], is_delayed: true }
       :regenerate(a, _) => {
         (low, high) = all[a].counted(length)
-        Spread { low, high }
+        with_rounding(low, high)
       }
     })
   }
