@@ -1,5 +1,5 @@
 // Finding and repairing flags shouldn't cost much more than the program itself.
-import coinflip { Builder, Stream }
+import coinflip { Builder, Generator, Stream }
 import tasks
 
 // Adds up the streams, each divided by about how many there are.
@@ -21,4 +21,50 @@ test "a series of many powers is repaired in little memory" {
   })
 
   expect regenerations == 30_000
+}
+
+// The ways that a stage can combine its input with new streams, which nothing else uses.
+type Stage = left | right | when_zero | when_one | selector | filter
+type Weight = generated | shared | product | complement | delayed | regenerated
+
+fn weight(edit builder: Builder, kind: Weight, shared: Generator) -> Stream {
+  x = builder.generate(0.5)
+  match kind {
+    :generated => x
+    :shared => builder.multiply(x, builder.generate(0.5, shared))
+    :product => builder.multiply(x, builder.generate(0.5))
+    :complement => builder.blend(builder.generate(1.0), builder.generate(0.0), x)
+    :delayed => builder.delay(x, 1)
+    :regenerated => builder.regenerate(x)
+  }
+}
+
+fn staged(edit builder: Builder, input: Stream, stage: Stage, weight: Stream) -> Stream {
+  match stage {
+    :left => builder.multiply(input, weight)
+    :right => builder.multiply(weight, input)
+    :when_zero => builder.blend(input, builder.generate(0.5), weight)
+    :when_one => builder.blend(builder.generate(0.5), input, weight)
+    :selector => builder.blend(weight, builder.generate(0.5), input)
+    :filter => builder.blend(input, builder.delay(input, 1), weight)
+  }
+}
+
+// Every stage is still needed at the end, so whatever is copied for one shows up as memory.
+test "a chain of any kind of stage takes memory in proportion to its size" {
+  (stage, kind) = (each(Stage.all), each(Weight.all))
+  flags = tasks.isolated(limits: tasks.Limits { memory: 128 << 20 }, () => {
+    var builder = Builder.new()
+    shared = builder.add_generator()
+    var stages: List<Stream> = [builder.generate(0.5)]
+    for i in 0..30_000 {
+      stages.push(staged(edit builder, stages[i], stage, weight(edit builder, kind, shared)))
+    }
+
+    builder.count("mean", mean(edit builder, stages))
+    program = builder.build()
+    (program.flags().size, program.repaired().flags().size)
+  })
+
+  expect flags == (if kind is :shared { 29_999 } else { 0 }, 0)
 }
