@@ -22,6 +22,7 @@
 - Only a generator from `add_generator` can be shared. A Flag may name another, and passing that to `generate` panics.
 - A copy of a Builder accepts all that was made before the copy, and refuses what the other makes once their calls differ.
 - Streams that share a generator are compared with the same draws, so their AND is the smaller of them.
+- If two operands have several generators in common, their flag names just one.
 - A product is flagged by descent alone, even if an operand is zero or one and no harm is done.
 - A delay that's a multiple of the length leaves a stream as it was.
 - A repair regenerates a multiplication's right operand or a blend's selector. It skips a flag that an earlier repair has cleared, but doesn't search for the fewest regenerations.

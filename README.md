@@ -60,6 +60,8 @@ A verdict is `:within_noise`, `:shared_randomness(flag)` if the count is out of 
 
 On one core with AVX-512, bench/main.stet generates about 22 billion bits a second, and multiplies about 400 billion, on streams of a million bits.
 
+`build()` and `repaired()` usually take under a second for a million instructions. They slow down to quadratic time, and sometimes memory, if a long chain keeps taking in new streams or shared generators that are each used more than once.
+
 ## What's proved
 These hold for every program, length and seed. They're about calls that return, and don't rule out a panic.
 

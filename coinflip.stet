@@ -206,7 +206,7 @@ fn program_of(take built: Code, take marks: History) -> Program {
       and marks.generators.size == built.generators.size)
   claim identical(result.code, built)
 
-  shared = ancestry.shared_generators(built.instructions)
+  shared = ancestry.shared_generators(built)
   prove every entry in shared {
     if entry is some(g) { g < built.generators.size }
   } by {

@@ -1,17 +1,75 @@
 // Works out which generators each stream descends from, and so which streams are too closely
 // related to combine.
-import ./code { GeneratorNumber, Instruction, Position }
+part proofs/ancestry
+
+import ./code { Code, GeneratorNumber, Instruction, Position, Sharing }
 import ./generator_set { GeneratorSet }
 
-// Follows a program one instruction at a time. A stream's set is handed on or dropped at its last
-// use, since keeping them all would take quadratic time and memory on a long chain.
+// Follows a program one instruction at a time. Keeping all of each stream's ancestors would take
+// quadratic time and memory, so it keeps just enough for related streams to have one in common.
+//
+// Two streams can only become related through a shared generator, or through a stream that's used
+// twice. So a shared generator is always kept, and a stream that's used twice keeps at least one
+// ancestor. A weight or a selector that's used once costs nothing. A stream's set is also handed on
+// or dropped at its last use.
 pub type Tracker {
-  pub readonly ancestors: List<GeneratorSet>,
+  pub readonly generators: List<Sharing>,
   pub readonly last_use: List<Position>,
+  pub readonly ancestors: ProofOnly<List<SpecSet<Int>>> = proof_only([]),
+  kept: List<GeneratorSet> = [],
+
+  // One ancestor of each stream, which is a kept one if it has any.
+  examples: List<GeneratorNumber> = [],
+}
+  claim @kept.size == @ancestors.size and @examples.size == @ancestors.size
+  claim every stream, all in @ancestors { all.has(@examples[stream]) }
+  claim every stream, all in @ancestors {
+    every g: GeneratorNumber {
+      if @kept[stream].has(g) { all.has(g) }
+    }
+  }
+
+  claim every stream, all in @ancestors {
+    every g: GeneratorNumber {
+      if @is_needed(stream) and all.has(g) and @generators.get(g) == :shared {
+        @kept[stream].has(g)
+      }
+    }
+  }
+
+  // Related streams keep an ancestor in common.
+  claim every a in 0..@ancestors.size {
+    every b in 0..@ancestors.size {
+      every g: GeneratorNumber {
+        if a != b and @is_needed(a) and @is_needed(b) and @are_related(a, b, g) {
+          generator_set.overlap(@kept[a], @kept[b])
+        }
+      }
+    }
+  }
+
+// Whether the stream has been made, and an instruction that's still to come uses it.
+pub spec fn Tracker.is_needed(self, stream: Int) -> Bool {
+  0 <= stream < @ancestors.size and (@last_use.get(stream) else 0) >= @ancestors.size
 }
 
-pub fn Tracker.new(instructions: [Instruction]) -> Tracker {
-  Tracker { ancestors: [], last_use: code.last_uses(instructions) }
+pub spec fn Tracker.are_related(self, a: Int, b: Int, generator: Int) -> Bool {
+  0 <= a < @ancestors.size
+    and 0 <= b < @ancestors.size
+    and @ancestors[a].has(generator)
+    and @ancestors[b].has(generator)
+}
+
+// Whether the inputs are still there, and nothing has drawn from the generator unless it's shared.
+pub spec fn Tracker.can_push(self, inputs: [Position], generator: GeneratorNumber?) -> Bool {
+  (every input in inputs { @is_needed(input) })
+    and if generator is some(own) and @generators.get(own) != :shared {
+      every all in @ancestors { not all.has(own) }
+    }
+}
+
+pub fn Tracker.new(program: Code) -> Tracker {
+  Tracker { generators: program.generators, last_use: code.last_uses(program.instructions) }
 }
 
 // Returns a generator that's behind both sides of a product in the next instruction. A blend
@@ -27,72 +85,121 @@ pub fn Tracker.shared_generator(self, instruction: Instruction) -> GeneratorNumb
 }
 
 fn Tracker.common_ancestor(self, a: Position, b: Position) -> GeneratorNumber? {
-  generator_set.common(@ancestors[a], @ancestors[b])
+  claim if result is some(g) { @are_related(a, b, g) }
+  claim if result is none and @is_needed(a) and @is_needed(b) {
+    every g: GeneratorNumber { not @are_related(a, b, g) }
+  }
+
+  if a == b { @examples[a] } else { generator_set.common(@kept[a], @kept[b]) }
 }
 
 // Records the next instruction's stream, given the streams and the generator that it's made from.
 pub fn Tracker.push(edit self, inputs: [Position], generator: GeneratorNumber?) {
   spec before = old @ancestors
-  claim @last_use == old @last_use and @ancestors.size == before.size + 1
-  claim every input in inputs { input < before.size }
-  claim every stream in 0..before.size {
-    if stream < @last_use.size and @last_use[stream] > before.size {
-      identical(@ancestors[stream], before[stream])
-    }
+  proved require @can_push(inputs, generator)
+  claim @last_use == old @last_use and @generators == old @generators
+  claim @ancestors.size == before.size + 1
+  claim every stream in 0..before.size { identical(@ancestors[stream], before[stream]) }
+  claim every g: GeneratorNumber {
+    @ancestors[before.size].has(g)
+      == (generator == g or any input in inputs { before[input].has(g) })
   }
 
-  claim if @last_use[before.size] > before.size {
-    every g: GeneratorNumber {
-      @ancestors[before.size].has(g)
-        == (generator == g or any input in inputs { before[input].has(g) })
+  at = @kept.size
+  for i, input in inputs {
+    invariant identical(self, Tracker { ..old self, kept: @kept })
+    invariant every done in inputs[..i] {
+      if @last_use[done] > at { @kept[done].has(@examples[done]) }
     }
+
+    if @last_use[input] > at { @keep_example(input) }
   }
 
-  at = @ancestors.size
+  spec earlier = self
+  var inherited = inherit(edit @kept, inputs, @last_use)
+  if generator is some(own) and @generators.get(own) == :shared { inherited.add(own) }
+  example = inherited.first() else generator else @examples[inputs[0]]
+  spec all = joined(before, inputs, generator)
+  prove every g: GeneratorNumber {
+    if inherited.has(g) { all.has(g) }
+  }
+
+  prove all.has(example)
+  proof keeps_relations(earlier, inputs, generator, inherited)
+  @examples.push(example)
+  @kept.push(inherited)
+  @ancestors = proof_only(before + [all])
+  @drop_if_finished(at)
+}
+
+fn Tracker.keep_example(edit self, stream: Position) {
+  claim identical(self, Tracker { ..old self, kept: @kept })
+  claim identical(@kept, (old @kept).with_item_at(stream, @kept[stream]))
+  claim @kept[stream].has(@examples[stream])
+
+  @kept[stream].add(@examples[stream])
+}
+
+// Merges the inputs' sets for the next stream. It takes those that no later instruction uses.
+fn inherit(edit kept: [GeneratorSet], inputs: [Position], last_use: [Position]) -> GeneratorSet {
+  claim every g: GeneratorNumber {
+    result.has(g) == any input in inputs { (old kept)[input].has(g) }
+  }
+
+  claim every stream in 0..kept.size {
+    identical(kept[stream], (old kept)[stream])
+      or (last_use[stream] == kept.size and every g: GeneratorNumber { not kept[stream].has(g) })
+  }
+
   var all = GeneratorSet.new()
   for i, input in inputs {
-    invariant @ancestors.size == at and every done in inputs[..i] { done < at }
-    invariant every stream in 0..at {
-      identical(@ancestors[stream], before[stream])
+    invariant every done in inputs[..i] { done < kept.size }
+    invariant every stream in 0..kept.size {
+      identical(kept[stream], (old kept)[stream])
         or (inputs[..i].has(stream)
-          and @last_use[stream] == at
-          and every g: GeneratorNumber { not @ancestors[stream].has(g) })
+          and stream < last_use.size
+          and last_use[stream] == kept.size
+          and every g: GeneratorNumber { not kept[stream].has(g) })
     }
 
     invariant every g: GeneratorNumber {
-      all.has(g) == any done in inputs[..i] { before[done].has(g) }
+      all.has(g) == any done in inputs[..i] { (old kept)[done].has(g) }
     }
 
-    if @last_use[input] == at {
-      all.merge(replace(edit @ancestors[input], GeneratorSet.new()))
+    if last_use[input] == kept.size {
+      all.merge(replace(edit kept[input], GeneratorSet.new()))
     } else {
-      all.merge(@ancestors[input])
+      all.merge(kept[input])
     }
   }
 
-  if generator is some(own) { all.add(own) }
-  @ancestors.push(all)
-  @drop_if_finished(at)
+  all
 }
 
 // Frees a stream's set if no later instruction uses it.
 pub fn Tracker.drop_if_finished(edit self, stream: Position) {
-  if @last_use[stream] < @ancestors.size { @ancestors[stream] = GeneratorSet.new() }
+  if @last_use[stream] < @kept.size { @kept[stream] = GeneratorSet.new() }
 }
 
 // For each instruction, a generator that gets it flagged, or none if it's sound.
-pub fn shared_generators(instructions: [Instruction]) -> List<GeneratorNumber?> {
-  claim result.size == instructions.size
-  claim every at, entry in result { is_right_flag(instructions, at, entry) }
+pub fn shared_generators(program: Code) -> List<GeneratorNumber?> {
+  claim result.size == program.instructions.size
+  claim every at, entry in result { is_right_flag(program.instructions, at, entry) }
 
-  var tracker = Tracker.new(instructions), shared = List<GeneratorNumber?>()
-  for at, instruction in instructions {
+  var tracker = Tracker.new(program), shared = List<GeneratorNumber?>()
+  for at, instruction in program.instructions {
     invariant tracker.ancestors.size == at and shared.size == at
     invariant every stream in 0..at {
-      if tracker.last_use[stream] >= at {
-        every g: GeneratorNumber {
-          tracker.ancestors[stream].has(g) == descends(instructions, stream, g)
-        }
+      every g: GeneratorNumber {
+        tracker.ancestors[stream].has(g) == descends(program.instructions, stream, g)
+      }
+    }
+
+    // A private generator has no descendants until its own instruction.
+    invariant every later in at..program.instructions.size {
+      if program.instructions[later].generator() is some(g)
+          and program.generators.get(g) != :shared {
+        every all in tracker.ancestors { not all.has(g) }
       }
     }
 

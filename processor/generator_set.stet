@@ -35,6 +35,17 @@ pub fn GeneratorSet.merge(edit self, take other: GeneratorSet) {
   }
 }
 
+// Returns one of the set's generators.
+pub fn GeneratorSet.first(self) -> GeneratorNumber? {
+  claim if result is some(g) { @has(g) }
+
+  @first_also_in(self)
+}
+
+pub spec fn overlap(a: GeneratorSet, b: GeneratorSet) -> Bool {
+  any g: GeneratorNumber { a.has(g) and b.has(g) }
+}
+
 // Returns a generator that's in both sets, in time that's in proportion to the smaller.
 pub fn common(a: GeneratorSet, b: GeneratorSet) -> GeneratorNumber? {
   claim if result is some(g) { a.has(g) and b.has(g) }

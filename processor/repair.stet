@@ -12,7 +12,7 @@ pub fn repaired(original: Code) -> Code {
 
   spec added_from = original.generators.size
   var out = Code.new(original.generators)
-  var tracker = Tracker.new(original.instructions), moved_to = List<Position>()
+  var tracker = Tracker.new(original), moved_to = List<Position>()
   for at, instruction in original.instructions {
     invariant moved_to.size == at
       and every position in moved_to { position < out.instructions.size }
@@ -30,16 +30,22 @@ pub fn repaired(original: Code) -> Code {
 
     invariant ancestry.is_sound(out.instructions) and tracker.ancestors.size == at
     invariant every stream, position in moved_to {
-      if tracker.last_use[stream] >= at {
-        every g: GeneratorNumber {
-          tracker.ancestors[stream].has(g) == ancestry.descends(out.instructions, position, g)
-        }
+      every g: GeneratorNumber {
+        tracker.ancestors[stream].has(g) == ancestry.descends(out.instructions, position, g)
       }
     }
 
     var rewritten = moved(instruction, moved_to)
     var inputs = instruction.inputs()
     if tracker.shared_generator(instruction) is none {
+      prove if instruction.generator() is some(g) and original.generators.get(g) != :shared {
+        every all in tracker.ancestors { not all.has(g) }
+      } by {
+        if instruction.generator() is some(g) {
+          ancestry.unused_has_no_descendants(out.instructions, g)
+        }
+      }
+
       tracker.push(inputs, instruction.generator())
     } else {
       stale = inputs.pop() else panic("a flagged instruction has inputs")
