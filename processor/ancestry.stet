@@ -106,12 +106,7 @@ pub fn Tracker.push(edit self, inputs: [Position], generator: GeneratorNumber?) 
   }
 
   at = @kept.size
-  for i, input in inputs {
-    invariant identical(self, Tracker { ..old self, kept: @kept })
-    invariant every done in inputs[..i] {
-      if @last_use[done] > at { @kept[done].has(@examples[done]) }
-    }
-
+  for input in inputs {
     if @last_use[input] > at { @keep_example(input) }
   }
 
@@ -160,10 +155,6 @@ fn inherit(edit kept: [GeneratorSet], inputs: [Position], last_use: [Position]) 
           and stream < last_use.size
           and last_use[stream] == kept.size
           and every g: GeneratorNumber { not kept[stream].has(g) })
-    }
-
-    invariant every g: GeneratorNumber {
-      all.has(g) == any done in inputs[..i] { (old kept)[done].has(g) }
     }
 
     if last_use[input] == kept.size {

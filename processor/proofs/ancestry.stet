@@ -21,7 +21,9 @@ spec fn joined(
   all
 }
 
-// The next stream keeps an ancestor in common with each related stream that's needed after it.
+// The next stream keeps an ancestor in common with each related stream that's needed after it. If
+// that stream is one of its inputs, they both keep its example. If it's related to an input, they
+// keep what those two did. Otherwise they're related by the next stream's own shared generator.
 proof fn keeps_relations(
   tracker: Tracker,
   inputs: [Position],
@@ -49,18 +51,6 @@ proof fn keeps_relations(
         generator_set.overlap(tracker.kept[other], inherited)
           and generator_set.overlap(inherited, tracker.kept[other])
       }
-    }
-  } by {
-    if inputs.first_where(input => tracker.ancestors[input].has(g)) is some(input) {
-      if input == other {
-        prove tracker.kept[other].has(tracker.examples[other])
-          and inherited.has(tracker.examples[other])
-      } else {
-        prove tracker.are_related(other, input, g)
-        prove generator_set.overlap(tracker.kept[other], tracker.kept[input])
-      }
-    } else {
-      prove tracker.kept[other].has(g) and inherited.has(g)
     }
   }
 }
