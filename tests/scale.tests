@@ -68,3 +68,16 @@ test "a chain of any kind of stage takes memory in proportion to its size" {
 
   expect flags == (if kind is :shared { 29_999 } else { 0 }, 0)
 }
+
+test "a repair lets go of what it knew about each stream that it regenerates" {
+  regenerations = tasks.isolated(limits: tasks.Limits { memory: 32 << 20 }, () => {
+    // Each input is used twice, so the total has to keep track of them all.
+    var builder = Builder.new()
+    inputs = List.filled_by(16_000, _ => builder.generate(0.5))
+    total = mean(edit builder, inputs + inputs)
+    for steps in 0..10_000 { _ = builder.multiply(total, builder.delay(total, steps)) }
+    builder.build().repaired().regeneration_count()
+  })
+
+  expect regenerations == 10_000
+}
