@@ -249,6 +249,7 @@ spec fn Program.is_true_flag(self, flag: Flag) -> Bool {
 pub fn Program.repaired(self) -> Program {
   claim result.flags().is_empty()
   claim repair.is_same_arithmetic(@code, result.code)
+  claim @code.generators.is_prefix_of(result.code.generators)  // A private one stays private.
   claim every i, counter in @code.counters {
     identical(result.exact_value(i), @exact_value(i))
   } by {

@@ -9,6 +9,7 @@ import ./code { Code, GeneratorNumber, Instruction, Position }
 pub fn repaired(original: Code) -> Code {
   claim is_same_arithmetic(original, result)
   claim ancestry.is_sound(result.instructions)
+  claim original.generators.is_prefix_of(result.generators)
 
   spec added_from = original.generators.size
   var out = Code.new(original.generators)
