@@ -1,6 +1,8 @@
 # Notes
 
 ## Open questions about the spec
+- **Should a range be this cautious after regenerations?** Each adds its whole margin, so a large error can pass as noise. At a length of 4096, `x * x` for x = 0.5 and then eight regenerations measures 0.47 against 0.25, and is `:within_noise`, though it's still flagged. Adding the margins as variances would catch that, but would raise more false alarms.
+- **Which flag should a reading blame?** It's the earliest that feeds the count, even if that one is harmless. So `(x * delay(x)) * (y * y)` blames the first product, though the error comes from the second. A reading could instead list them all.
 - **Does a delay make two streams safe to multiply?** Hardware designers often use one that way, but the spec names only regeneration. So `x * delay(x)` is flagged, even where its answer is good.
 - **Is a blend a multiplication?** It multiplies each input by the selector or its opposite. So it's flagged too when the selector shares a generator with an input. The two inputs may share one.
 - **What comes out of a delay first?** Zeros would spoil an exact one, so the stream's last bits come round to the front.
