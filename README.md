@@ -51,6 +51,7 @@ A value is a `Fraction`, from 0 to 1, and a stream's `Length` is at least 1. Che
 | `counts(length, seed)` | The number of ones for each count |
 | `compare(length, seed)` | A Reading for each count: the measured and exact values, the range that chance and rounding would keep it in, and a verdict |
 | `flags()` | Each multiplication of two descendants of one generator, and each blend whose selector is related in that way to an input. A regeneration ends a stream's descent, and a delay doesn't |
+| `flags_for(count)` | The flags that one count depends on, even through a regeneration, each once and in the program's order. Counts are numbered from 0, in the order that they were added. Each call goes through the whole program |
 | `repaired()` | The program with regenerations inserted, so that it has no flags |
 | `cycles(length)`, `regeneration_count()` | What a run costs the processor |
 | `register_count()` | How many streams a run holds at once. Each takes `length / 8` bytes |
@@ -70,6 +71,7 @@ These hold for every program, length and seed. They're about calls that return, 
 - **Counts.** They're those of a processor that works one bit at a time, which processor/meaning.stet describes. So they depend only on the program, the length and the seed. That description shares the code's hash function, and the proof doesn't say that its draws look random.
 - **Zero and one.** If ordinary arithmetic with no rounding makes a stream exactly zero, its count is 0, and if exactly one, its count is the length. That's so through every instruction, flagged or not.
 - **Flags.** A multiplication is flagged exactly when both operands descend from one generator without being regenerated, and the flag names such a generator. The same goes for a blend's selector and either input.
+- **A count's flags.** `flags_for` gives exactly the flagged instructions that the count depends on, through regenerations too, each once and in order. It never returns for a count that isn't there.
 - **Repair.** A repaired program has no flags. Its counts have the same names, order and exact values, and apart from the inserted regenerations each is made by the same operations, with the same values, generators and delays. The proof doesn't say where regenerations are inserted or how many, or what becomes of an instruction that feeds no count.
 - **Cycles.** The total charges every regeneration twice for each bit, and every other instruction once.
 - **Readings.** Each has its count's name and ones, and the value that ordinary floating-point arithmetic gives. It's `:within_noise` exactly when `measured` is in its likely range, and any instruction that it blames is a flagged one. Whether the range is a good one is only tested.
@@ -85,6 +87,6 @@ These hold for every program, length and seed. They're about calls that return, 
 - The text of listings, flags and readings.
 
 ## What's checked at run time
-A value, a length or a delay that's out of range panics, as does a cycle total too large for an Int, or a run too large for memory. So does sharing a generator that didn't come from `add_generator()`.
+A value, a length or a delay that's out of range panics, as does a cycle total too large for an Int, or a run too large for memory. So does sharing a generator that didn't come from `add_generator()`, or asking for the flags of a count that isn't there.
 
 A Builder panics if it's given another one's Stream or Generator. Each is marked with a 64-bit hash of the calls up to its own, and every call checks that mark. So two Builders that have had exactly the same calls up to there, apart from counts, accept each other's, which then means the same bits in both.

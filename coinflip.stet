@@ -6,6 +6,7 @@ pub module
 import ./processor/ancestry
 import ./processor/arithmetic
 import ./processor/bits
+import ./processor/blame
 import ./processor/code { Code, Counter, GeneratorNumber, Instruction, Position, Sharing }
 import ./processor/formula
 import ./processor/history { History, Mark }
@@ -240,6 +241,35 @@ pub fn Program.flags(self) -> List<Flag> {
   flags
 }
 
+// Lists the flags that one count depends on, even through a regeneration, in the program's order.
+// Counts are numbered from 0, in the order that they were added, and any other number panics.
+pub fn Program.flags_for(self, count: Int) -> List<Flag> {
+  claim 0 <= count < @code.counters.size
+  claim every at in 0..@code.instructions.size {
+    every g: GeneratorNumber {
+      if @feeds(at, count) and ancestry.clashes(@code.instructions, at, g) {
+        any flag in result { flag.stream.position == at }
+      }
+    }
+  }
+
+  claim every flag in result { @is_true_flag(flag) and @feeds(flag.stream.position, count) }
+  claim every i in 1..result.size { result[i - 1].stream.position < result[i].stream.position }
+
+  counter = @code.counters.get(count) else panic("the program has no count in that place")
+  var flags = List<Flag>()
+  for position, is_needed in blame.dependencies(@code.instructions, counter.stream) {
+    if is_needed and @flag_at(position) is some(flag) { flags.push(flag) }
+  }
+
+  flags
+}
+
+// Whether one of the program's counts depends on an instruction.
+spec fn Program.feeds(self, position: Int, count: Int) -> Bool {
+  blame.depends(@code.instructions, @code.counters.get(count)?.stream else -1, position)
+}
+
 spec fn Program.is_true_flag(self, flag: Flag) -> Bool {
   ancestry.clashes(@code.instructions, flag.stream.position, flag.generator.number)
 }
@@ -389,7 +419,7 @@ fn Program.first_flags(self) -> List<Flag?> {
 
   var first = List<Flag?>()
   for position, instruction in @code.instructions {
-    sources = if instruction is :regenerate(source, _) { [source] } else { instruction.inputs() }
+    sources = instruction.operands()
     earliest =
       sources.filter_map(each_source => first[each_source]).min_by(flag => flag.stream.position)
     first.push(earliest else @flag_at(position))

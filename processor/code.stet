@@ -97,6 +97,11 @@ pub fn Instruction.inputs(self) -> List<Position> {
   }
 }
 
+// The streams that this instruction reads, whether for their bits or for their count.
+pub fn Instruction.operands(self) -> List<Position> {
+  if self is :regenerate(source, _) { [source] } else { @inputs() }
+}
+
 // The generator that this instruction draws from.
 pub fn Instruction.generator(self) -> GeneratorNumber? {
   match self {

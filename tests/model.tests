@@ -124,19 +124,17 @@ fn Step.operands(self) -> List<Size> {
   }
 }
 
-// For each count, the earliest flagged step that it depends on.
-pub fn Assembly.first_flags(self) -> List<Size?> {
-  shared = @shared_generators()
-  @counted.map(counted => {
-    var needed = Set.of([counted]), first: Size? = none
-    for at, step in reverse @steps {
-      if not needed.has(at) { continue }
-      needed.extend(step.operands())
-      if not shared[at].is_empty() { first = at }
-    }
+// For each count, the flagged steps that it depends on, in order.
+pub fn Assembly.flags_by_count(self) -> List<List<Size>> {
+  var behind = List<Set<Size>>()
+  for at, clash in @shared_generators() {
+    var flagged = Set<Size>()
+    if not clash.is_empty() { flagged.add(at) }
+    for operand in @steps[at].operands() { flagged.add_all(behind[operand]) }
+    behind.push(flagged)
+  }
 
-    first
-  })
+  @counted.map(at => behind[at].keys().sorted())
 }
 
 // A bit is one with a chance from `low` to `high`. `filters` is the most blends of delayed streams

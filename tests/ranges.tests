@@ -105,15 +105,15 @@ test "a small error is still caught after a filter or a regeneration" {
 test "ranges and verdicts follow the rules in NOTES.md" (calls: List<Call>, seed: u64) {
   length = each(1, 100, 10_000)
   assembly = model.assembled(calls)
-  (ranges, blamed) = (assembly.likely_ranges(length), assembly.first_flags())
+  (ranges, blamed) = (assembly.likely_ranges(length), assembly.flags_by_count())
   for i, reading in scripts.build(calls).program.compare(length, seed) {
     (low, high) = ranges[i]
     expect (reading.likely_low - low).abs() < 1e-9 and (reading.likely_high - high).abs() < 1e-9
     is_inside = reading.likely_low <= reading.measured <= reading.likely_high
     expect match reading.verdict {
       :within_noise => is_inside
-      :shared_randomness(flag) => not is_inside and blamed[i] == flag.stream.position
-      :unexplained => not is_inside and blamed[i] is none
+      :shared_randomness(flag) => not is_inside and blamed[i].first() == flag.stream.position
+      :unexplained => not is_inside and blamed[i].is_empty()
     }
   }
 }
