@@ -57,7 +57,7 @@ A value is a `Fraction`, from 0 to 1, and a stream's `Length` is at least 1. Che
 | `register_count()` | How many streams a run holds at once. Each takes `length / 8` bytes |
 | `listing()` | The program as assembly code, with its flags marked |
 
-A verdict is `:within_noise`, `:shared_randomness(flag)` if the count is out of its range and depends on a flagged instruction, or else `:unexplained`. The range is a cautious estimate, about four standard deviations each way and wider after each regeneration. After several it can be wide enough to hide a real error, so check `flags()` too. If several flags feed a count, the verdict names the earliest, which may not be the one that did the harm.
+A verdict is `:within_noise`, `:shared_randomness(flag)` if the count is out of its range and depends on a flagged instruction, or else `:unexplained`. The range is a cautious estimate, about four standard deviations each way and wider after each regeneration. After several it can be wide enough to hide a real error, so check `flags()` too. If several flags feed a count, the verdict names the earliest, which may not be the one that did the harm. The reading's `has_several_flags` is then true, a spoiled one's text ends with ", and other flags feed it too", and `flags_for` lists them all.
 
 On one core with AVX-512, bench/main.stet generates about 22 billion bits a second, and multiplies about 400 billion, on streams of a million bits.
 
@@ -74,16 +74,16 @@ These hold for every program, length and seed. They're about calls that return, 
 - **A count's flags.** `flags_for` gives exactly the flagged instructions that the count depends on, through regenerations too, each once and in order. It never returns for a count that isn't there.
 - **Repair.** A repaired program has no flags. Its counts have the same names, order and exact values, and apart from the inserted regenerations each is made by the same operations, with the same values, generators and delays. The proof doesn't say where regenerations are inserted or how many, or what becomes of an instruction that feeds no count.
 - **Cycles.** The total charges every regeneration twice for each bit, and every other instruction once.
-- **Readings.** Each has its count's name and ones, and the value that ordinary floating-point arithmetic gives. It's `:within_noise` exactly when `measured` is in its likely range, and any instruction that it blames is a flagged one. Whether the range is a good one is only tested.
+- **Readings.** Each has its count's name and ones, and the value that ordinary floating-point arithmetic gives. It's `:within_noise` exactly when `measured` is in its likely range, and otherwise blames the earliest flag that feeds the count, if there is one. `has_several_flags` is true exactly when two or more do. Whether the range is a good one is only tested.
 
 ## What's only tested
 - The likely ranges. They match a plain model, and for a set of sound programs they're compared with the spread of a thousand runs, to see that they're neither too narrow nor wider than expected. They also allow for the rounding of values.
 - That different generators' streams look random and unrelated, and that a seed's counts don't change from one version to the next.
 - That a repair inserts just the regenerations that a plain one would and keeps every other instruction, that a count which depended on no flag stays the same, and that repaired answers are within noise.
-- That a reading's `measured` is its ones over the length, and that it blames the earliest flag that feeds it.
+- That a reading's `measured` is its ones over the length.
 - That `register_count()` is the most streams that are needed at once.
 - That a Builder accepts its own streams and generators, and that Builders with different calls mark theirs differently.
-- The time and memory that large programs take to build and repair.
+- The time and memory that large programs take to build, repair and compare.
 - The text of listings, flags and readings.
 
 ## What's checked at run time

@@ -270,6 +270,11 @@ spec fn Program.feeds(self, position: Int, count: Int) -> Bool {
   blame.depends(@code.instructions, @code.counters.get(count)?.stream else -1, position)
 }
 
+spec fn Program.has_flag(self, count: Int, position: Int) -> Bool {
+  @feeds(position, count)
+    and any g: GeneratorNumber { ancestry.clashes(@code.instructions, position, g) }
+}
+
 spec fn Program.is_true_flag(self, flag: Flag) -> Bool {
   ancestry.clashes(@code.instructions, flag.stream.position, flag.generator.number)
 }
@@ -346,6 +351,9 @@ pub data Reading {
   likely_low: F64,
   likely_high: F64,
   verdict: Verdict,
+
+  // Whether two or more flags feed the count, whatever the verdict. `flags_for` lists them.
+  has_several_flags: Bool = false,
 }
 
 pub fn Reading.error(self) -> F64 { @measured - @exact }
@@ -354,6 +362,9 @@ Reading is Shown {
   fn text(self) -> Text {
     remark = match @verdict {
       :within_noise => "within noise"
+      :shared_randomness(flag) if @has_several_flags => {
+        "spoiled: {flag}, and other flags feed it too"
+      }
       :shared_randomness(flag) => "spoiled: {flag}"
       :unexplained => "beyond the usual noise"
     }
@@ -383,14 +394,37 @@ pub fn Program.compare(self, length: Length, seed: u64) -> List<Reading> uses no
     if reading.verdict is :shared_randomness(flag) { @is_true_flag(flag) }
   }
 
+  // The blame goes to the earliest flag that feeds the count, and there's none if no flag does.
+  claim every i, reading in result {
+    if reading.verdict is :shared_randomness(flag) {
+      @has_flag(i, flag.stream.position) and every at: Position {
+        if @has_flag(i, at) { flag.stream.position <= at }
+      }
+    }
+  }
+
+  claim every i, reading in result {
+    if reading.verdict is :unexplained {
+      every at: Position { not @has_flag(i, at) }
+    }
+  }
+
+  claim every i, reading in result {
+    reading.has_several_flags == any a: Position {
+      any b: Position { a != b and @has_flag(i, a) and @has_flag(i, b) }
+    }
+  }
+
   estimates = arithmetic.estimates(@code.instructions, length)
-  causes = @first_flags()
+  blames = blame.blames(@code.instructions, @shared)
   var readings = List<Reading>()
   for i, ones in @counts(length, seed) {
     counter = @code.counters[i]
     estimate = estimates[counter.stream]
     likely = estimate.likely_range(length)
     measured = F64(ones) / F64(length)
+    blamed = blames[counter.stream]
+    cause = if blamed is some(found) { @flag_at(found.earliest) } else { none }
     readings.push(Reading {
       name: counter.name,
       ones,
@@ -398,7 +432,8 @@ pub fn Program.compare(self, length: Length, seed: u64) -> List<Reading> uses no
       exact: estimate.exact,
       likely_low: likely.low,
       likely_high: likely.high,
-      verdict: verdict_of(likely.low <= measured <= likely.high, causes[counter.stream]),
+      verdict: verdict_of(likely.low <= measured <= likely.high, cause),
+      has_several_flags: blamed?.has_others else false,
     })
   }
 
@@ -408,24 +443,6 @@ pub fn Program.compare(self, length: Length, seed: u64) -> List<Reading> uses no
 fn verdict_of(is_likely: Bool, cause: Flag?) -> Verdict {
   if is_likely { return :within_noise }
   if cause is some(flag) { :shared_randomness(flag) } else { :unexplained }
-}
-
-// For each stream, the earliest flag that its value depends on. A regeneration ends a stream's
-// descent, but it keeps any error that was already there.
-fn Program.first_flags(self) -> List<Flag?> {
-  claim every entry in result {
-    if entry is some(flag) { @is_true_flag(flag) }
-  }
-
-  var first = List<Flag?>()
-  for position, instruction in @code.instructions {
-    sources = instruction.operands()
-    earliest =
-      sources.filter_map(each_source => first[each_source]).min_by(flag => flag.stream.position)
-    first.push(earliest else @flag_at(position))
-  }
-
-  first
 }
 
 // The time that a run takes: `length` cycles for each instruction, and twice that for a

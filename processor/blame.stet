@@ -1,6 +1,6 @@
 // Works out which flagged instructions a stream's value depends on. A regeneration ends a stream's
 // descent, but it keeps any error that was already there, so this follows it back to its source.
-import ./code { Instruction, Position }
+import ./code { GeneratorNumber, Instruction, Position }
 
 // Whether a stream is the other one, or is made from its bits or its count by any chain of
 // instructions.
@@ -48,4 +48,68 @@ pub fn dependencies(instructions: [Instruction], stream: Position) -> List<Bool>
   }
 
   needed
+}
+
+// All that a reading needs to know of the flags behind its stream. Keeping a list of them for each
+// stream would take quadratic time and memory.
+pub data Blame { earliest: Position, has_others: Bool }
+
+// `shared` has an entry for each instruction, which is a generator if the instruction is flagged.
+pub spec fn is_right_blame(
+  instructions: [Instruction],
+  shared: [GeneratorNumber?],
+  stream: Int,
+  blame: Blame?,
+) -> Bool {
+  Blame { earliest, has_others } = blame
+    else return every at: Position { not is_flag_behind(instructions, shared, stream, at) }
+
+  is_flag_behind(instructions, shared, stream, earliest)
+    and (every at: Position {
+      if is_flag_behind(instructions, shared, stream, at) { earliest <= at }
+    })
+    and has_others == any at: Position {
+      at != earliest and is_flag_behind(instructions, shared, stream, at)
+    }
+}
+
+spec fn is_flag_behind(
+  instructions: [Instruction],
+  shared: [GeneratorNumber?],
+  stream: Int,
+  at: Int,
+) -> Bool {
+  0 <= at < shared.size and shared[at] is not none and depends(instructions, stream, at)
+}
+
+// Returns each stream's blame, which is none if it depends on no flag.
+pub fn blames(instructions: [Instruction], shared: [GeneratorNumber?]) -> List<Blame?> {
+  proved require code.is_ordered(instructions) and shared.size == instructions.size
+  claim result.size == instructions.size
+  claim every stream, blame in result { is_right_blame(instructions, shared, stream, blame) }
+
+  var all = List<Blame?>()
+  for at, instruction in instructions {
+    inherited = match instruction {
+      :generate(_, _) => none
+      :multiply(left, right) => joined(all[left], all[right])
+      :blend(when_zero, when_one, selector) => {
+        joined(joined(all[when_zero], all[when_one]), all[selector])
+      }
+      :delay(input, _) | :regenerate(input, _) => all[input]
+    }
+
+    all.push(joined(inherited, shared[at].map(_ => Blame { earliest: at, has_others: false })))
+  }
+
+  all
+}
+
+fn joined(a: Blame?, b: Blame?) -> Blame? {
+  first = a else return b
+  second = b else return a
+  Blame {
+    earliest: min(first.earliest, second.earliest),
+    has_others: first.has_others or second.has_others or first.earliest != second.earliest,
+  }
 }

@@ -54,3 +54,30 @@ test "a count's flags are those of the program's that it depends on" (calls: Lis
       == program.flags().filter(flag => expected.has(flag.stream.position))
   }
 }
+
+test "a spoiled reading says so when other flags feed it too" {
+  expect with_two_flags().compare(100_000, 1).map(reading => "{reading}") == [
+    "p: measured 0.4862, exact 0.2916, spoiled: s2 combines two streams that descend from g0, and other flags feed it too",
+    "q: measured 0.6012, exact 0.3600, spoiled: s4 combines two streams that descend from g1",
+    "x: measured 0.8994, exact 0.9000, within noise",
+  ]
+}
+
+test "a second path from one flag isn't another flag" {
+  expect "{with_two_paths().compare(100_000, 1)[0]}"
+    == "z: measured 0.5999, exact 0.3600, spoiled: s1 combines two streams that descend from g0"
+}
+
+test "a reading that's within noise mentions no flags, however many feed it" {
+  var builder = Builder.new()
+  one = builder.generate(1.0)
+  builder.count("cube", builder.multiply(builder.multiply(one, one), one))
+  reading = builder.build().compare(100, 1)[0]
+  expect reading.has_several_flags
+  expect "{reading}" == "cube: measured 1.0000, exact 1.0000, within noise"
+}
+
+test "a reading knows whether several flags feed it" (calls: List<Call>) {
+  expect scripts.build(calls).program.compare(100, 1).map(reading => reading.has_several_flags)
+    == model.assembled(calls).flags_by_count().map(flags => flags.size > 1)
+}

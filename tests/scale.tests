@@ -81,3 +81,25 @@ test "a repair lets go of what it knew about each stream that it regenerates" {
 
   expect regenerations == 10_000
 }
+
+test "many counts that each depend on many flags are compared in little time and memory" {
+  limits = tasks.Limits { cpu: :total(20s), memory: 128 << 20 }
+  (spoiled, flags) = tasks.isolated(limits: limits, () => {
+    var builder = Builder.new()
+    x = builder.generate(0.5)
+    var power = x
+    for _ in 0..200_000 {
+      power = builder.multiply(power, x)
+      builder.count("power", power)
+    }
+
+    program = builder.build()
+    readings = program.compare(1024, 1)
+    (
+      readings.count(reading => reading.verdict is :shared_randomness(_)),
+      program.flags_for(199_999).size,
+    )
+  })
+
+  expect spoiled == 200_000 and flags == 200_000
+}
