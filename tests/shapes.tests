@@ -17,3 +17,15 @@ pub fn runs(take builder: Builder, stream: Stream, length: Length, seeds: Size) 
 pub fn strays(readings: [Reading]) -> Int {
   readings.count(reading => reading.verdict is not :within_noise)
 }
+
+// Expects each end of the stream's range to be at most `most` standard deviations from its exact
+// value, and chance to stay inside. The deviation is measured, over two thousand runs.
+pub fn expect_reach(take builder: Builder, stream: Stream, length: Length, most: F64) {
+  readings = runs(builder, stream, length, seeds: 2000)
+  expect strays(readings) <= 1
+
+  deviation = (readings.sum(reading => reading.error().powi(2)) / 2000.0).sqrt()
+  first = readings[0]
+  expect (first.exact - first.likely_low) / deviation <= most
+  expect (first.likely_high - first.exact) / deviation <= most
+}
