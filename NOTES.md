@@ -1,7 +1,7 @@
 # Notes
 
 ## Open questions about the spec
-- **Should a range be this cautious after regenerations?** Each adds its whole margin, so a large error can pass as noise. At a length of 4096, `x * x` for x = 0.5 and then eight regenerations measures 0.47 against 0.25, and is `:within_noise`, though it's still flagged. Adding the margins as variances would catch that, but would raise more false alarms.
+- **Is "999 runs of 1,000" for each count, or for a whole program?** It's built for each count. A program with hundreds of counts will more often have one that's out of its range. Allowing for that would widen the ranges of programs with no regeneration and no delay, which have to stay as they are.
 
 ## Rules that must always hold
 1. The same program, length and seed always give exactly the same counts.
@@ -25,8 +25,10 @@
 - A delay that's a multiple of the length leaves a stream as it was.
 - A repair regenerates a multiplication's right operand or a blend's selector. It skips a flag that an earlier repair has cleared, but doesn't search for the fewest regenerations.
 - A repair moves the positions in a listing, but keeps the generators' numbers. So a count that depended on no flag stays exactly the same.
-- A count's likely range reaches `4 * sqrt(p * (1 - p) / n) + 16 / (3 * n)` past each end of the range of its chance p, and no further than that end if it's 0 or 1. Here n is the length, divided by 1 plus a half for each blend that has a delayed stream behind it, along the path to the count that has the most of those.
-- A regeneration's chance is anywhere in its source's likely range, and it forgets the delays and blends before it. A product's or a blend's chance is anything that its operands' chances could give.
+- A count's likely range reaches `4 * sqrt(p * (1 - p) / n) + 16 / (3 * n)` past each end of the range of its chance p, and no further than that end if it's 0 or 1. Here n is the length, divided by the stream's variance factor.
+- The factor of a generated or regenerated stream is 1. A product or a blend has the largest of its operands' factors, and a blend adds a half if it has a delayed stream behind it.
+- A product's or a blend's chance is anything that its operands' chances could give. As an operand, a regeneration's chance is anywhere in its source's likely range, and it forgets the delays and blends before it.
+- When a regeneration is counted or regenerated again, even after delays, its range is its source's, with the two factors added, and with 2^-33 more each way for rounding unless it's exactly 0 or 1.
 - A reading blames the earliest flag that its count depends on, even through a regeneration. If there are other flags too, a spoiled reading's text ends with ", and other flags feed it too". A flag that arrives by several paths is still one flag.
 - A count depends on every operand behind it, even one that can't affect its bits, such as an input that a selector never chooses.
 - An instruction is run and charged even if nothing uses its stream.

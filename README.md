@@ -57,8 +57,17 @@ A value is a `Fraction`, from 0 to 1, and a stream's `Length` is at least 1. Che
 | `register_count()` | How many streams a run holds at once. Each takes `length / 8` bytes |
 | `listing()` | The program as assembly code, with its flags marked |
 
-A verdict is `:within_noise`, `:shared_randomness(flag)` if the count is out of its range and depends on a flagged instruction, or else `:unexplained`. The range is a cautious estimate, about four standard deviations each way and wider after each regeneration. After several it can be wide enough to hide a real error, so check `flags()` too. If several flags feed a count, the verdict names the earliest, which may not be the one that did the harm. The reading's `has_several_flags` is then true, a spoiled one's text ends with ", and other flags feed it too", and `flags_for` lists them all.
+A verdict is `:within_noise`, `:shared_randomness(flag)` if the count is out of its range and depends on a flagged instruction, or else `:unexplained`. If several flags feed a count, the verdict names the earliest, which may not be the one that did the harm. The reading's `has_several_flags` is then true, a spoiled one's text ends with ", and other flags feed it too", and `flags_for` lists them all.
 
+## How wide a range is
+A count of a program with no flags leaves its range in fewer than one run in a thousand. The range reaches about four standard deviations each way, and further when ones or zeros are rare or the stream is short.
+
+Take a generated stream with a value from 0.1 to 0.9, at a length of 4,096 or more. Its range reaches at most six real standard deviations each way after up to 16 regenerations in a row. What's built on that stream starts from its range.
+
+Other shapes are more cautious. They can be wide enough to hide a real error, so check `flags()` too.
+- A product or a blend of regenerated streams adds their margins to its own, as if they all erred the same way. So a chain that alternates regenerations with products or blends, as a repair can make, widens with each link.
+
+## Speed
 On one core with AVX-512, bench/main.stet generates about 22 billion bits a second, and multiplies about 400 billion, on streams of a million bits.
 
 `build()` and `repaired()` usually take under a second for a million instructions. They slow down to quadratic time, and sometimes memory, if a long chain keeps taking in new streams or shared generators that are each used more than once.

@@ -7,6 +7,10 @@ import ./noise
 
 pub data Range { low: F64, high: F64 }
 
+// How a count is spread: like that of independent bits whose chance is somewhere in the range, but
+// with its variance multiplied by the factor.
+data Spread { chance: Range, variance_factor: F64 }
+
 pub type Estimate {
   pub readonly exact: F64,
 
@@ -18,6 +22,11 @@ pub type Estimate {
   // many times noisier that makes a count, as a variance.
   variance_factor: F64 = 1.0,
   is_delayed: Bool = false,
+
+  // If this stream was regenerated, the spread of the count that it was made from. Its own noise is
+  // then independent of that count's, so their variances add. A product or a blend can't keep this,
+  // since its bits may be the very ones that were counted, as in x * regenerate(x).
+  source: Spread? = none,
 }
 
 // Returns an estimate for each instruction's stream.
@@ -32,7 +41,7 @@ pub fn estimates(instructions: [Instruction], length: Length) -> List<Estimate> 
       :multiply(left, right) => product(all[left], all[right])
       :blend(when_zero, when_one, selector) => mixture(all[when_zero], all[when_one], all[selector])
       :delay(input, _) => Estimate { ..all[input], is_delayed: true }
-      :regenerate(source, _) => generated(all[source].exact, all[source].likely_range(length))
+      :regenerate(source, _) => regenerated(all[source], length)
     })
   }
 
@@ -41,15 +50,23 @@ pub fn estimates(instructions: [Instruction], length: Length) -> List<Estimate> 
 
 // The range that the stream's fraction of ones will be in, in all but about one run in a thousand.
 pub fn Estimate.likely_range(self, length: Length) -> Range {
-  flips = F64(length) / @variance_factor
+  Spread { chance, variance_factor } = @spread()
+  flips = F64(length) / variance_factor
   Range {
-    low: max(@chance.low - margin(@chance.low, flips), 0.0),
-    high: min(@chance.high + margin(@chance.high, flips), 1.0),
+    low: max(chance.low - margin(chance.low, flips), 0.0),
+    high: min(chance.high + margin(chance.high, flips), 1.0),
   }
 }
 
+fn Estimate.spread(self) -> Spread {
+  source = @source else return Spread { chance: @chance, variance_factor: @variance_factor }
+  Spread { ..source, variance_factor: source.variance_factor + @variance_factor }
+}
+
 // Bernstein's bound: four standard deviations, and a little more that matters when ones or zeros
-// are rare. Independent flips stray further with a chance of at most 2 * e^-8.
+// are rare. Independent flips stray further with a chance of at most 2 * e^-8. The second term
+// grows with the whole variance factor, and not its root, because a rare one that's copied or
+// regenerated several times can breed many more.
 fn margin(chance: F64, flips: F64) -> F64 {
   if chance == 0.0 or chance == 1.0 { return 0.0 }
   4.0 * (chance * (1.0 - chance) / flips).sqrt() + 16.0 / (3.0 * flips)
@@ -61,6 +78,21 @@ fn generated(exact: F64, value: Range) -> Estimate {
   low = min(value.low, noise.rounded(value.low))
   high = max(value.high, noise.rounded(value.high))
   Estimate { exact, chance: Range { low, high } }
+}
+
+fn regenerated(source: Estimate, length: Length) -> Estimate {
+  counted = source.spread()
+  Estimate {
+    ..generated(source.exact, source.likely_range(length)),
+    source: Spread { ..counted, chance: with_any_rounding(counted.chance) },
+  }
+}
+
+// A count isn't known before the run, so rounding it to a level could go either way.
+fn with_any_rounding(chance: Range) -> Range {
+  if chance.high == 0.0 or chance.low == 1.0 { return chance }
+  half_level = 0.5 / F64(noise.full_level)
+  Range { low: max(chance.low - half_level, 0.0), high: min(chance.high + half_level, 1.0) }
 }
 
 fn product(a: Estimate, b: Estimate) -> Estimate {

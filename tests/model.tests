@@ -137,12 +137,12 @@ pub fn Assembly.flags_by_count(self) -> List<List<Size>> {
   @counted.map(at => behind[at].keys().sorted())
 }
 
-// A bit is one with a chance from `low` to `high`. `filters` is the most blends of delayed streams
-// that any of the bits has been through.
-data Spread { low: F64, high: F64, filters: Int = 0, is_delayed: Bool = false }
+// A bit is one with a chance from `low` to `high`, and a count's variance is `factor` times that of
+// independent bits.
+data Spread { low: F64, high: F64, factor: F64 = 1.0, is_delayed: Bool = false }
 
 fn Spread.counted(self, length: Size) -> (F64, F64) {
-  flips = F64(length) / (1.0 + F64(@filters) / 2.0)
+  flips = F64(length) / @factor
   [below, above] = [@low, @high].map(chance => {
     variance = chance * (1.0 - chance) / flips
     if chance == 0.0 or chance == 1.0 { 0.0 } else { 4.0 * variance.sqrt() + 16.0 / 3.0 / flips }
@@ -162,7 +162,7 @@ fn combined(a: Spread, b: Spread, c: Spread, value: fn(F64, F64, F64) -> F64) ->
   var out = Spread {
     low: 1.0,
     high: 0.0,
-    filters: max(a.filters, max(b.filters, c.filters)),
+    factor: max(a.factor, max(b.factor, c.factor)),
     is_delayed: a.is_delayed or b.is_delayed or c.is_delayed,
   }
 
@@ -187,17 +187,37 @@ pub fn Assembly.likely_ranges(self, length: Size) -> List<(F64, F64)> {
       :multiply(a, b) => combined(all[a], all[b], all[b], (x, y, _) => x * y)
       :blend(a, b, s) => {
         mixed = combined(all[a], all[b], all[s], (x, y, z) => x * (1.0 - z) + y * z)
-        Spread { ..mixed, filters: mixed.filters + Int(mixed.is_delayed) }
+        Spread { ..mixed, factor: mixed.factor + if mixed.is_delayed { 0.5 } else { 0.0 } }
       }
       :delay(a, _) => Spread { ..all[a], is_delayed: true }
       :regenerate(a, _) => {
-        (low, high) = all[a].counted(length)
+        (low, high) = @count_spread(all, a).counted(length)
         with_rounding(low, high)
       }
     })
   }
 
-  @counted.map(at => all[at].counted(length))
+  @counted.map(at => @count_spread(all, at).counted(length))
+}
+
+// Goes back to the start of a run of regenerations. `all` has the spread of each stream's own bits.
+fn Assembly.count_spread(self, all: [Spread], stream: Size) -> Spread {
+  var start = stream, factor = all[stream].factor, regenerations = 0.0
+  loop {
+    match @steps[start] {
+      :delay(a, _) => start = a
+      :regenerate(a, _) => {
+        start = a
+        factor += all[a].factor
+        regenerations += 1.0
+      }
+      else => break
+    }
+  }
+
+  Spread { low, high, .. } = all[start]
+  rounding = if high == 0.0 or low == 1.0 { 0.0 } else { regenerations / 8_589_934_592.0 }
+  Spread { low: max(low - rounding, 0.0), high: min(high + rounding, 1.0), factor }
 }
 
 // The most streams that are needed at once. A step needs its own, and each earlier one whose bits

@@ -69,19 +69,20 @@ test "a delay is still allowed for when another instruction comes between it and
   )
 }
 
-// Eight regenerations add eight margins to the last count's own, while its spread only triples.
+// A product or a blend adds its own margin to that of the regenerations.
 test "a regenerated stream's range fits its spread, through every operand" {
   var builder = Builder.new()
   var stream = builder.generate(0.4)
   for _ in 0..8 { stream = builder.regenerate(stream) }
-  stream = passed(edit builder, stream, each(Route.all))
-  expect_fitting_range(builder, stream, most: 13.5)
+  route = each(Route.all)
+  stream = passed(edit builder, stream, route)
+  expect_fitting_range(builder, stream, most: if route is :direct { 4.8 } else { 5.9 })
 }
 
 test "a regeneration keeps the error of a stream whose bits repeat" {
   var builder = Builder.new()
   stream = builder.regenerate(smoothed(edit builder, :direct))
-  expect_fitting_range(builder, stream, most: 6.2)
+  expect_fitting_range(builder, stream, most: 5.0)
 }
 
 test "a blend that falls as its selector rises has a range that fits too" {
