@@ -7,6 +7,13 @@ pub fn regenerated(edit builder: Builder, input: Stream, times: Int) -> Stream {
   stream
 }
 
+// Averages the stream's first few delayed copies equally, taking in one at a time.
+pub fn filtered(edit builder: Builder, x: Stream, taps: Size) -> Stream {
+  var y = x
+  for i in 1..taps { y = builder.blend(y, builder.delay(x, i), builder.generate(1.0 / F64(i + 1))) }
+  y
+}
+
 // The stream's reading for each seed below `seeds`.
 pub fn runs(take builder: Builder, stream: Stream, length: Length, seeds: Size) -> List<Reading> {
   builder.count("answer", stream)

@@ -62,3 +62,17 @@ test "what's built on a run of regenerations gains from its range" {
   built = used(edit builder, stream, each(Use.all))
   shapes.expect_reach(builder, built, 4096, most: 7.0)
 }
+
+test "the square of a filter of 32 taps is spoiled" {
+  var builder = Builder.new()
+  y = shapes.filtered(edit builder, builder.generate(0.5), 32)
+  square = builder.multiply(y, y)
+  expect are_spoiled_by(shapes.runs(builder, square, 1024, seeds: 1000), square)
+}
+
+test "the range of a filter of 64 taps is as narrow as the owner asked" {
+  var builder = Builder.new()
+  y = shapes.filtered(edit builder, builder.generate(0.5), 64)
+  reading = shapes.runs(builder, y, 4096, seeds: 1)[0]
+  expect 0.434 <= reading.likely_low and reading.likely_high <= 0.566
+}
