@@ -76,3 +76,110 @@ test "the range of a filter of 64 taps is as narrow as the owner asked" {
   reading = shapes.runs(builder, y, 4096, seeds: 1)[0]
   expect 0.434 <= reading.likely_low and reading.likely_high <= 0.566
 }
+
+// The ways to wire an equal average of a stream's delayed copies.
+type Wiring =
+  | chain           // It takes in one copy at a time.
+  | transposed      // The same, but what's delayed is the average so far.
+  | tree            // It's built a level at a time.
+  | delayed_halves  // A tree in which each second half is averaged first, and then delayed.
+  | doubling        // Each stage blends one stream with its delayed self.
+  | two_stages      // A chain of the copies of a shorter chain.
+
+// `streams` pairs each average with the number of copies in it.
+fn tree(edit builder: Builder, streams: [(Stream, Size)]) -> Stream {
+  if streams is [(only, _)] { return only }
+  var level = List<(Stream, Size)>()
+  for pair in streams.chunks(2) {
+    level.push(
+      if pair is [(a, m), (b, n)] {
+        (builder.blend(a, b, builder.generate(F64(n) / F64(m + n))), m + n)
+      } else {
+        pair[0]
+      }
+    )
+  }
+
+  tree(edit builder, level)
+}
+
+fn delayed_halves(edit builder: Builder, x: Stream, copies: Size, step: Size) -> Stream {
+  if copies == 1 { return x }
+  half = copies / 2
+  early = delayed_halves(edit builder, x, copies - half, step)
+  late = builder.delay(delayed_halves(edit builder, x, half, step), (copies - half) * step)
+  builder.blend(early, late, builder.generate(F64(half) / F64(copies)))
+}
+
+// The copies are `step` apart. The last two wirings round their number down to one that they suit.
+fn averaged(edit builder: Builder, x: Stream, wiring: Wiring, copies: Size, step: Size) -> Stream {
+  var y = x
+  match wiring {
+    :chain => for i in 1..copies {
+      y = builder.blend(y, builder.delay(x, i * step), builder.generate(1.0 / F64(i + 1)))
+    }
+    :transposed => for i in 1..copies {
+      y = builder.blend(builder.delay(y, step), x, builder.generate(1.0 / F64(i + 1)))
+    }
+    :tree => y = tree(edit builder, List.filled_by(copies, i => (builder.delay(x, i * step), 1)))
+    :delayed_halves => y = delayed_halves(edit builder, x, copies, step)
+    :doubling => for stage in 0..6 {
+      if (2 << stage) <= copies {
+        y = builder.blend(y, builder.delay(y, step << stage), builder.generate(0.5))
+      }
+    }
+    :two_stages => {
+      pair = averaged(edit builder, x, :chain, 2, step)
+      y = averaged(edit builder, pair, :chain, copies / 2, 2 * step)
+    }
+  }
+
+  y
+}
+
+test "an equal average of up to 64 copies has a range of at most six deviations each way" {
+  var builder = Builder.new()
+  x = builder.generate(each(0.1, 0.5, 0.9))
+  y = averaged(edit builder, x, each(Wiring.all), copies: each(2, 3, 8, 33, 64), step: 1)
+  shapes.expect_reach(builder, y, 4096, most: 6.0)
+}
+
+test "so does one whose delays wrap round, so that some copies or all are the same" {
+  var builder = Builder.new()
+  x = builder.generate(0.1)
+  y = averaged(edit builder, x, each(Wiring.all), copies: 64, step: each(0, 1024, 2048, 4096, 4097))
+  shapes.expect_reach(builder, y, 4096, most: 6.0)
+}
+
+test "so does one whose selectors are regenerated" {
+  var builder = Builder.new()
+  x = builder.generate(0.1)
+  var y = x
+  for i in 1..64 {
+    selector = builder.regenerate(builder.generate(1.0 / F64(i + 1)))
+    y = builder.blend(y, builder.delay(x, i), selector)
+  }
+
+  shapes.expect_reach(builder, y, 4096, most: 6.0)
+}
+
+test "what's built on an average gains from its range" {
+  var builder = Builder.new()
+  y = averaged(edit builder, builder.generate(each(0.3, 0.9)), each(Wiring.chain, :tree), 64, 1)
+  built = used(edit builder, y, each(Use.all))
+  shapes.expect_reach(builder, built, 4096, most: 7.0)
+}
+
+test "averages and regenerations gain from each other, in any order" {
+  var builder = Builder.new()
+  var stream = builder.generate(0.3)
+  for _ in 0..3 {
+    if each(true, false) {
+      stream = shapes.regenerated(edit builder, stream, 4)
+    } else {
+      stream = shapes.filtered(edit builder, stream, 16)
+    }
+  }
+
+  shapes.expect_reach(builder, stream, 4096, most: 6.0)
+}
