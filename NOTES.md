@@ -26,9 +26,11 @@
 - A repair regenerates a multiplication's right operand or a blend's selector. It skips a flag that an earlier repair has cleared, but doesn't search for the fewest regenerations.
 - A repair moves the positions in a listing, but keeps the generators' numbers. So a count that depended on no flag stays exactly the same.
 - A count's likely range reaches `4 * sqrt(p * (1 - p) / n) + 16 / (3 * n)` past each end of the range of its chance p, and no further than that end if it's 0 or 1. Here n is the length, divided by the stream's variance factor.
-- The factor of a generated or regenerated stream is 1. A product or a blend has the largest of its operands' factors, and a blend adds a half if it has a delayed stream behind it.
+- The factor of a generated or regenerated stream is 1. A product or a blend has the largest of its operands' factors, and a blend adds a half if it has a delayed stream behind it, unless it's an average.
+- An average is a blend whose inputs are each one origin stream, or a delay or an average of it, and whose selector is a generated or regenerated stream, perhaps delayed. A blend of two copies with the same delay, modulo the length, is just that copy, whatever its selector.
+- An average's factor is its origin's, plus the larger of two terms. For the weight w, the first is `2w(1 - w) + (1 - w)^2 * a + w^2 * b`, where a and b are its inputs' first terms. That gains `2w(1 - w) * sqrt(a * b)` if the inputs have a selector's generator in common, or over 64 copies between them. The second is `w(1 - w) + (1 - w) * a + w * b`, for their second terms. Each takes the worst w that the selector's chance allows.
 - A product's or a blend's chance is anything that its operands' chances could give. As an operand, a regeneration's chance is anywhere in its source's likely range, and it forgets the delays and blends before it.
-- When a regeneration is counted or regenerated again, even after delays, its range is its source's, with the two factors added, and with 2^-33 more each way for rounding unless it's exactly 0 or 1.
+- When a regeneration is counted or regenerated again, even after delays and averages, its range is its source's, with the two factors added, and with 2^-33 more each way for rounding unless it's exactly 0 or 1.
 - A reading blames the earliest flag that its count depends on, even through a regeneration. If there are other flags too, a spoiled reading's text ends with ", and other flags feed it too". A flag that arrives by several paths is still one flag.
 - A count depends on every operand behind it, even one that can't affect its bits, such as an input that a selector never chooses.
 - An instruction is run and charged even if nothing uses its stream.

@@ -62,10 +62,12 @@ A verdict is `:within_noise`, `:shared_randomness(flag)` if the count is out of 
 ## How wide a range is
 A count of a program with no flags leaves its range in fewer than one run in a thousand. The range reaches about four standard deviations each way, and further when ones or zeros are rare or the stream is short.
 
-Take a generated stream with a value from 0.1 to 0.9, at a length of 4,096 or more. Its range reaches at most six real standard deviations each way after up to 16 regenerations in a row. What's built on that stream starts from its range.
+Take a generated stream with a value from 0.1 to 0.9, at a length of 4,096 or more. Its range reaches at most six real standard deviations each way after up to 16 regenerations in a row, or after an equal average of up to 64 of its delayed copies, by blends with fresh selectors in a chain, a tree or stages. Runs of regenerations and averages can follow each other, and whatever else is built on such a stream starts from its range.
 
 Other shapes are more cautious. They can be wide enough to hide a real error, so check `flags()` too.
 - A product or a blend of regenerated streams adds their margins to its own, as if they all erred the same way. So a chain that alternates regenerations with products or blends, as a repair can make, widens with each link.
+- A blend that has a delay behind it only counts as an average if both inputs are made of one stream's copies, and its selector is a generated or regenerated stream. Any other is allowed the noise of an even blend, however small its weight. So a long chain is cautious if it takes in different streams, multiplies its taps by weights, or computes its selectors.
+- An average is more cautious if the two sides of a blend have a selector in common, or over 64 copies between them, unless one side is a single copy.
 
 ## Speed
 On one core with AVX-512, bench/main.stet generates about 22 billion bits a second, and multiplies about 400 billion, on streams of a million bits.

@@ -1,5 +1,6 @@
 // Works a program out in ordinary arithmetic, along with how far chance alone could move each
 // answer if no related streams were combined.
+import ./averages { Average }
 import ./bits { Length }
 import ./code { Instruction }
 import ./formula
@@ -24,8 +25,8 @@ pub type Estimate {
   is_delayed: Bool = false,
 
   // If this stream was regenerated, the spread of the count that it was made from. Its own noise is
-  // then independent of that count's, so their variances add. A product or a blend can't keep this,
-  // since its bits may be the very ones that were counted, as in x * regenerate(x).
+  // then independent of that count's, so their variances add. A delay or an average keeps this.
+  // Any other stream's bits may be the very ones that were counted, as in x * regenerate(x).
   source: Spread? = none,
 }
 
@@ -34,15 +35,26 @@ pub fn estimates(instructions: [Instruction], length: Length) -> List<Estimate> 
   claim result.size == instructions.size
   claim every at, estimate in result { identical(estimate.exact, formula.value(instructions, at)) }
 
-  var all = List<Estimate>()
-  for instruction in instructions {
+  var all = List<Estimate>(), as_averages = List<Average>()
+  for at, instruction in instructions {
+    var average = Average.new(at)
     all.push(match instruction {
       :generate(value, _) => generated(value, Range { low: value, high: value })
       :multiply(left, right) => product(all[left], all[right])
-      :blend(when_zero, when_one, selector) => mixture(all[when_zero], all[when_one], all[selector])
-      :delay(input, _) => Estimate { ..all[input], is_delayed: true }
+      :blend(when_zero, when_one, selector) => {
+        mixed = mixture(all[when_zero], all[when_one], all[selector])
+        weight = all[selector].chance
+        average = averages.blended(instructions, as_averages, weight.low, weight.high)
+        if average.origin == at { mixed } else { averaged(mixed, all[average.origin], average) }
+      }
+      :delay(input, steps) => {
+        average = as_averages[input].delayed(steps, length)
+        Estimate { ..all[input], is_delayed: true }
+      }
       :regenerate(source, _) => regenerated(all[source], length)
     })
+
+    as_averages.push(average)
   }
 
   all
@@ -116,6 +128,15 @@ fn mixture(a: Estimate, b: Estimate, selector: Estimate) -> Estimate {
     },
     variance_factor: inherited_factor + if is_delayed { 0.5 } else { 0.0 },
     is_delayed,
+  }
+}
+
+// Narrows the estimate of a blend whose inputs are both made of one stream's delayed copies.
+fn averaged(mixed: Estimate, origin: Estimate, average: Average) -> Estimate {
+  Estimate {
+    ..mixed,
+    variance_factor: origin.variance_factor + average.added_factor(),
+    source: origin.source,
   }
 }
 

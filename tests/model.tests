@@ -178,41 +178,97 @@ fn combined(a: Spread, b: Spread, c: Spread, value: fn(F64, F64, F64) -> F64) ->
   out
 }
 
+// A stream whose bits are all picked from its origin's. It's the stream `base`, delayed by `shift`.
+data Picked {
+  origin: Size,
+  base: Size,
+  shift: Int = 0,
+  copies: F64 = 1.0,
+  selectors: Set<Size> = Set(),
+  variance: F64 = 0.0,
+  clump: F64 = 0.0,
+}
+
+// Searches for the largest value of a curve that has at most one bend.
+fn largest(weights: Spread, curve: fn(F64) -> F64) -> F64 {
+  var low = weights.low, high = weights.high
+  for _ in 0..60 {
+    third = (high - low) / 3.0
+    if curve(low + third) < curve(high - third) { low += third } else { high -= third }
+  }
+
+  max(curve(low), max(curve(weights.low), curve(weights.high)))
+}
+
+// How the next step's stream is picked, given the earlier ones and their spreads.
+fn Assembly.next_picked(self, earlier: [Picked], spreads: [Spread], length: Size) -> Picked {
+  at = earlier.size
+  if @steps[at] is :delay(a, steps) {
+    return Picked { ..earlier[a], shift: earlier[a].shift + steps }
+  }
+
+  own = Picked { origin: at, base: at }
+  :blend(first, second, s) = @steps[at] else return own
+  (a, b) = (earlier[first], earlier[second])
+  if a.base == b.base and (a.shift - b.shift) % length == 0 { return a }
+  if a.origin != b.origin { return own }
+
+  generator = match @steps[earlier[s].base] {
+    :generate(_, g) | :regenerate(_, g) => g
+    else => return own
+  }
+
+  are_related = a.selectors.has_any(b.selectors) or a.copies + b.copies > 64.0
+  Picked {
+    origin: a.origin,
+    base: at,
+    copies: a.copies + b.copies,
+    selectors: a.selectors.union(b.selectors).union(Set.of([generator])),
+    variance: largest(spreads[s], w => {
+      (x, y) = ((1.0 - w) * a.variance.sqrt(), w * b.variance.sqrt())
+      2.0 * w * (1.0 - w) + if are_related { (x + y) * (x + y) } else { x * x + y * y }
+    }),
+    clump: largest(spreads[s], w => (1.0 - w) * a.clump + w * b.clump + w * (1.0 - w)),
+  }
+}
+
 // For each count, the ends of the range that chance would keep it in.
 pub fn Assembly.likely_ranges(self, length: Size) -> List<(F64, F64)> {
-  var all = List<Spread>()
-  for step in @steps {
+  var all = List<Spread>(), picks = List<Picked>()
+  for at, step in @steps {
+    picks.push(@next_picked(picks, all, length))
+    Picked { origin, variance, clump, .. } = picks[at]
     all.push(match step {
       :generate(value, _) => with_rounding(value, value)
       :multiply(a, b) => combined(all[a], all[b], all[b], (x, y, _) => x * y)
       :blend(a, b, s) => {
         mixed = combined(all[a], all[b], all[s], (x, y, z) => x * (1.0 - z) + y * z)
-        Spread { ..mixed, factor: mixed.factor + if mixed.is_delayed { 0.5 } else { 0.0 } }
+        factor = if origin != at {
+          all[origin].factor + max(variance, clump)
+        } else {
+          mixed.factor + if mixed.is_delayed { 0.5 } else { 0.0 }
+        }
+
+        Spread { ..mixed, factor }
       }
       :delay(a, _) => Spread { ..all[a], is_delayed: true }
       :regenerate(a, _) => {
-        (low, high) = @count_spread(all, a).counted(length)
+        (low, high) = @count_spread(all, picks, a).counted(length)
         with_rounding(low, high)
       }
     })
   }
 
-  @counted.map(at => @count_spread(all, at).counted(length))
+  @counted.map(at => @count_spread(all, picks, at).counted(length))
 }
 
 // Goes back to the start of a run of regenerations. `all` has the spread of each stream's own bits.
-fn Assembly.count_spread(self, all: [Spread], stream: Size) -> Spread {
+fn Assembly.count_spread(self, all: [Spread], picks: [Picked], stream: Size) -> Spread {
   var start = stream, factor = all[stream].factor, regenerations = 0.0
-  loop {
-    match @steps[start] {
-      :delay(a, _) => start = a
-      :regenerate(a, _) => {
-        start = a
-        factor += all[a].factor
-        regenerations += 1.0
-      }
-      else => break
-    }
+  while @steps[picks[start].origin] is :regenerate(source, _) {
+    start = source
+    factor += all[source].factor
+    regenerations += 1.0
   }
 
   Spread { low, high, .. } = all[start]

@@ -1,8 +1,9 @@
 // The likely range decides every verdict. One that's too narrow blames sound programs, and one
 // that's too wide excuses spoiled ones, so these tests hold it to the spread of real runs.
-import coinflip { Builder, Stream }
+import coinflip { Builder, Length, Stream }
+import random
 import ./model
-import ./scripts { Call }
+import ./scripts { Call, Value }
 
 // The ways to pass a stream through an instruction and get the same value back.
 type Route = direct | left | right | when_zero | when_one | selector
@@ -103,8 +104,7 @@ test "a small error is still caught after a filter or a regeneration" {
   }
 }
 
-test "ranges and verdicts follow the rules in NOTES.md" (calls: List<Call>, seed: u64) {
-  length = each(1, 100, 10_000)
+fn expect_model_ranges(calls: [Call], length: Length, seed: u64) {
   assembly = model.assembled(calls)
   (ranges, blamed) = (assembly.likely_ranges(length), assembly.flags_by_count())
   for i, reading in scripts.build(calls).program.compare(length, seed) {
@@ -116,5 +116,53 @@ test "ranges and verdicts follow the rules in NOTES.md" (calls: List<Call>, seed
       :shared_randomness(flag) => not is_inside and blamed[i].first() == flag.stream.position
       :unexplained => not is_inside and blamed[i].is_empty()
     }
+  }
+}
+
+test "ranges and verdicts follow the rules in NOTES.md" (calls: List<Call>, seed: u64) {
+  expect_model_ranges(calls, each(1, 100, 10_000), seed)
+}
+
+// Most of these calls average the streams so far, which generated ones seldom do.
+fn averaging_calls(seed: Int) -> List<Call> {
+  var rng = random.new(seed), calls = List<Call>()
+  var made = 1, averages: List<Int> = [0]
+  for _ in 0..40 {
+    (a, b) = (picked(edit rng, averages), picked(edit rng, averages))
+    calls.push(
+      :generate(Value.all[rng.below(6)], if rng.below(8) == 0 { :second_shared } else { :own })
+    )
+    made += 1
+    if rng.below(6) == 0 {
+      calls.push(:regenerate(0))
+      made += 1
+    }
+
+    calls.push(:delay(u8(made - 1 - b), u16(50 * rng.below(4))))
+    calls.push(:blend(u8(made - a), 0, 1))
+    made += 2
+    if rng.below(20) == 0 {
+      calls.push(:regenerate(0))
+      made += 1
+      averages.clear()
+    }
+
+    calls.push(:count(0))
+    averages.push(made - 1)
+  }
+
+  calls
+}
+
+// Chooses the first stream or a recent one, so that averages grow both wide and deep.
+fn picked(edit rng: random.Rng, streams: [Int]) -> Int {
+  if rng.below(3) == 0 { return streams[0] }
+  rng.choice(streams.last_items(4)) else panic("there's a stream")
+}
+
+test "so do those of tangled averages" {
+  length = each(100, 10_000)
+  for seed in 0..100 {
+    expect_model_ranges(averaging_calls(seed), length, u64(seed))
   }
 }

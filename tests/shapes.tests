@@ -10,7 +10,10 @@ pub fn regenerated(edit builder: Builder, input: Stream, times: Int) -> Stream {
 // Averages the stream's first few delayed copies equally, taking in one at a time.
 pub fn filtered(edit builder: Builder, x: Stream, taps: Size) -> Stream {
   var y = x
-  for i in 1..taps { y = builder.blend(y, builder.delay(x, i), builder.generate(1.0 / F64(i + 1))) }
+  for i in 1..taps {
+    y = builder.blend(y, builder.delay(x, i), builder.generate(1.0 / F64(i + 1)))
+  }
+
   y
 }
 
