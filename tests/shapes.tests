@@ -28,14 +28,17 @@ pub fn strays(readings: [Reading]) -> Int {
   readings.count(reading => reading.verdict is not :within_noise)
 }
 
-// Expects each end of the stream's range to be at most `most` standard deviations from its exact
-// value, and chance to stay inside. The deviation is measured, over two thousand runs.
+// How many standard deviations the range reaches below the exact value, and how many above. The
+// deviation is measured, over the readings.
+pub fn reach(readings: [Reading]) -> (F64, F64) {
+  deviation = (readings.sum(reading => reading.error().powi(2)) / F64(readings.size)).sqrt()
+  first = readings[0]
+  ((first.exact - first.likely_low) / deviation, (first.likely_high - first.exact) / deviation)
+}
+
+// Expects chance to stay in the stream's range, and each end to be at most `most` deviations away.
 pub fn expect_reach(take builder: Builder, stream: Stream, length: Length, most: F64) {
   readings = runs(builder, stream, length, seeds: 2000)
-  expect strays(readings) <= 1
-
-  deviation = (readings.sum(reading => reading.error().powi(2)) / 2000.0).sqrt()
-  first = readings[0]
-  expect (first.exact - first.likely_low) / deviation <= most
-  expect (first.likely_high - first.exact) / deviation <= most
+  (below, above) = reach(readings)
+  expect strays(readings) <= 1 and below <= most and above <= most
 }
