@@ -31,3 +31,31 @@ test "a filter whose selectors repeat as its input does has a range that's wide 
 
   expect_wide_enough(builder, y)
 }
+
+fn half(edit builder: Builder, repeats: Bool) -> Stream {
+  if repeats { repeating(edit builder, 4) } else { builder.generate(0.5) }
+}
+
+// The ways that a stage can combine the stream so far with a new one.
+type Stage = new_selector | new_input | new_inputs | exclusive_or
+
+test "so does a chain of any kind of blend, whichever of its operands repeat" {
+  set_time_limit(300s)
+  (stage, first_repeats, others_repeat) = (each(Stage.all), each(false, true), each(false, true))
+  var builder = Builder.new()
+  var y = half(edit builder, first_repeats)
+  for i in 1..=if stage is :new_selector { 24 } else { 3 } {
+    (other, delayed) = (half(edit builder, others_repeat), builder.delay(y, 37 * i * i))
+    y = match stage {
+      :new_selector => builder.blend(y, delayed, other)
+      :new_input => builder.blend(delayed, other, half(edit builder, others_repeat))
+      :new_inputs => builder.blend(other, half(edit builder, others_repeat), delayed)
+      :exclusive_or => {
+        opposite = builder.blend(builder.generate(1.0), builder.generate(0.0), y)
+        builder.blend(y, opposite, other)
+      }
+    }
+  }
+
+  expect_wide_enough(builder, y)
+}
