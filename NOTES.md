@@ -26,7 +26,7 @@
 - A repair regenerates a multiplication's right operand or a blend's selector. It skips a flag that an earlier repair has cleared, but doesn't search for the fewest regenerations.
 - A repair moves the positions in a listing, but keeps the generators' numbers. So a count that depended on no flag stays exactly the same.
 - A count's likely range reaches `4 * sqrt(p * (1 - p) / n) + 16 / (3 * n)` past each end of the range of its chance p, and no further than that end if it's 0 or 1. Here n is the length, divided by the stream's variance factor.
-- The factor of a generated or regenerated stream is 1. A product or a blend has the largest of its operands' factors, and a blend adds a half if it has a delayed stream behind it, unless it's an average.
+- The factor of a generated or regenerated stream is 1. A product or a blend has the largest of its operands' factors, unless it's an average. A blend with a delayed stream behind it adds a half if it's flagged, and otherwise half of its selector's factor or of its inputs' larger one, whichever is less.
 - An average is a blend whose inputs are each one origin stream, or a delay or an average of it, and whose selector is a generated or regenerated stream, perhaps delayed. A blend of two copies with the same delay, modulo the length, is just that copy, whatever its selector.
 - An average's factor is its origin's, plus the larger of two terms. For the weight w, the first is `2w(1 - w) + (1 - w)^2 * a + w^2 * b`, where a and b are its inputs' first terms. That gains `2w(1 - w) * sqrt(a * b)` if the inputs have a selector's generator in common, or over 64 copies between them. The second is `w(1 - w) + (1 - w) * a + w * b`, for their second terms. Each takes the worst w that the selector's chance allows.
 - A product's or a blend's chance is anything that its operands' chances could give. As an operand, a regeneration's chance is anywhere in its source's likely range, and it forgets the delays and blends before it.

@@ -66,7 +66,7 @@ Take a generated stream with a value from 0.1 to 0.9, at a length of 4,096 or mo
 
 Other shapes are more cautious. They can be wide enough to hide a real error, so check `flags()` too.
 - A product or a blend of regenerated streams adds their margins to its own, as if they all erred the same way. So a chain that alternates regenerations with products or blends, as a repair can make, widens with each link.
-- A blend that has a delay behind it only counts as an average if both inputs are made of one stream's copies, and its selector is a generated or regenerated stream. Any other is allowed the noise of an even blend, however small its weight. So a long chain is cautious if it takes in different streams, multiplies its taps by weights, or computes its selectors.
+- A blend that has a delay behind it only counts as an average if both inputs are made of one stream's copies, and its selector is a generated or regenerated stream. Any other is allowed the noise of an even blend, however small its weight, and more if its selector and an input are both filtered. So a long chain is cautious if it takes in different streams, multiplies its taps by weights, or computes its selectors.
 - An average is more cautious if the two sides of a blend have a selector in common, or over 64 copies between them, unless one side is a single copy.
 
 ## Speed

@@ -415,7 +415,7 @@ pub fn Program.compare(self, length: Length, seed: u64) -> List<Reading> uses no
     }
   }
 
-  estimates = arithmetic.estimates(@code.instructions, length)
+  estimates = arithmetic.estimates(@code.instructions, @shared, length)
   blames = blame.blames(@code.instructions, @shared)
   var readings = List<Reading>()
   for i, ones in @counts(length, seed) {

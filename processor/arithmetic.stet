@@ -2,7 +2,7 @@
 // answer if no related streams were combined.
 import ./averages { Average }
 import ./bits { Length }
-import ./code { Instruction }
+import ./code { GeneratorNumber, Instruction }
 import ./formula
 import ./noise
 
@@ -30,8 +30,13 @@ pub type Estimate {
   source: Spread? = none,
 }
 
-// Returns an estimate for each instruction's stream.
-pub fn estimates(instructions: [Instruction], length: Length) -> List<Estimate> {
+// Returns an estimate for each instruction's stream. `shared` has an entry for each instruction,
+// which is a generator if the instruction is flagged.
+pub fn estimates(
+  instructions: [Instruction],
+  shared: [GeneratorNumber?],
+  length: Length,
+) -> List<Estimate> {
   claim result.size == instructions.size
   claim every at, estimate in result { identical(estimate.exact, formula.value(instructions, at)) }
 
@@ -42,7 +47,7 @@ pub fn estimates(instructions: [Instruction], length: Length) -> List<Estimate> 
       :generate(value, _) => generated(value, Range { low: value, high: value })
       :multiply(left, right) => product(all[left], all[right])
       :blend(when_zero, when_one, selector) => {
-        mixed = mixture(all[when_zero], all[when_one], all[selector])
+        mixed = mixture(all[when_zero], all[when_one], all[selector], shared[at] is not none)
         weight = all[selector].chance
         average = averages.blended(instructions, as_averages, weight.low, weight.high)
         if average.origin == at { mixed } else { averaged(mixed, all[average.origin], average) }
@@ -116,17 +121,22 @@ fn product(a: Estimate, b: Estimate) -> Estimate {
   }
 }
 
-fn mixture(a: Estimate, b: Estimate, selector: Estimate) -> Estimate {
+fn mixture(a: Estimate, b: Estimate, selector: Estimate, is_flagged: Bool) -> Estimate {
   (least, most) = (selector.chance.low, selector.chance.high)
   is_delayed = a.is_delayed or b.is_delayed or selector.is_delayed
-  inherited_factor = max(max(a.variance_factor, b.variance_factor), selector.variance_factor)
+  input_factor = max(a.variance_factor, b.variance_factor)
+  inherited_factor = max(input_factor, selector.variance_factor)
+
+  // If the selector's bits repeat where the inputs' do, each of its choices counts several times. A
+  // stream that selects from itself would compound this at each stage, and so hide its own error.
+  repeats = if is_flagged { 1.0 } else { min(input_factor, selector.variance_factor) }
   Estimate {
     exact: mix(a.exact, b.exact, selector.exact),
     chance: Range {
       low: min(mix(a.chance.low, b.chance.low, least), mix(a.chance.low, b.chance.low, most)),
       high: max(mix(a.chance.high, b.chance.high, least), mix(a.chance.high, b.chance.high, most)),
     },
-    variance_factor: inherited_factor + if is_delayed { 0.5 } else { 0.0 },
+    variance_factor: inherited_factor + if is_delayed { 0.5 * repeats } else { 0.0 },
     is_delayed,
   }
 }

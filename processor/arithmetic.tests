@@ -1,6 +1,10 @@
 // These use lengths that are too long to run in a test, since an estimate needs no run.
 import ./noise { Fraction, Level }
 
+fn sound_estimates(instructions: [Instruction], length: Length) -> List<Estimate> {
+  estimates(instructions, List<GeneratorNumber?>.filled(instructions.size, none), length)
+}
+
 test "a product of many values that are rounded to one is likely to be all ones" {
   var instructions: List<Instruction> = [:generate(1.0, 0)]
   for generator in 1..=100_000 {
@@ -9,7 +13,8 @@ test "a product of many values that are rounded to one is likely to be all ones"
   }
 
   length = 1 << 23
-  expect estimates(instructions, length)[instructions.size - 1].likely_range(length).high == 1.0
+  expect sound_estimates(instructions, length)[instructions.size - 1].likely_range(length).high
+    == 1.0
 }
 
 // Noise is smallest near zero and one, so those are where any other error shows.
@@ -71,7 +76,7 @@ test "a range holds the exact value and the processor's own chance, however long
   }
 
   // The slack is for floating point, and is under a ten-thousandth of a level.
-  for at, estimate in estimates(trial.instructions, length) {
+  for at, estimate in sound_estimates(trial.instructions, length) {
     likely = estimate.likely_range(length)
     for chance in [estimate.exact, trial.chances[at]] {
       expect likely.low - 1e-14 <= chance <= likely.high + 1e-14

@@ -234,6 +234,7 @@ fn Assembly.next_picked(self, earlier: [Picked], spreads: [Spread], length: Size
 
 // For each count, the ends of the range that chance would keep it in.
 pub fn Assembly.likely_ranges(self, length: Size) -> List<(F64, F64)> {
+  clashes = @shared_generators()
   var all = List<Spread>(), picks = List<Picked>()
   for at, step in @steps {
     picks.push(@next_picked(picks, all, length))
@@ -245,8 +246,12 @@ pub fn Assembly.likely_ranges(self, length: Size) -> List<(F64, F64)> {
         mixed = combined(all[a], all[b], all[s], (x, y, z) => x * (1.0 - z) + y * z)
         factor = if origin != at {
           all[origin].factor + max(variance, clump)
+        } else if not mixed.is_delayed {
+          mixed.factor
+        } else if clashes[at].is_empty() {
+          mixed.factor + min(all[s].factor, max(all[a].factor, all[b].factor)) / 2.0
         } else {
-          mixed.factor + if mixed.is_delayed { 0.5 } else { 0.0 }
+          mixed.factor + 0.5
         }
 
         Spread { ..mixed, factor }

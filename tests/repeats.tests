@@ -59,3 +59,10 @@ test "so does a chain of any kind of blend, whichever of its operands repeat" {
 
   expect_wide_enough(builder, y)
 }
+
+test "a stream that keeps selecting from itself doesn't earn a range that hides its error" {
+  var builder = Builder.new()
+  var y = builder.generate(0.5)
+  for _ in 0..16 { y = builder.blend(y, builder.delay(y, 1), y) }
+  expect shapes.runs(builder, y, 4096, seeds: 1)[0].verdict is :shared_randomness(_)
+}
