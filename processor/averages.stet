@@ -72,6 +72,7 @@ fn sole_generator(instructions: [Instruction], stream: Average) -> GeneratorNumb
   instructions[stream.undelayed].generator()
 }
 
+// If so, the two averages' errors may be the same, and not independent.
 fn may_share_selector(instructions: [Instruction], all: [Average], a: Average, b: Average) -> Bool {
   if a.copies == 1 or b.copies == 1 { return false }
   if a.copies + b.copies > most_copies { return true }
@@ -82,6 +83,7 @@ fn may_share_selector(instructions: [Instruction], all: [Average], a: Average, b
   generator_set.common(first, second) is not none
 }
 
+// allow(may-not-terminate): each input has fewer copies, and the caller allows at most most_copies.
 fn add_selectors(
   edit generators: GeneratorSet,
   instructions: [Instruction],

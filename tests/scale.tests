@@ -103,3 +103,34 @@ test "many counts that each depend on many flags are compared in little time and
 
   expect spoiled == 200_000 and flags == 200_000
 }
+
+// Each of these has every stage counted. Butterflies have blends with selectors on both sides.
+type Filter = chain | cascade | butterflies | regenerations
+
+test "long filters and runs of regenerations are compared in little time and memory" {
+  filter = each(Filter.all)
+  limits = tasks.Limits { cpu: :total(20s), memory: 128 << 20 }
+  readings = tasks.isolated(limits: limits, () => {
+    var builder = Builder.new()
+    x = builder.generate(0.5)
+    var stages: List<Stream> = [x, x]
+    for i in 1..=60_000 {
+      (last, weight) = (stages[i], builder.generate(1.0 / F64(i + 1)))
+      stages.push(match filter {
+        :chain => builder.blend(last, builder.delay(x, i), weight)
+        :cascade => builder.blend(last, builder.delay(last, i), weight)
+        :butterflies => {
+          (a, b) = if i % 7 < 2 { (x, x) } else { (last, stages[i - 1]) }
+          builder.blend(a, builder.delay(b, i), weight)
+        }
+        :regenerations => builder.regenerate(last)
+      })
+
+      builder.count("stage", stages[i + 1])
+    }
+
+    builder.build().compare(256, 1).size
+  })
+
+  expect readings == 60_000
+}
