@@ -41,6 +41,8 @@ pub fn estimates(
   claim every at, estimate in result { identical(estimate.exact, formula.value(instructions, at)) }
 
   var all = List<Estimate>(), as_averages = List<Average>()
+  all.reserve(instructions.size)
+  as_averages.reserve(instructions.size)
   for at, instruction in instructions {
     var average = Average.new(at)
     all.push(match instruction {

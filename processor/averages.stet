@@ -6,7 +6,6 @@
 // times the weight of its blend in the whole. Different generators' errors are independent.
 import ./bits { Length }
 import ./code { GeneratorNumber, Instruction, Position }
-import ./generator_set { GeneratorSet }
 
 // Looking through an average's selectors takes a step for each copy. Past this many they're taken
 // to be related, which only widens a range, and keeps the time for each instruction bounded.
@@ -77,21 +76,23 @@ fn may_share_selector(instructions: [Instruction], all: [Average], a: Average, b
   if a.copies == 1 or b.copies == 1 { return false }
   if a.copies + b.copies > most_copies { return true }
 
-  var first = GeneratorSet.new(), second = GeneratorSet.new()
+  var first = List<GeneratorNumber>(), second = List<GeneratorNumber>()
   add_selectors(edit first, instructions, all, a)
   add_selectors(edit second, instructions, all, b)
-  generator_set.common(first, second) is not none
+  first.any(generator => second.has(generator))
 }
 
 // allow(may-not-terminate): each input has fewer copies, and the caller allows at most most_copies.
 fn add_selectors(
-  edit generators: GeneratorSet,
+  edit generators: List<GeneratorNumber>,
   instructions: [Instruction],
   all: [Average],
   average: Average,
 ) {
   if average.copies > 1 and instructions[average.undelayed] is :blend(a, b, selector) {
-    generators.add(sole_generator(instructions, all[selector]) else panic("blended checks for one"))
+    generators.push(
+      sole_generator(instructions, all[selector]) else panic("blended checks for one")
+    )
     add_selectors(edit generators, instructions, all, all[a])
     add_selectors(edit generators, instructions, all, all[b])
   }
