@@ -67,10 +67,12 @@ Take a generated stream with a value from 0.1 to 0.9, at a length of 4,096 or mo
 Other shapes are more cautious. They can be wide enough to hide a real error, so check `flags()` too.
 - A product or a blend of regenerated streams adds their margins to its own, as if they all erred the same way. So a chain that alternates regenerations with products or blends, as a repair can make, widens with each link.
 - A blend that has a delay behind it only counts as an average if both inputs are made of one stream's copies, and its selector is a generated or regenerated stream. Any other is allowed the noise of an even blend, however small its weight, and more if its selector and an input are both filtered. So a long chain is cautious if it takes in different streams, multiplies its taps by weights, or computes its selectors.
-- An average is more cautious if the two sides of a blend have a selector in common, or over 64 copies between them, unless one side is a single copy.
+- An average is more cautious if the two sides of a blend have a selector in common, or over 64 copies between them, unless one side is a single copy. So is one in which most of the copies, but not all, have the same delay.
 
 ## Speed
 On one core with AVX-512, bench/main.stet generates about 22 billion bits a second, and multiplies about 400 billion, on streams of a million bits.
+
+Working out `compare`'s ranges and verdicts takes time and memory in proportion to the program's size, however many counts it has.
 
 `build()` and `repaired()` usually take under a second for a million instructions. They slow down to quadratic time, and sometimes memory, if a long chain keeps taking in new streams or shared generators that are each used more than once.
 
@@ -88,7 +90,7 @@ These hold for every program, length and seed. They're about calls that return, 
 - **Readings.** Each has its count's name and ones, and the value that ordinary floating-point arithmetic gives. It's `:within_noise` exactly when `measured` is in its likely range, and otherwise blames the earliest flag that feeds the count, if there is one. `has_several_flags` is true exactly when two or more do. Whether the range is a good one is only tested.
 
 ## What's only tested
-- The likely ranges. They match a plain model, and for a set of sound programs they're compared with the spread of a thousand runs, to see that they're neither too narrow nor wider than expected. They also allow for the rounding of values.
+- The likely ranges, and all that's said above about their width. They match a plain model, and for a set of sound programs they're compared with the spread of 500 to 100,000 runs, to see that they're neither too narrow nor too wide. They also allow for the rounding of values.
 - That different generators' streams look random and unrelated, and that a seed's counts don't change from one version to the next.
 - That a repair inserts just the regenerations that a plain one would and keeps every other instruction, that a count which depended on no flag stays the same, and that repaired answers are within noise.
 - That a reading's `measured` is its ones over the length.
