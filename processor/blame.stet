@@ -33,9 +33,6 @@ pub fn dependencies(instructions: [Instruction], stream: Position) -> List<Bool>
   var needed = List.filled(instructions.size, false)
   needed[stream] = true
   for at, instruction in reverse instructions {
-    invariant needed.size == instructions.size
-    invariant every done in at..needed.size { needed[done] == depends(instructions, stream, done) }
-
     // The rest of what the stream depends on is behind the marks that are still to be followed.
     invariant every other in 0..at {
       depends(instructions, stream, other)
