@@ -1,7 +1,7 @@
 # Notes
 
 ## Open questions about the spec
-- **Is "999 runs of 1,000" for each count, or for a whole program?** It's built for each count. A program with hundreds of counts will more often have one that's out of its range. Allowing for that would widen the ranges of programs with no regeneration and no delay, which have to stay as they are.
+- **Should a set program's flags be `==` to those of one with the values written in?** They name the same positions and generators, and have the same text. But a Flag holds its own Builder's Stream and Generator, which rule 8 keeps apart from another Builder's. So two such flags, or two readings that blame them, aren't `==`. In return, a flag names the Builder's own stream at every setting. An `==` that ignored whose stream a flag names would change programs with no inputs too.
 
 ## Rules that must always hold
 1. The same program, length and seed always give exactly the same counts.
@@ -11,9 +11,13 @@
 5. A repaired program has no flags, and stands for the same arithmetic as the original.
 6. Working on sixty-four bits at a time gives the counts that working on one at a time would.
 7. A regeneration, and a `generate` that isn't given a generator, each have a generator that nothing else draws from.
-8. A Builder refuses a Stream or a Generator that was made by other calls than its own.
-9. A count of a program with no flags reads "within noise" in more than 999 runs of 1,000.
+8. A Builder refuses a Stream, a Generator or an Input that was made by other calls than its own.
+9. Each count of a program with no flags, taken by itself, reads "within noise" in more than 999 runs of 1,000.
 10. The flags given for a count are exactly the flagged instructions that it depends on.
+11. A program with its inputs set gives exactly the counts, readings, flags and cycles of one built with those values written in.
+12. A repair keeps every input and its value, used or not.
+13. A sizing agrees with the survey at its length, and no shorter power of two is enough.
+14. Changing a setting takes time only in step with the program's size, and a survey's memory doesn't grow with the number of seeds.
 
 ## Other rules that a user would notice
 - A value, or a regeneration's fraction of ones, is rounded to the nearest multiple of 2^-32 before it's generated. `exact` uses the value as it was given, and the likely range allows for both, so rounding counts as noise.
@@ -35,3 +39,8 @@
 - A count depends on every operand behind it, even one that can't affect its bits, such as an input that a selector never chooses.
 - An instruction is run and charged even if nothing uses its stream.
 - Counts may have the same name. They're reported in the order that they were added.
+- Inputs' names are case-sensitive, may begin with a digit, and may be the same as a count's.
+- A listing begins with `input x = 0.6` for each input, at its current value, wherever it was declared. A stream from one is `s0 = generate input x from g0`.
+- A survey or a sizing checks the size of every setting before it runs any, even if the program has no counts.
+- A run is out of range in a survey exactly when `compare` wouldn't call it within noise.
+- Rms errors are compared, with a tolerance and with each other, as floats and not as the four places that a row shows. If every run is off by the same amount, the rms error is exactly that amount.
