@@ -7,7 +7,9 @@ import ./processor/ancestry
 import ./processor/arithmetic
 import ./processor/bits
 import ./processor/blame
-import ./processor/code { Code, Counter, GeneratorNumber, Instruction, Position, Sharing }
+import ./processor/code {
+  Code, Counter, GeneratorNumber, InputNumber, Instruction, Position, Sharing,
+}
 import ./processor/formula
 import ./processor/history { History, Mark }
 import ./processor/machine { Plan }
@@ -27,21 +29,33 @@ pub type Stream { pub readonly position: Position, mark: Mark }
 // A source of randomness. A Builder panics if it's given another one's.
 pub type Generator { pub readonly number: GeneratorNumber, mark: Mark }
 
+// A value that can be changed after the program is built. A Builder panics if it's given another
+// one's.
+pub type Input { pub readonly number: InputNumber, mark: Mark }
+
 pub Stream is Equal
 pub Generator is Equal
+pub Input is Equal
 
-pub type Builder { code: Code, history: History }
+// An input's `name` and its current `value`.
+pub type NamedValue = code.NamedValue
+
+pub type Builder { code: Code, history: History, input_names: Set<Text> = Set() }
   claim @history.streams.size == @code.instructions.size
   claim @history.generators.size == @code.generators.size
+  claim @history.inputs.size == @code.inputs.size
+  claim every input in @code.inputs { @input_names.has(input.name) }
 
-  // A Builder never forgets a stream or a generator that it has made.
+  // A Builder never forgets a stream, a generator or an input that it has made.
   claim every pub method {
     (old @history).streams.is_prefix_of(@history.streams)
       and (old @history).generators.is_prefix_of(@history.generators)
+      and (old @history).inputs.is_prefix_of(@history.inputs)
   }
 
 pub fn Builder.new() -> Builder {
   claim result.code.instructions.is_empty() and result.code.counters.is_empty()
+  claim result.code.inputs.is_empty()
 
   Builder { code: Code.new(), history: History.new() }
 }
@@ -52,25 +66,59 @@ pub fn Builder.add_generator(edit self) -> Generator {
   claim @code.generators == (old @code).generators + [:shared]
   claim identical(@code.instructions, (old @code).instructions)
   claim @code.counters == (old @code).counters
+  claim identical(@code.inputs, (old @code).inputs)
 
   @new_generator(:shared)
+}
+
+const name_characters = ascii_set_where(c => c is 'a'..='z' | 'A'..='Z' | '0'..='9' | '_')
+
+// Declares an input with its starting value. The name has to be a new one, made of one or more
+// ASCII letters, digits or underscores.
+pub fn Builder.add_input(edit self, name: Str, value: Fraction) -> Input {
+  claim result.number == (old @code).inputs.size and @has_input(result)
+  claim identical(@code.inputs, (old @code).inputs + [NamedValue { name, value }])
+  claim every earlier in (old @code).inputs { earlier.name != name }
+  claim identical(@code.instructions, (old @code).instructions)
+  claim @code.counters == (old @code).counters and @code.generators == (old @code).generators
+
+  if name.is_empty() or not name.bytes.all(byte => name_characters.has(byte)) {
+    panic("an input's name has to be one or more ASCII letters, digits or underscores")
+  }
+
+  if @input_names.has(name) { panic("there's already an input with that name") }
+  @input_names.add(name)
+  Input { number: @code.add_input(name, value), mark: @history.add_input(name, value) }
 }
 
 // Makes a stream in which each bit is one with the chance `value`. It has a generator to itself,
 // unless it's given one from `add_generator`.
 pub fn Builder.generate(edit self, value: Fraction, generator: Generator? = none) -> Stream {
   spec fresh = (old @code).generators.size
-  claim @has_added(old self, result, :generate(value, generator?.number else fresh))
+  claim @has_added(old self, result, :generate(value, generator?.number else fresh, none))
   claim if generator is none { @code.generators.get(fresh) == :private }
   claim if generator is some(given) { (old self).has_generator(given) }
 
-  number = if generator is some(shared) {
-    @number_of(shared)
-  } else {
-    @new_generator(:private).number
-  }
+  @add(:generate(value, @shared_or_new(generator), none))
+}
 
-  @add(:generate(value, number))
+// Like `generate`, with whatever value the input is set to. Sharing an input doesn't relate two
+// streams.
+pub fn Builder.generate_from(edit self, input: Input, generator: Generator? = none) -> Stream {
+  spec fresh = (old @code).generators.size
+  claim (old self).has_input(input)
+  claim @has_added(
+    old self,
+    result,
+    :generate(@code.inputs[input.number].value, generator?.number else fresh, input.number),
+  )
+
+  claim if generator is none { @code.generators.get(fresh) == :private }
+  claim if generator is some(given) { (old self).has_generator(given) }
+
+  if not @has_input(input) { panic("that input is from another Builder") }
+  value = @code.inputs[input.number].value
+  @add(:generate(value, @shared_or_new(generator), input.number))
 }
 
 // ANDs two streams, which stands for left * right.
@@ -122,6 +170,7 @@ pub fn Builder.count(edit self, name: Str, stream: Stream) {
   claim @code.counters == (old @code).counters + [Counter { name, stream: stream.position }]
   claim identical(@code.instructions, (old @code).instructions)
   claim @code.generators == (old @code).generators
+  claim identical(@code.inputs, (old @code).inputs)
   claim (old self).has_stream(stream)
 
   @code.add_counter(name, @position_of(stream))
@@ -145,6 +194,7 @@ spec fn Builder.has_added(
     and stream.position == earlier.code.instructions.size
     and @has_stream(stream)
     and @code.counters == earlier.code.counters
+    and identical(@code.inputs, earlier.code.inputs)
     and earlier.code.generators.is_prefix_of(@code.generators)
 }
 
@@ -158,6 +208,10 @@ fn Builder.new_generator(edit self, sharing: Sharing) -> Generator {
   Generator { number: @code.add_generator(sharing), mark: @history.add_generator(sharing) }
 }
 
+fn Builder.shared_or_new(edit self, generator: Generator?) -> GeneratorNumber {
+  if generator is some(shared) { @number_of(shared) } else { @new_generator(:private).number }
+}
+
 fn Builder.has_stream(self, stream: Stream) -> Bool {
   @history.streams.get(stream.position) == stream.mark
 }
@@ -165,6 +219,8 @@ fn Builder.has_stream(self, stream: Stream) -> Bool {
 fn Builder.has_generator(self, generator: Generator) -> Bool {
   @history.generators.get(generator.number) == generator.mark
 }
+
+fn Builder.has_input(self, input: Input) -> Bool { @history.inputs.get(input.number) == input.mark }
 
 fn Builder.position_of(self, stream: Stream) -> Position {
   if not @has_stream(stream) { panic("that stream is from another Builder") }
@@ -217,6 +273,13 @@ fn program_of(take built: Code, take marks: History) -> Program {
   }
 
   Program { plan: Plan.new(built), shared, code: built, history: marks }
+}
+
+// The inputs' names and current values, in the order that they were declared.
+pub fn Program.inputs(self) -> List<NamedValue> {
+  claim identical(result, @code.inputs)
+
+  @code.inputs
 }
 
 // Lists each multiplication whose operands descend from one generator without being regenerated,
@@ -280,10 +343,11 @@ spec fn Program.is_true_flag(self, flag: Flag) -> Bool {
 }
 
 // Returns a program for the same arithmetic that has no flags, with regenerations inserted where
-// they're needed. Its counts have the same names and order.
+// they're needed. It has the same inputs, and its counts have the same names and order.
 pub fn Program.repaired(self) -> Program {
   claim result.flags().is_empty()
   claim repair.is_same_arithmetic(@code, result.code)
+  claim identical(result.code.inputs, @code.inputs)
   claim @code.generators.is_prefix_of(result.code.generators)  // A private one stays private.
   claim every i, counter in @code.counters {
     identical(result.exact_value(i), @exact_value(i))
@@ -468,6 +532,7 @@ pub fn Program.register_count(self) -> Size { @plan.register_count }
 // positions, and generators are g0, g1 and so on by their numbers.
 pub fn Program.listing(self) -> Text {
   var lines = List<Text>()
+  for input in @code.inputs { lines.push("input {input.name} = {input.value}") }
   for position, instruction in @code.instructions {
     mark = if @shared[position] is some(generator) {
       "  ; flagged: shares g{generator}"
@@ -475,7 +540,7 @@ pub fn Program.listing(self) -> Text {
       ""
     }
 
-    lines.push("s{position} = {instruction}{mark}")
+    lines.push("s{position} = {instruction.text(@code.inputs)}{mark}")
   }
 
   for counter in @code.counters { lines.push("count s{counter.stream} as {counter.name}") }

@@ -80,7 +80,7 @@ pub fn Tracker.shared_generator(self, instruction: Instruction) -> GeneratorNumb
     :blend(when_zero, when_one, selector) => {
       @common_ancestor(when_zero, selector) else @common_ancestor(when_one, selector)
     }
-    :generate(_, _) | :delay(_, _) | :regenerate(_, _) => none
+    :generate(_, _, _) | :delay(_, _) | :regenerate(_, _) => none
   }
 }
 
@@ -208,7 +208,7 @@ pub spec fn descends(instructions: [Instruction], stream: Int, generator: Int) -
 
   if not 0 <= stream < instructions.size { return false }
   match instructions[stream] {
-    :generate(_, own) | :regenerate(_, own) => own == generator
+    :generate(_, own, _) | :regenerate(_, own) => own == generator
     :delay(a, _) => a < stream and descends(instructions, a, generator)
     :multiply(a, b) => {
       (a < stream and descends(instructions, a, generator))
@@ -230,7 +230,7 @@ pub spec fn clashes(instructions: [Instruction], at: Int, generator: Int) -> Boo
       descends(instructions, selector, generator)
         and (descends(instructions, a, generator) or descends(instructions, b, generator))
     }
-    :generate(_, _) | :delay(_, _) | :regenerate(_, _) => false
+    :generate(_, _, _) | :delay(_, _) | :regenerate(_, _) => false
   }
 }
 

@@ -46,7 +46,7 @@ pub fn estimates(
   for at, instruction in instructions {
     var average = Average.new(at)
     all.push(match instruction {
-      :generate(value, _) => generated(value, Range { low: value, high: value })
+      :generate(value, _, _) => generated(value, Range { low: value, high: value })
       :multiply(left, right) => product(all[left], all[right])
       :blend(when_zero, when_one, selector) => {
         mixed = mixture(all[when_zero], all[when_one], all[selector], shared[at] is not none)

@@ -6,9 +6,9 @@ fn sound_estimates(instructions: [Instruction], length: Length) -> List<Estimate
 }
 
 test "a product of many values that are rounded to one is likely to be all ones" {
-  var instructions: List<Instruction> = [:generate(1.0, 0)]
+  var instructions: List<Instruction> = [:generate(1.0, 0, none)]
   for generator in 1..=100_000 {
-    instructions.push(:generate(1.0 - 1e-10, generator))
+    instructions.push(:generate(1.0 - 1e-10, generator, none))
     instructions.push(:multiply(instructions.size - 2, instructions.size - 1))
   }
 
@@ -39,7 +39,7 @@ fn chance_of(level: Level) -> F64 { F64(level) / F64(noise.full_level) }
 
 fn Trial.add(edit self, instruction: Instruction, length: Length) -> Size {
   @chances.push(match instruction {
-    :generate(value, _) => chance_of(noise.level_of(value))
+    :generate(value, _, _) => chance_of(noise.level_of(value))
     :multiply(a, b) => @chances[a] * @chances[b]
     :blend(a, b, selector) => @chances[a] + @chances[selector] * (@chances[b] - @chances[a])
     :delay(a, _) => @chances[a]
@@ -53,7 +53,7 @@ fn Trial.add(edit self, instruction: Instruction, length: Length) -> Size {
 }
 
 fn Trial.generate(edit self, value: Value, length: Length) -> Size {
-  @add(:generate(value.fraction(), @instructions.size), length)
+  @add(:generate(value.fraction(), @instructions.size, none), length)
 }
 
 test "a range holds the exact value and the processor's own chance, however long the streams" (

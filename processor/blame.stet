@@ -13,7 +13,7 @@ pub spec fn depends(instructions: [Instruction], stream: Int, other: Int) -> Boo
   }
 
   stream == other or match instructions[stream] {
-    :generate(_, _) => false
+    :generate(_, _, _) => false
     :multiply(a, b) => depends(instructions, a, other) or depends(instructions, b, other)
     :blend(a, b, selector) => {
       depends(instructions, a, other)
@@ -88,7 +88,7 @@ pub fn blames(instructions: [Instruction], shared: [GeneratorNumber?]) -> List<B
   var all = List<Blame?>()
   for at, instruction in instructions {
     inherited = match instruction {
-      :generate(_, _) => none
+      :generate(_, _, _) => none
       :multiply(left, right) => joined(all[left], all[right])
       :blend(when_zero, when_one, selector) => {
         joined(joined(all[when_zero], all[when_one]), all[selector])

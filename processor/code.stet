@@ -8,8 +8,14 @@ pub type Position = Size
 // Generators are numbered from 0, in the order that they're added to a program.
 pub type GeneratorNumber = Size
 
+// So are inputs.
+pub type InputNumber = Size
+
+// One of a program's inputs, with its current value.
+pub data NamedValue { name: Text, value: Fraction }
+
 pub type Instruction =
-  | generate(Fraction, GeneratorNumber)
+  | generate(Fraction, GeneratorNumber, InputNumber?)  // The value is that input's, if it has one.
   | multiply(Position, Position)
   | blend(Position, Position, Position)  // The last one is the selector.
   | delay(Position, Size)
@@ -25,10 +31,12 @@ pub type Code {
   pub readonly instructions: List<Instruction> = [],
   pub readonly counters: List<Counter> = [],
   pub readonly generators: List<Sharing> = [],
+  pub readonly inputs: List<NamedValue> = [],
 }
   claim is_ordered(@instructions)
   claim every counter in @counters { counter.stream < @instructions.size }
   claim every instruction in @instructions { instruction.has_generator_in(@generators) }
+  claim every instruction in @instructions { instruction.has_value_from(@inputs) }
 
   // No two instructions draw from one private generator.
   claim every a, first in @instructions {
@@ -46,7 +54,7 @@ pub spec fn is_ordered(instructions: [Instruction]) -> Bool {
 
 pub spec fn Instruction.reads_before(self, at: Int) -> Bool {
   match self {
-    :generate(_, _) => true
+    :generate(_, _, _) => true
     :multiply(left, right) => left < at and right < at
     :blend(when_zero, when_one, selector) => when_zero < at and when_one < at and selector < at
     :delay(input, _) | :regenerate(input, _) => input < at
@@ -56,15 +64,23 @@ pub spec fn Instruction.reads_before(self, at: Int) -> Bool {
 // Whether the instruction's generator exists, and is private if this is a regeneration.
 pub spec fn Instruction.has_generator_in(self, generators: [Sharing]) -> Bool {
   match self {
-    :generate(_, generator) => generator < generators.size
+    :generate(_, generator, _) => generator < generators.size
     :regenerate(_, generator) => generators.get(generator) == :private
     :multiply(_, _) | :blend(_, _, _) | :delay(_, _) => true
+  }
+}
+
+// Whether the instruction has its input's current value, if it generates from one.
+pub spec fn Instruction.has_value_from(self, inputs: [NamedValue]) -> Bool {
+  if self is :generate(value, _, some(input)) {
+    input < inputs.size and identical(value, inputs[input].value)
   }
 }
 
 pub spec fn Code.can_add(self, instruction: Instruction) -> Bool {
   instruction.reads_before(@instructions.size)
     and instruction.has_generator_in(@generators)
+    and instruction.has_value_from(@inputs)
     and if instruction.generator() is some(generator) { @is_available(generator) }
 }
 
@@ -74,15 +90,14 @@ pub spec fn Code.is_available(self, generator: GeneratorNumber) -> Bool {
     or every instruction in @instructions { instruction.generator() != generator }
 }
 
-pub Instruction is Shown {
-  fn text(self) -> Text {
-    match self {
-      :generate(value, generator) => "generate {value} from g{generator}"
-      :multiply(left, right) => "multiply s{left} s{right}"
-      :blend(when_zero, when_one, selector) => "blend s{when_zero} s{when_one} by s{selector}"
-      :delay(input, steps) => "delay s{input} by {steps}"
-      :regenerate(source, generator) => "regenerate s{source} from g{generator}"
-    }
+pub fn Instruction.text(self, inputs: [NamedValue]) -> Text {
+  match self {
+    :generate(value, generator, none) => "generate {value} from g{generator}"
+    :generate(_, generator, some(input)) => "generate input {inputs[input].name} from g{generator}"
+    :multiply(left, right) => "multiply s{left} s{right}"
+    :blend(when_zero, when_one, selector) => "blend s{when_zero} s{when_one} by s{selector}"
+    :delay(input, steps) => "delay s{input} by {steps}"
+    :regenerate(source, generator) => "regenerate s{source} from g{generator}"
   }
 }
 
@@ -90,7 +105,7 @@ pub Instruction is Shown {
 // reads a count.
 pub fn Instruction.inputs(self) -> List<Position> {
   match self {
-    :generate(_, _) | :regenerate(_, _) => []
+    :generate(_, _, _) | :regenerate(_, _) => []
     :multiply(left, right) => [left, right]
     :blend(when_zero, when_one, selector) => [when_zero, when_one, selector]
     :delay(input, _) => [input]
@@ -105,13 +120,15 @@ pub fn Instruction.operands(self) -> List<Position> {
 // The generator that this instruction draws from.
 pub fn Instruction.generator(self) -> GeneratorNumber? {
   match self {
-    :generate(_, generator) | :regenerate(_, generator) => generator
+    :generate(_, generator, _) | :regenerate(_, generator) => generator
     :multiply(_, _) | :blend(_, _, _) | :delay(_, _) => none
   }
 }
 
-// Starts a program that has these generators, and no instructions yet.
-pub fn Code.new(take generators: List<Sharing> = []) -> Code { Code { generators } }
+// Starts a program that has these generators and inputs, and no instructions yet.
+pub fn Code.new(take generators: List<Sharing> = [], take inputs: List<NamedValue> = []) -> Code {
+  Code { generators, inputs }
+}
 
 pub fn Code.add(edit self, instruction: Instruction) -> Position {
   proved require @can_add(instruction)
@@ -123,6 +140,11 @@ pub fn Code.add(edit self, instruction: Instruction) -> Position {
 pub fn Code.add_generator(edit self, sharing: Sharing) -> GeneratorNumber {
   @generators.push(sharing)
   @generators.size - 1
+}
+
+pub fn Code.add_input(edit self, name: Str, value: Fraction) -> InputNumber {
+  @inputs.push(NamedValue { name, value })
+  @inputs.size - 1
 }
 
 pub fn Code.add_regeneration(edit self, stream: Position) -> Position {

@@ -1,10 +1,10 @@
 // Says what a stream stands for. Only claims use this module.
-import ./code { GeneratorNumber, Instruction }
+import ./code { GeneratorNumber, InputNumber, Instruction }
 import ./noise { Fraction }
 
 // All that goes into a stream, with no positions, so that two programs' streams can be compared.
 pub spec type Formula =
-  | generated(Fraction, GeneratorNumber)
+  | generated(Fraction, GeneratorNumber, InputNumber?)
   | product(Formula, Formula)
   | mixture(Formula, Formula, Formula)
   | delayed(Formula, Size)
@@ -20,7 +20,7 @@ pub spec fn of(instructions: [Instruction], stream: Int, added_from: Int) -> For
   }
 
   match instructions[stream] {
-    :generate(value, generator) => :generated(value, generator)
+    :generate(value, generator, input) => :generated(value, generator, input)
     :multiply(a, b) => :product(of(instructions, a, added_from), of(instructions, b, added_from))
     :blend(a, b, selector) => :mixture(
       of(instructions, a, added_from),
@@ -44,7 +44,7 @@ pub spec fn value(instructions: [Instruction], stream: Int) -> F64 {
   }
 
   match instructions[stream] {
-    :generate(given, _) => given
+    :generate(given, _, _) => given
     :multiply(a, b) => value(instructions, a) * value(instructions, b)
     :blend(a, b, selector) => {
       weight = value(instructions, selector)
@@ -56,7 +56,7 @@ pub spec fn value(instructions: [Instruction], stream: Int) -> F64 {
 
 spec fn value_of(formula: Formula) -> F64 {
   match formula {
-    :generated(given, _) => given
+    :generated(given, _, _) => given
     :product(a, b) => value_of(a) * value_of(b)
     :mixture(a, b, selector) => {
       (1.0 - value_of(selector)) * value_of(a) + value_of(selector) * value_of(b)

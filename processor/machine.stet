@@ -115,7 +115,7 @@ pub fn run(program: Code, plan: Plan, length: Length, seed: u64) -> List<Int> us
 
     var out = replace(edit registers[steps[at].register], [])
     match instruction {
-      :generate(value, generator) => {
+      :generate(value, generator, _) => {
         noise.generate(edit out, length, noise.key_of(seed, generator), noise.level_of(value))
       }
       :multiply(left, right) => {

@@ -13,7 +13,8 @@ pub spec fn stream(instructions: [Instruction], length: Int, seed: u64, at: Int)
   }
 
   match instructions[at] {
-    :generate(value, generator) => drawn_below(noise.nearest_level(value), generator, length, seed)
+    :generate(value, generator, _) =>
+      drawn_below(noise.nearest_level(value), generator, length, seed)
     :multiply(a, b) => {
       (left, right) = (stream(instructions, length, seed, a), stream(instructions, length, seed, b))
       times.map(t => left[t] and right[t])
@@ -49,7 +50,7 @@ pub spec fn is_exactly(instructions: [Instruction], at: Int, one: Bool) -> Bool 
 
   if not (0 <= at < instructions.size and instructions[at].reads_before(at)) { return false }
   match instructions[at] {
-    :generate(value, _) => value == if one { 1.0 } else { 0.0 }
+    :generate(value, _, _) => value == if one { 1.0 } else { 0.0 }
     :multiply(a, b) => {
       (left, right) = (is_exactly(instructions, a, one), is_exactly(instructions, b, one))
       if one { left and right } else { left or right }
@@ -75,7 +76,7 @@ pub proof fn is_exact(instructions: [Instruction], length: Int, seed: u64, at: I
 
   if is_exactly(instructions, at, one) {
     match instructions[at] {
-      :generate(_, _) => {}
+      :generate(_, _, _) => {}
       :multiply(a, b) => {
         is_exact(instructions, length, seed, a, one)
         is_exact(instructions, length, seed, b, one)

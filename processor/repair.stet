@@ -10,9 +10,10 @@ pub fn repaired(original: Code) -> Code {
   claim is_same_arithmetic(original, result)
   claim ancestry.is_sound(result.instructions)
   claim original.generators.is_prefix_of(result.generators)
+  claim identical(result.inputs, original.inputs)
 
   spec added_from = original.generators.size
-  var out = Code.new(original.generators)
+  var out = Code.new(original.generators, original.inputs)
   var tracker = Tracker.new(original), moved_to = List<Position>()
   for at, instruction in original.instructions {
     invariant moved_to.size == at
@@ -84,7 +85,7 @@ pub spec fn is_same_arithmetic(original: Code, copied: Code) -> Bool {
 
 fn moved(instruction: Instruction, moved_to: [Position]) -> Instruction {
   match instruction {
-    :generate(_, _) => instruction
+    :generate(_, _, _) => instruction
     :multiply(left, right) => :multiply(moved_to[left], moved_to[right])
     :blend(when_zero, when_one, selector) => {
       :blend(moved_to[when_zero], moved_to[when_one], moved_to[selector])
@@ -98,6 +99,6 @@ fn with_last_input(instruction: Instruction, input: Position) -> Instruction {
   match instruction {
     :multiply(left, _) => :multiply(left, input)
     :blend(when_zero, when_one, _) => :blend(when_zero, when_one, input)
-    :generate(_, _) | :delay(_, _) | :regenerate(_, _) => panic("only a product can be flagged")
+    :generate(_, _, _) | :delay(_, _) | :regenerate(_, _) => panic("only a product can be flagged")
   }
 }

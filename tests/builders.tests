@@ -1,6 +1,6 @@
-// A Stream or a Generator that strays to another Builder has to be refused, and not taken for the
-// one with the same number there.
-import coinflip { Builder, Generator, Stream }
+// A Stream, a Generator or an Input that strays to another Builder has to be refused, and not taken
+// for the one with the same number there.
+import coinflip { Builder, Generator, Input, Stream }
 import sim
 import tasks
 
@@ -46,6 +46,48 @@ test "so is its generator" {
   }) fails tasks.StopReport { .. }
 
   expect second.generate(0.5, own).position == 1
+}
+
+fn refuses_input(builder: Builder, input: Input) -> Bool {
+  tasks.isolated(() => {
+    var same = copy builder
+    _ = same.generate_from(input)
+  }) catch tasks.StopReport(_) {
+    return true
+  }
+
+  false
+}
+
+test "so is its input, even if only the name or the starting value differs" {
+  sim.allow_panics(2)
+  var first = Builder.new(), second = Builder.new()
+  (name, value) = each(("z", 0.6), ("xx", 0.6), ("X", 0.6), ("x", 0.5))
+  (stray, own) = (first.add_input("x", 0.6), second.add_input(name, value))
+  expect stray.number == own.number and stray != own
+  expect refuses_input(second, stray) and not refuses_input(second, own)
+  expect refuses_input(Builder.new(), stray)
+}
+
+test "a copy of a Builder accepts the inputs from before the copy, and can reuse a later name" {
+  sim.allow_panics(1)
+  var first = Builder.new()
+  x = first.add_input("x", 0.5)
+  var second = copy first
+  _ = first.generate(0.5)
+  (stray, own) = (first.add_input("y", 0.5), second.add_input("y", 0.5))
+  expect not refuses_input(second, x) and not refuses_input(second, own)
+  expect refuses_input(second, stray)
+}
+
+test "a stream from an input isn't taken for one from another, or from the same fixed value" {
+  sim.allow_panics(1)
+  var first = Builder.new()
+  (a, b) = (first.add_input("a", 0.0), first.add_input("b", 0.0))
+  var second = copy first
+  stray = first.generate_from(a)
+  _ = if each(false, true) { second.generate_from(b) } else { second.generate(0.0) }
+  expect is_refused(second, stray)
 }
 
 test "a stream with a generator of its own isn't taken for one from a shared generator" {

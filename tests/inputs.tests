@@ -1,0 +1,104 @@
+import coinflip { Builder, NamedValue, Program }
+import sim
+import tasks
+
+pub fn square() -> Program {
+  var builder = Builder.new()
+  x = builder.generate_from(builder.add_input("x", 0.6))
+  builder.count("square", builder.multiply(x, x))
+  builder.build()
+}
+
+// The first product's operands share a generator. The second's share only an input.
+pub fn two_products() -> Program {
+  var builder = Builder.new()
+  (a, b) = (builder.add_input("a", 0.5), builder.add_input("b", 0.5))
+  shared = builder.add_generator()
+  (first, second) = (builder.generate_from(a, shared), builder.generate_from(b, shared))
+  third = builder.generate_from(a)
+  builder.count("p", builder.multiply(first, second))
+  builder.count("q", builder.multiply(first, third))
+  builder.build()
+}
+
+test "an input is listed, and is generated at its starting value" {
+  program = square()
+  expect program.listing() == """
+    input x = 0.6
+    s0 = generate input x from g0
+    s1 = multiply s0 s0  ; flagged: shares g0
+    count s1 as square
+    """
+
+  expect program.cycles(100_000) == 300_000 and program.counts(100_000, 1) == [59_919]
+}
+
+test "sharing a generator relates two streams, and sharing an input doesn't" {
+  expect two_products().flags().map(flag => flag.stream.position) == [3]
+}
+
+test "declaring an input takes no cycles, stream or generator" {
+  var builder = Builder.new()
+  _ = builder.add_input("unused", 1.0)
+  expect builder.build().cycles(100) == 0 and builder.build().register_count() == 0
+  expect builder.add_generator().number == 0 and builder.generate(0.5).position == 0
+}
+
+test "inputs are given and listed first in the order declared, and a repair keeps them all" {
+  var builder = Builder.new()
+  _ = builder.add_input("unused", 1.0)
+  half = builder.generate(0.5)
+  x = builder.generate_from(builder.add_input("x", 0.25))
+  _ = builder.multiply(half, half)
+  builder.count("x", builder.generate_from(builder.add_input("late", 0.0)))
+  builder.count("x", x)
+  program = builder.build()
+  expect program.inputs() == [
+    NamedValue { name: "unused", value: 1.0 },
+    NamedValue { name: "x", value: 0.25 },
+    NamedValue { name: "late", value: 0.0 },
+  ]
+
+  expect program.repaired().inputs() == program.inputs()
+  expect program.repaired().listing() == """
+    input unused = 1
+    input x = 0.25
+    input late = 0
+    s0 = generate 0.5 from g0
+    s1 = generate input x from g1
+    s2 = regenerate s0 from g3
+    s3 = multiply s0 s2
+    s4 = generate input late from g2
+    count s4 as x
+    count s1 as x
+    """
+}
+
+fn can_declare(names: [Str]) -> Bool {
+  tasks.isolated(() => {
+    var builder = Builder.new()
+    for name in names { _ = builder.add_input(name, 0.5) }
+  }) catch tasks.StopReport(_) {
+    return false
+  }
+
+  true
+}
+
+test "a name that's empty, repeated or has another character is refused" {
+  sim.allow_panics(7)
+  expect can_declare(["x", "X", "xx", "_", "7", "2nd_sensor"])
+  expect not can_declare(["x", "x"]) and not can_declare(["x", "y", "x"])
+  for name in ["", "a b", "x\n", "-x", "é"] { expect not can_declare([name]) }
+}
+
+test "of all the ASCII characters, just the letters, the digits and the underscore make a name" {
+  sim.allow_panics(65)
+  var allowed = ""
+  for byte in 0..128 {
+    name = "{Char(u8(byte))}"
+    if can_declare([name]) { allowed.add(name) }
+  }
+
+  expect allowed == "0123456789ABCDEFGHIJKLMNOPQRSTUVWXYZ_abcdefghijklmnopqrstuvwxyz"
+}
