@@ -23,6 +23,9 @@ pub type Fraction = noise.Fraction
 // The number of bits in each stream of a run, which is at least 1.
 pub type Length = bits.Length
 
+// A value for each of a program's inputs, in the order that they were declared.
+pub type Setting = List<Fraction>
+
 // The result of an instruction. A Builder panics if it's given another one's.
 pub type Stream { pub readonly position: Position, mark: Mark }
 
@@ -280,6 +283,23 @@ pub fn Program.inputs(self) -> List<NamedValue> {
   claim identical(result, @code.inputs)
 
   @code.inputs
+}
+
+// Returns a copy whose inputs have these values. The wrong number of values panics.
+pub fn Program.with_setting(self, setting: [Fraction]) -> Program {
+  claim result.code.inputs.size == setting.size and setting.size == @code.inputs.size
+  claim every i, input in result.code.inputs {
+    input.name == @code.inputs[i].name and identical(input.value, setting[i])
+  }
+
+  @check_size(setting)
+
+  // No flag or register depends on a value, so the slow part of building isn't done again.
+  Program { code: @code.with_setting(setting), plan: @plan, shared: @shared, history: @history }
+}
+
+fn Program.check_size(self, setting: [Fraction]) {
+  if setting.size != @code.inputs.size { panic("a setting needs one value for each input") }
 }
 
 // Lists each multiplication whose operands descend from one generator without being regenerated,

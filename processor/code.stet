@@ -159,6 +159,23 @@ pub fn Code.add_counter(edit self, name: Str, stream: Position) {
   @counters.push(Counter { name, stream })
 }
 
+// Returns a copy whose inputs have these values.
+pub fn Code.with_setting(self, setting: [Fraction]) -> Code {
+  proved require setting.size == @inputs.size
+
+  Code {
+    instructions: @instructions.map(instruction => instruction.with_setting(setting)),
+    counters: @counters,
+    generators: @generators,
+    inputs: List.filled_by(setting.size, i => NamedValue { ..@inputs[i], value: setting[i] }),
+  }
+}
+
+fn Instruction.with_setting(self, setting: [Fraction]) -> Instruction {
+  :generate(_, generator, some(input)) = self else return self
+  :generate(setting[input], generator, input)
+}
+
 pub fn Code.regeneration_count(self) -> Size {
   @instructions.count(instruction => instruction is :regenerate(_, _))
 }

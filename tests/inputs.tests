@@ -1,6 +1,7 @@
-import coinflip { Builder, NamedValue, Program }
+import coinflip { Builder, Fraction, NamedValue, Program, Reading, Setting }
 import sim
 import tasks
+import ./scripts { Built, Call, Value }
 
 pub fn square() -> Program {
   var builder = Builder.new()
@@ -101,4 +102,82 @@ test "of all the ASCII characters, just the letters, the digits and the undersco
   }
 
   expect allowed == "0123456789ABCDEFGHIJKLMNOPQRSTUVWXYZ_abcdefghijklmnopqrstuvwxyz"
+}
+
+test "a setting changes a copy, before or after a repair, and leaves the original alone" {
+  program = square()
+  set = program.with_setting([0.3])
+  expect set.listing().starts_with("input x = 0.3\ns0 = generate input x from g0\n")
+  expect set.inputs() == [NamedValue { name: "x", value: 0.3 }]
+  expect set.counts(100_000, 1) == [30_056] and program.counts(100_000, 1) == [59_919]
+  expect set.repaired().counts(100_000, 1) == [9086]
+  expect program.repaired().with_setting([0.3]).counts(100_000, 1) == [9086]
+}
+
+test "an input that's set to zero or one is exact" {
+  program = if each(false, true) { square().repaired() } else { square() }
+  expect program.with_setting([0.0]).counts(100_000, 1) == [0]
+  expect program.with_setting([1.0]).counts(100_000, 1) == [100_000]
+}
+
+test "each input takes its own value from a setting" {
+  set = two_products().with_setting([0.7, 0.4])
+  expect set.cycles(1000) == 7000 and set.counts(1000, 1) == [386, 485]
+}
+
+test "the flags are the same at every setting" (a: Fraction, b: Fraction) {
+  expect two_products().with_setting([a, b]).flags() == two_products().flags()
+}
+
+test "a setting with too few or too many values is refused" {
+  sim.allow_panics(1)
+  setting: Setting = List.filled(each(0, 1, 3), 0.7)
+  expect tasks.isolated(() => two_products().with_setting(setting)) fails tasks.StopReport { .. }
+}
+
+// In a generated program these Values stand for inputs, and the others stay fixed.
+const variables: List<Value> = [:third, :zero, :large]
+
+pub fn with_inputs(calls: [Call]) -> Built {
+  var start = Builder.new()
+  inputs = variables.map(value => start.add_input(value.name, value.fraction))
+  scripts.build_with(start, calls, (edit builder, value, generator) => {
+    at = variables.find(value) else return builder.generate(value.fraction, generator)
+    builder.generate_from(inputs[at], generator)
+  })
+}
+
+pub fn written_in(calls: [Call], setting: [Fraction]) -> Program {
+  scripts.build_with(Builder.new(), calls, (edit builder, value, generator) => {
+    at = variables.find(value) else return builder.generate(value.fraction, generator)
+    builder.generate(setting[at], generator)
+  }).program
+}
+
+// A Flag holds its own Builder's Stream, so two Builders' flags are compared by their text.
+fn expect_alike(a: Program, b: Program, length: Int, seed: u64) {
+  expect a.counts(length, seed) == b.counts(length, seed) and a.cycles(length) == b.cycles(length)
+  expect "{a.flags()}" == "{b.flags()}" and a.register_count() == b.register_count()
+  others = b.compare(length, seed)
+  for i, reading in a.compare(length, seed) {
+    expect "{reading}" == "{others[i]}" and "{a.flags_for(i)}" == "{b.flags_for(i)}"
+    expect others[i] == Reading { ..reading, verdict: others[i].verdict }
+  }
+}
+
+test "a set program is like one with its values written in, repaired or not" (
+  calls: List<Call>,
+  earlier: [Fraction; 3],
+  setting: [Fraction; 3],
+  length: u8,
+  seed: u64,
+) {
+  (built, written) = (with_inputs(calls), written_in(calls, setting))
+  program = built.program.with_setting(earlier)
+  bits = 4 * Int(length) + 1
+  expect_alike(built.program, scripts.build(calls).program, bits, seed)
+  expect_alike(program.with_setting(setting), written, bits, seed)
+  expect_alike(program.with_setting(setting).repaired(), written.repaired(), bits, seed)
+  expect_alike(program.repaired().with_setting(setting), written.repaired(), bits, seed)
+  expect program.with_setting(setting).flags().all(flag => built.streams.has(flag.stream))
 }

@@ -1,5 +1,5 @@
 // Turns generated lists of calls into programs.
-import coinflip { Builder, Fraction, Program, Stream }
+import coinflip { Builder, Fraction, Generator, Program, Stream }
 
 pub table Value | fraction: F64 {
   zero          | 0.0
@@ -37,13 +37,24 @@ pub fn picked<T: Copy>(streams: [T], pick: u8) -> T {
 pub data Built { program: Program, streams: List<Stream> }
 
 pub fn build(calls: [Call]) -> Built {
-  var builder = Builder.new(), streams = List<Stream>(), counts = 0
+  build_with(Builder.new(), calls, (edit builder, value, generator) => {
+    builder.generate(value.fraction, generator)
+  })
+}
+
+// Leaves it to the caller to say what each Value is generated from.
+pub fn build_with(
+  take builder: Builder,
+  calls: [Call],
+  generate: fn(edit Builder, Value, Generator?) -> Stream,
+) -> Built {
+  var streams = List<Stream>(), counts = 0
   (first, second) = (builder.add_generator(), builder.add_generator())
   for call in completed(calls) {
     match call {
-      :generate(value, :own) => streams.push(builder.generate(value.fraction))
-      :generate(value, :first_shared) => streams.push(builder.generate(value.fraction, first))
-      :generate(value, :second_shared) => streams.push(builder.generate(value.fraction, second))
+      :generate(value, :own) => streams.push(generate(edit builder, value, none))
+      :generate(value, :first_shared) => streams.push(generate(edit builder, value, first))
+      :generate(value, :second_shared) => streams.push(generate(edit builder, value, second))
       :multiply(a, b) => streams.push(builder.multiply(picked(streams, a), picked(streams, b)))
       :blend(a, b, selector) => streams.push(
         builder.blend(picked(streams, a), picked(streams, b), picked(streams, selector))
