@@ -3,6 +3,8 @@
 
 pub module
 
+part surveys
+
 import ./processor/ancestry
 import ./processor/arithmetic
 import ./processor/bits
@@ -16,6 +18,7 @@ import ./processor/machine { Plan }
 import ./processor/meaning
 import ./processor/noise
 import ./processor/repair
+import ./processor/tally { Tally }
 
 // A number from 0 to 1.
 pub type Fraction = noise.Fraction

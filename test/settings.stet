@@ -43,6 +43,10 @@ fn check_many_inputs() {
   program = builder.build().repaired()
   white: Setting = List.filled(size, 1.0)
   if program.with_setting(white).counts(8, 1) != List.filled(size, 8) { panic("a count is wrong") }
+
+  // There's no room for each row to have its own copy of the setting.
+  rows = program.survey([white], 8, [1, 2])
+  if rows.count(row => row.mean == 1.0) != size { panic("a row is wrong") }
 }
 
 fn main() {

@@ -1,0 +1,71 @@
+// Runs a program over many settings and seeds, to see how accurate it is.
+part of coinflip
+
+// How one count did at one setting, over all of a survey's seeds.
+pub type Row {
+  pub readonly name: Text,
+  pub readonly place: Size,  // Counts are numbered from 0, in the order that they were added.
+  pub readonly exact: F64,
+  pub readonly mean: F64,
+  pub readonly rms_error: F64,
+  pub readonly runs: Size,
+  pub readonly out_of_range: Size,
+
+  // A setting's rows share this, since a program may have many inputs and many counts.
+  inputs: Frozen<List<NamedValue>>,
+}
+
+pub Row is Equal
+
+pub fn Row.setting(self) -> Setting { @inputs.map(input => input.value) }
+
+Row is Shown {
+  fn text(self) -> Text {
+    var title = copy @name
+    if not @inputs.is_empty() { title.add(" at") }
+    for input in @inputs { title.add(" {input.name}={input.value}") }
+    values = "exact {@exact.to_fixed(4)}, mean {@mean.to_fixed(4)}"
+    strays = "{@out_of_range} of {@runs} runs out of range"
+    "{title}: {values}, rms error {@rms_error.to_fixed(4)}, {strays}"
+  }
+}
+
+// Runs every setting with every seed. Returns a row for each count at each setting, ordered by
+// setting and then by count. Having no settings or no seeds panics, as does a setting that's the
+// wrong size.
+pub fn Program.survey(self, settings: [Setting], length: Length, seeds: [u64]) -> List<Row>
+    uses nothing {
+  if settings.is_empty() { panic("a survey needs at least one setting") }
+  if seeds.is_empty() { panic("a survey needs at least one seed") }
+
+  // A mistake in the last setting shouldn't have to wait for the runs before it.
+  for setting in settings { @check_size(setting) }
+
+  var rows = List<Row>()
+  for setting in settings { rows.append(@with_setting(setting).rows(length, seeds)) }
+  rows
+}
+
+// A row for each count, at the inputs' current values.
+fn Program.rows(self, length: Length, seeds: [u64]) -> List<Row> {
+  estimates = arithmetic.estimates(@code.instructions, @shared, length)
+  var tallies = @code.counters.map(counter => Tally.new(estimates[counter.stream], length))
+  for seed in seeds {
+    for place, ones in @counts(length, seed) { tallies[place].add(ones) }
+  }
+
+  inputs = Frozen.of(@inputs())
+  List.filled_by(tallies.size, place => {
+    tally = tallies[place]
+    Row {
+      name: @code.counters[place].name,
+      place,
+      exact: tally.exact,
+      mean: tally.mean(),
+      rms_error: tally.rms_error(),
+      runs: tally.runs,
+      out_of_range: tally.out_of_range,
+      inputs,
+    }
+  })
+}
