@@ -69,3 +69,43 @@ fn Program.rows(self, length: Length, seeds: [u64]) -> List<Row> {
     }
   })
 }
+
+// A length, with the cycles of one run at it, and its survey's row that has the largest rms error.
+pub data Sizing { length: Length, is_enough: Bool, cycles: Int, worst: Row }
+
+Sizing is Shown {
+  fn text(self) -> Text {
+    verdict = if @is_enough { "enough" } else { "not enough" }
+    "length {@length} is {verdict}, at {@cycles} cycles\nworst: {@worst}"
+  }
+}
+
+// Finds the shortest of the lengths 1, 2, 4 and so on, up to the longest, whose survey has no rms
+// error above the tolerance. If none is enough, it returns the last. With few seeds, a length can
+// pass by luck. It panics if a survey would, or if the program has no counts.
+pub fn Program.sizing(
+  self,
+  settings: [Setting],
+  seeds: [u64],
+  tolerance: Fraction,
+  longest: Length,
+) -> Sizing uses nothing {
+  if @code.counters.is_empty() { panic("a sizing needs a program with at least one count") }
+
+  // A longer stream can do worse than a shorter one, so no length can be skipped.
+  var length: Length = 1
+  loop {
+    worst = worst_of(@survey(settings, length, seeds))
+    is_enough = worst.rms_error <= tolerance
+    if is_enough or 2 * length > longest {
+      return Sizing { length, is_enough, cycles: @cycles(length), worst }
+    }
+
+    length *= 2
+  }
+}
+
+// The row with the largest rms error, or the earliest on a tie.
+fn worst_of(rows: [Row]) -> Row {
+  rows.max_by(row => row.rms_error) else panic("there's a row for each count at each setting")
+}
