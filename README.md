@@ -26,15 +26,16 @@ square: measured 0.5992, exact 0.3600, spoiled: s1 combines two streams that des
 square: measured 0.3607, exact 0.3600, within noise
 ```
 
-demo/main.stet is a longer example, which also shows how length trades time for accuracy. Build and run it with `stet run demo/main.stet`.
+demo/main.stet is a longer example, which also shows how length trades time for accuracy, and sizes a circuit. Build and run it with `stet run demo/main.stet`.
 
 ## Writing a program
-Each of a Builder's instructions returns a new Stream, apart from `count`. Use a Stream or a Generator only with the Builder that it came from, or with a later copy of that Builder.
+Each of a Builder's instructions returns a new Stream, apart from `count`. Use a Stream, a Generator or an Input only with the Builder that it came from, or with a later copy of that Builder.
 
 | Call | What the processor does | It stands for | Cycles a bit |
 |-|-|-|-|
 | `generate(value)` | Compares a new generator's draws with the value | `value` | 1 |
 | `generate(value, generator)` | The same, with a shared one from `add_generator()` | `value` | 1 |
+| `generate_from(input)`, `generate_from(input, generator)` | The same two, with an input's value | the input | 1 |
 | `multiply(a, b)` | AND | `a * b` | 1 |
 | `blend(a, b, selector)` | Takes b's bit where the selector is one, and a's elsewhere | `(1 - selector) * a + selector * b` | 1 |
 | `delay(a, steps)` | Moves each bit later, and brings the last ones to the front | `a` | 1 |
@@ -42,6 +43,8 @@ Each of a Builder's instructions returns a new Stream, apart from `count`. Use a
 | `count(name, a)` | Reports a's ones | `a` | 1 |
 
 A value is a `Fraction`, from 0 to 1, and a stream's `Length` is at least 1. Check a number from outside with `Fraction.of(x)` or `Length.of(n)`. To get `1 - x`, blend one and zero with x as the selector.
+
+`add_input(name, value)` declares an Input with its starting value, which can be changed once the program is built. Its name has to be a new one, of one or more ASCII letters, digits or underscores. Declaring takes no cycles, stream or generator, and sharing an input doesn't relate two streams.
 
 ## Using it
 `build()` returns a Program, which you can run any number of times.
@@ -55,12 +58,44 @@ A value is a `Fraction`, from 0 to 1, and a stream's `Length` is at least 1. Che
 | `repaired()` | The program with regenerations inserted, so that it has no flags |
 | `cycles(length)`, `regeneration_count()` | What a run costs the processor |
 | `register_count()` | How many streams a run holds at once. Each takes `length / 8` bytes |
-| `listing()` | The program as assembly code, with its flags marked |
+| `listing()` | The program as assembly code, with its inputs first and its flags marked |
+| `inputs()` | Each input's `name` and current `value`, in the order declared |
+| `with_setting(setting)` | A copy whose inputs have those values. A `Setting` is a list with a value for each input, in that order |
+| `survey(settings, length, seeds)` | A Row for each count at each setting, from running every setting with every seed |
+| `sizing(settings, seeds, tolerance, longest)` | The shortest power of two that's an accurate enough length |
 
 A verdict is `:within_noise`, `:shared_randomness(flag)` if the count is out of its range and depends on a flagged instruction, or else `:unexplained`. If several flags feed a count, the verdict names the earliest, which may not be the one that did the harm. The reading's `has_several_flags` is then true, a spoiled one's text ends with ", and other flags feed it too", and `flags_for` lists them all.
 
+## How long a stream has to be
+A sizing says how many cycles a circuit needs to be within a tolerance at each setting that you give it.
+
+```stet
+import local/coinflip { Builder, Setting }
+
+fn main() {
+  var builder = Builder.new()
+  x = builder.add_input("x", 0.6)
+  builder.count("square", builder.multiply(builder.generate_from(x), builder.generate_from(x)))
+  program = builder.build()
+
+  tenths: List<Setting> = List.filled_by(11, i => [F64(i) / 10.0])
+  seeds = List.filled_by(100, seed => u64(seed))
+  Console.print("{program.sizing(tenths, seeds, tolerance: 0.01, longest: 65_536)}")
+}
+```
+```text
+length 4096 is enough, at 16384 cycles
+worst: square at x=0.7: exact 0.4900, mean 0.4897, rms error 0.0074, 0 of 100 runs out of range
+```
+
+It surveys the lengths 1, 2, 4 and so on, up to the longest. A length is enough if every row's rms error, the root of the mean of (measured - exact) squared, is at or below the tolerance. Flags and ranges play no part. The Sizing has the shortest `length` that's enough, or else the last one, with `is_enough`, the `cycles` of one run, and the `worst` row, which is the earliest with the largest rms error.
+
+**With few seeds, a length can pass by luck.** With just the seed 2, a stream of 0.5 counts exactly 1 of 2, so length 2 is enough even at a tolerance of 0, though it counts 5 of 8. Use many seeds, such as a hundred, and check the answer by a survey with other ones. An rms error is also an average, so single runs will often be further off than the tolerance.
+
+A survey's rows are ordered by setting and then by count. Each has the count's `name` and `place`, the `setting()`, the `exact` value, the `mean` measured value, the `rms_error`, the number of `runs`, and how many were `out_of_range`. A program with no inputs takes the empty setting, so its list of settings is `[[]]`.
+
 ## How wide a range is
-A count of a program with no flags leaves its range in fewer than one run in a thousand. The range reaches about four standard deviations each way, and further when ones or zeros are rare or the stream is short.
+Each count of a program with no flags leaves its range in fewer than one run in a thousand, so a program with hundreds of counts will more often have a stray. The range reaches about four standard deviations each way, and further when ones or zeros are rare or the stream is short.
 
 Take a generated stream with a value from 0.1 to 0.9, at a length of 4,096 or more. Its range reaches at most six real standard deviations each way after up to 16 regenerations in a row, or after an equal average of up to 64 of its delayed copies, by blends with fresh selectors in a chain, a tree or stages. Runs of regenerations and averages can follow each other, and whatever else is built on such a stream starts from its range.
 
@@ -75,6 +110,8 @@ On one core with AVX-512, bench/main.stet generates about 22 billion bits a seco
 Working out `compare`'s ranges and verdicts takes time and memory in proportion to the program's size, however many counts it has.
 
 `build()` and `repaired()` usually take under a second for a million instructions. They slow down to quadratic time, and sometimes memory, if a long chain keeps taking in new streams or shared generators that are each used more than once.
+
+`with_setting` takes time in proportion to the program's size, even if building was slow. A survey's memory doesn't grow with the number of seeds.
 
 ## What's proved
 These hold for every program, length and seed. They're about calls that return, and don't rule out a panic.
@@ -100,6 +137,6 @@ These hold for every program, length and seed. They're about calls that return, 
 - The text of listings, flags and readings.
 
 ## What's checked at run time
-A value, a length or a delay that's out of range panics, as does a cycle total too large for an Int, or a run too large for memory. So does sharing a generator that didn't come from `add_generator()`, or asking for the flags of a count that isn't there.
+A value, a length or a delay that's out of range panics, as does a cycle total too large for an Int, or a run too large for memory. So does sharing a generator that didn't come from `add_generator()`, or asking for the flags of a count that isn't there. So does a bad or repeated input name, a setting that's the wrong size, a survey or a sizing with no settings or no seeds, and a sizing of a program with no counts.
 
-A Builder panics if it's given another one's Stream or Generator. Each is marked with a 64-bit hash of the calls up to its own, and every call checks that mark. So two Builders that have had exactly the same calls up to there, apart from counts, accept each other's, which then means the same bits in both.
+A Builder panics if it's given another one's Stream, Generator or Input. Each is marked with a 64-bit hash of the calls up to its own, and every call checks that mark. So two Builders that have had exactly the same calls up to there, apart from counts, accept each other's, which then means the same bits in both. A Flag names its own Builder's Stream at every setting, so to compare the flags of two Builders' programs, use their positions or their text, and not `==`.

@@ -1,10 +1,10 @@
 // A light sensor that sharpens its contrast with the curve 3x^2 - 2x^3. The obvious program uses
 // one stream for every x, and so gives x straight back.
-import coinflip { Builder, Fraction, Program }
+import coinflip { Builder, Program, Setting }
 
-fn contrast_curve(brightness: Fraction) -> Program {
+fn contrast_curve() -> Program {
   var builder = Builder.new()
-  x = builder.generate(brightness)
+  x = builder.generate_from(builder.add_input("brightness", 0.25))
 
   // The curve is the chance that at least two of three flips come up one.
   both = builder.multiply(x, x)
@@ -33,10 +33,19 @@ fn show_tradeoff(program: Program) {
   }
 }
 
+fn show_sizing(title: Str, program: Program) {
+  tenths: List<Setting> = List.filled_by(11, i => [F64(i) / 10.0])
+  seeds = List.filled_by(100, seed => u64(seed))
+  Console.print("\n{title}, to be within 0.01 at each tenth of full brightness:")
+  Console.print("{program.sizing(tenths, seeds, tolerance: 0.01, longest: 1 << 16)}")
+}
+
 fn main() {
-  program = contrast_curve(0.25)
+  program = contrast_curve()
   repaired = program.repaired()
   show("As written", program)
   show("Repaired", repaired)
   show_tradeoff(repaired)
+  show_sizing("As written", program)
+  show_sizing("Repaired", repaired)
 }
