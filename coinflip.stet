@@ -298,7 +298,9 @@ pub fn Program.with_setting(self, setting: [Fraction]) -> Program {
   @check_size(setting)
 
   // No flag or register depends on a value, so the slow part of building isn't done again.
-  Program { code: @code.with_setting(setting), plan: @plan, shared: @shared, history: @history }
+  set = @code.with_setting(setting)
+  proof ancestry.ignores_values(@code.instructions, set.instructions)
+  Program { code: set, plan: @plan, shared: @shared, history: @history }
 }
 
 fn Program.check_size(self, setting: [Fraction]) {

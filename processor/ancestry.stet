@@ -255,6 +255,18 @@ pub proof fn descent_is_kept(instructions: [Instruction], next: Instruction) {
   }
 }
 
+// The values that a program generates have no bearing on its flags.
+pub proof fn ignores_values(a: [Instruction], b: [Instruction]) {
+  require code.are_wired_alike(a, b)
+  claim every at in 0..a.size {
+    every g: GeneratorNumber { clashes(a, at, g) == clashes(b, at, g) }
+  }
+
+  prove every stream in 0..a.size {
+    every g: GeneratorNumber { descends(a, stream, g) == descends(b, stream, g) }
+  }
+}
+
 pub proof fn stays_sound(instructions: [Instruction], next: Instruction) {
   require is_sound(instructions), code.is_ordered(instructions)
   require every g: GeneratorNumber { not clashes(instructions + [next], instructions.size, g) }

@@ -77,6 +77,17 @@ pub spec fn Instruction.has_value_from(self, inputs: [NamedValue]) -> Bool {
   }
 }
 
+// Whether two programs' instructions differ only in what they generate.
+pub spec fn are_wired_alike(a: [Instruction], b: [Instruction]) -> Bool {
+  a.size == b.size and every at, instruction in a {
+    if instruction is :generate(_, generator, _) {
+      b[at] is :generate(_, other, _) and other == generator
+    } else {
+      identical(b[at], instruction)
+    }
+  }
+}
+
 pub spec fn Code.can_add(self, instruction: Instruction) -> Bool {
   instruction.reads_before(@instructions.size)
     and instruction.has_generator_in(@generators)
@@ -162,6 +173,7 @@ pub fn Code.add_counter(edit self, name: Str, stream: Position) {
 // Returns a copy whose inputs have these values.
 pub fn Code.with_setting(self, setting: [Fraction]) -> Code {
   proved require setting.size == @inputs.size
+  claim are_wired_alike(@instructions, result.instructions)
 
   Code {
     instructions: @instructions.map(instruction => instruction.with_setting(setting)),
