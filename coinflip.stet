@@ -295,12 +295,53 @@ pub fn Program.with_setting(self, setting: [Fraction]) -> Program {
     input.name == @code.inputs[i].name and identical(input.value, setting[i])
   }
 
+  claim code.has_setting(result.code.instructions, @code.instructions, setting)
+  claim result.code.counters == @code.counters and result.code.generators == @code.generators
+
+  // The copy can be set again.
+  claim every at, instruction in @code.instructions {
+    if instruction is :generate(_, _, input) {
+      result.code.instructions[at] is :generate(_, _, kept) and kept == input
+    }
+  }
+
   @check_size(setting)
 
   // No flag or register depends on a value, so the slow part of building isn't done again.
   set = @code.with_setting(setting)
   proof ancestry.ignores_values(@code.instructions, set.instructions)
   Program { code: set, plan: @plan, shared: @shared, history: @history }
+}
+
+// A set program behaves like one that was built with those values written in.
+pub proof fn setting_is_like_writing_in(
+  program: Program,
+  setting: [Fraction],
+  written: Program,
+  length: Length,
+  seed: u64,
+) {
+  require setting.size == program.code.inputs.size
+  require code.has_setting(written.code.instructions, program.code.instructions, setting)
+  require written.code.counters == program.code.counters
+
+  spec set = program.with_setting(setting)
+  claim if set.counts(length, seed) returns ours {
+    if written.counts(length, seed) returns theirs { ours == theirs }
+  }
+
+  claim set.cycles(length) == written.cycles(length)
+  claim every i in 0..program.code.counters.size {
+    identical(set.exact_value(i), written.exact_value(i))
+  }
+
+  claim every at in 0..program.code.instructions.size {
+    (set.shared[at] is none) == (written.shared[at] is none)
+  }
+
+  meaning.ignores_inputs(set.code.instructions, written.code.instructions, length, seed)
+  formula.ignores_inputs(set.code.instructions, written.code.instructions)
+  ancestry.ignores_values(set.code.instructions, written.code.instructions)
 }
 
 fn Program.check_size(self, setting: [Fraction]) {

@@ -88,6 +88,32 @@ pub spec fn are_wired_alike(a: [Instruction], b: [Instruction]) -> Bool {
   }
 }
 
+// Whether the copy has the original's instructions, with the setting's values where it had inputs.
+pub spec fn has_setting(
+  copied: [Instruction],
+  original: [Instruction],
+  setting: [Fraction],
+) -> Bool {
+  are_wired_alike(original, copied) and every at, instruction in original {
+    if instruction is :generate(fixed, _, input) and copied[at] is :generate(value, _, _) {
+      if input is some(i) {
+        i < setting.size and identical(value, setting[i])
+      } else {
+        identical(value, fixed)
+      }
+    }
+  }
+}
+
+// Whether two programs' instructions differ only in which of their values came from inputs.
+pub spec fn have_same_values(a: [Instruction], b: [Instruction]) -> Bool {
+  are_wired_alike(a, b) and every at, instruction in a {
+    if instruction is :generate(value, _, _) and b[at] is :generate(other, _, _) {
+      identical(value, other)
+    }
+  }
+}
+
 pub spec fn Code.can_add(self, instruction: Instruction) -> Bool {
   instruction.reads_before(@instructions.size)
     and instruction.has_generator_in(@generators)
@@ -173,7 +199,7 @@ pub fn Code.add_counter(edit self, name: Str, stream: Position) {
 // Returns a copy whose inputs have these values.
 pub fn Code.with_setting(self, setting: [Fraction]) -> Code {
   proved require setting.size == @inputs.size
-  claim are_wired_alike(@instructions, result.instructions)
+  claim has_setting(result.instructions, @instructions, setting)
 
   Code {
     instructions: @instructions.map(instruction => instruction.with_setting(setting)),

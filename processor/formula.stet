@@ -76,3 +76,9 @@ pub proof fn is_kept(instructions: [Instruction], next: Instruction, added_from:
     identical(of(instructions + [next], stream, added_from), of(instructions, stream, added_from))
   }
 }
+
+// A value stands for the same number whether it's fixed or comes from an input.
+pub proof fn ignores_inputs(a: [Instruction], b: [Instruction]) {
+  require code.have_same_values(a, b)
+  claim every stream in 0..a.size { identical(value(a, stream), value(b, stream)) }
+}

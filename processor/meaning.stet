@@ -93,3 +93,9 @@ pub proof fn is_exact(instructions: [Instruction], length: Int, seed: u64, at: I
     prove every bit in stream(instructions, length, seed, at) { bit == one }
   }
 }
+
+// A value gives the same bits whether it's fixed or comes from an input.
+pub proof fn ignores_inputs(a: [Instruction], b: [Instruction], length: Int, seed: u64) {
+  require code.have_same_values(a, b)
+  claim every at in 0..a.size { stream(a, length, seed, at) == stream(b, length, seed, at) }
+}
