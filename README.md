@@ -116,25 +116,30 @@ Working out `compare`'s ranges and verdicts takes time and memory in proportion 
 ## What's proved
 These hold for every program, length and seed. They're about calls that return, and don't rule out a panic.
 
-- **Building.** Each call adds just the instruction or count that it asks for, and `build()` keeps them all.
+- **Building.** Each call adds just the instruction, count or input that it asks for, and `build()` keeps them all. An input is never added under a name that's taken.
 - **Generators.** A regeneration, or a `generate` that isn't given a generator, has one that no other instruction draws from, even after a repair. In a run, no two generators start from the same state.
 - **Counts.** They're those of a processor that works one bit at a time, which processor/meaning.stet describes. So they depend only on the program, the length and the seed. That description shares the code's hash function, and the proof doesn't say that its draws look random.
 - **Zero and one.** If ordinary arithmetic with no rounding makes a stream exactly zero, its count is 0, and if exactly one, its count is the length. That's so through every instruction, flagged or not.
 - **Flags.** A multiplication is flagged exactly when both operands descend from one generator without being regenerated, and the flag names such a generator. The same goes for a blend's selector and either input.
 - **A count's flags.** `flags_for` gives exactly the flagged instructions that the count depends on, through regenerations too, each once and in order. It never returns for a count that isn't there.
-- **Repair.** A repaired program has no flags. Its counts have the same names, order and exact values, and apart from the inserted regenerations each is made by the same operations, with the same values, generators and delays. The proof doesn't say where regenerations are inserted or how many, or what becomes of an instruction that feeds no count.
+- **Repair.** A repaired program has no flags, and has every input with its value. Its counts have the same names, order and exact values, and apart from the inserted regenerations each is made by the same operations, with the same values, inputs, generators and delays. The proof doesn't say where regenerations are inserted or how many, or what becomes of an instruction that feeds no count.
 - **Cycles.** The total charges every regeneration twice for each bit, and every other instruction once.
 - **Readings.** Each has its count's name and ones, and the value that ordinary floating-point arithmetic gives. It's `:within_noise` exactly when `measured` is in its likely range, and otherwise blames the earliest flag that feeds the count, if there is one. `has_several_flags` is true exactly when two or more do. Whether the range is a good one is only tested.
+- **Settings.** `with_setting` gives each input its value from the setting. The copy has the counts, exact values, flagged instructions and cycles of a program with those values written in. That their likely ranges match, and so their verdicts, and that their flags name the same generators, is only tested.
+- **Surveys.** There's a row for each count at each setting, in order, with that count's name and place, the setting, and as many runs as seeds. A survey never returns if it has no settings or no seeds, or a setting is the wrong size. A row's other numbers are only tested.
+- **Sizings.** The length is a power of two that doesn't exceed the longest, and every shorter one has a row in its survey that's over the tolerance. `is_enough` is true exactly when the survey at this length has no such row, and if it's false, this is the last length that fits. The cycles are those of one run, and the worst row is that survey's earliest with the largest rms error.
 
 ## What's only tested
 - The likely ranges, and all that's said above about their width. They match a plain model, and for a set of sound programs they're compared with the spread of 500 to 100,000 runs, to see that they're neither too narrow nor too wide. They also allow for the rounding of values.
 - That different generators' streams look random and unrelated, and that a seed's counts don't change from one version to the next.
 - That a repair inserts just the regenerations that a plain one would and keeps every other instruction, that a count which depended on no flag stays the same, and that repaired answers are within noise.
 - That a reading's `measured` is its ones over the length.
+- A row's exact value, mean, rms error and runs out of range. They match those from rebuilding the program for each setting, and calling `compare` with each seed.
+- Which characters an input's name may have.
 - That `register_count()` is the most streams that are needed at once.
-- That a Builder accepts its own streams and generators, and that Builders with different calls mark theirs differently.
-- The time and memory that large programs take to build, repair and compare.
-- The text of listings, flags and readings.
+- That a Builder accepts its own streams, generators and inputs, and that Builders with different calls mark theirs differently.
+- The time and memory that large programs take to build, repair, compare and set, and that a survey's memory doesn't grow with its seeds.
+- The text of listings, flags, readings, rows and sizings.
 
 ## What's checked at run time
 A value, a length or a delay that's out of range panics, as does a cycle total too large for an Int, or a run too large for memory. So does sharing a generator that didn't come from `add_generator()`, or asking for the flags of a count that isn't there. So does a bad or repeated input name, a setting that's the wrong size, a survey or a sizing with no settings or no seeds, and a sizing of a program with no counts.
