@@ -144,7 +144,10 @@ pub fn Program.sizing(
   var length: Length = 1
   spec var doublings = 0
   loop {
+    // This is the next power of two.
     invariant 0 <= doublings <= 56 and length == 1 << doublings and length <= longest
+
+    // Every one before it has been tried, and wasn't enough.
     invariant every power in 0..doublings {
       any row in @survey(settings, 1 << power, seeds) { row.rms_error > tolerance }
     }
