@@ -8,8 +8,9 @@ pub type Position = Size
 // Generators are numbered from 0, in the order that they're added to a program.
 pub type GeneratorNumber = Size
 
-// So are inputs.
-pub type InputNumber = Size
+// So are inputs. A wider number would make every instruction larger, and this already has room for
+// all the names that a Builder's Set can hold.
+pub type InputNumber = u32
 
 // One of a program's inputs, with its current value.
 pub data NamedValue { name: Text, value: Fraction }
@@ -181,7 +182,7 @@ pub fn Code.add_generator(edit self, sharing: Sharing) -> GeneratorNumber {
 
 pub fn Code.add_input(edit self, name: Str, value: Fraction) -> InputNumber {
   @inputs.push(NamedValue { name, value })
-  @inputs.size - 1
+  u32(@inputs.size - 1)
 }
 
 pub fn Code.add_regeneration(edit self, stream: Position) -> Position {
