@@ -82,15 +82,13 @@ const name_characters = ascii_set_where(c => c is 'a'..='z' | 'A'..='Z' | '0'..=
 // Declares an input with its starting value. The name has to be a new one, made of one or more
 // ASCII letters, digits or underscores.
 pub fn Builder.add_input(edit self, name: Str, value: Fraction) -> Input {
+  require not name.is_empty() and name.bytes.all(byte => name_characters.has(byte)),
+    "an input's name has to be one or more ASCII letters, digits or underscores"
   claim result.number == (old @code).inputs.size and @has_input(result)
   claim identical(@code.inputs, (old @code).inputs + [NamedValue { name, value }])
   claim every earlier in (old @code).inputs { earlier.name != name }
   claim identical(@code.instructions, (old @code).instructions)
   claim @code.counters == (old @code).counters and @code.generators == (old @code).generators
-
-  if name.is_empty() or not name.bytes.all(byte => name_characters.has(byte)) {
-    panic("an input's name has to be one or more ASCII letters, digits or underscores")
-  }
 
   if @input_names.has(name) { panic("there's already an input with that name") }
   @input_names.add(name)
