@@ -1,7 +1,7 @@
 # Notes
 
 ## Open questions about the spec
-- **Should a set program's flags be `==` to those of one with the values written in?** They name the same positions and generators, and have the same text. But a Flag holds its own Builder's Stream and Generator, which rule 8 keeps apart from another Builder's. So two such flags, or two readings that blame them, aren't `==`. In return, a flag names the Builder's own stream at every setting. An `==` that ignored whose stream a flag names would change programs with no inputs too.
+- **Should a repair share a copy even where that costs more later?** It does, since the ticket says "wherever it can". But two streams that use one copy are related by it, so combining them takes another regeneration. With x = p * q, a = p * x and b = q * x, a program that ends with a * b and b * a gets three regenerations, where separate copies of x would need two. Avoiding that would take a search.
 
 ## Rules that must always hold
 1. The same program, length and seed always give exactly the same counts.
@@ -14,10 +14,12 @@
 8. A Builder refuses a Stream, a Generator or an Input that was made by other calls than its own.
 9. Each count of a program with no flags, taken by itself, reads "within noise" in more than 999 runs of 1,000.
 10. The flags given for a count are exactly the flagged instructions that it depends on.
-11. A program with its inputs set gives exactly the counts, readings, flags and cycles of one built with those values written in.
+11. A program with its inputs set gives exactly the counts, readings, flags and cycles of one built with those values written in. Flags match by position, generator and text, and needn't be equal as values.
 12. A repair keeps every input and its value, used or not.
 13. A sizing agrees with the survey at its length, and no shorter power of two is enough.
 14. Changing a setting takes time only in step with the program's size, and a survey's memory doesn't grow with the number of seeds.
+15. A repair's copy is counted as one regeneration, and charged once, however many instructions use it.
+16. If giving each repaired instruction its own copy would regenerate no stream twice, the repair is exactly that one.
 
 ## Other rules that a user would notice
 - A value, or a regeneration's fraction of ones, is rounded to the nearest multiple of 2^-32 before it's generated. `exact` uses the value as it was given, and the likely range allows for both, so rounding counts as noise.
@@ -27,8 +29,10 @@
 - If two operands have several generators in common, their flag names just one.
 - A product is flagged by descent alone, even if no harm is done, as when an operand is zero or one, or in `x * delay(x)`.
 - A delay that's a multiple of the length leaves a stream as it was.
-- A repair regenerates a multiplication's right operand or a blend's selector. It skips a flag that an earlier repair has cleared, but doesn't search for the fewest regenerations.
-- A repair moves the positions in a listing, but keeps the generators' numbers. So a count that depended on no flag stays exactly the same.
+- A repair replaces a multiplication's right operand, or a blend's selector, with a regenerated copy. It skips a flag that the repairs before it have cleared, but doesn't search for the fewest regenerations.
+- It uses the earliest of its copies of that stream that no other operand descends from, and only inserts one if there's none. A copy goes just before the first instruction that needs it, and multiplications and blends can share it.
+- A copy stands in only for the very stream that it was made from, and not for a delay of it, or another with the same value or input. The designer's own regenerations are never merged or used as copies.
+- A repair moves the positions in a listing, but keeps the generators' numbers, and numbers its own on from them, in order and with no gaps. So a count that depended on no flag stays exactly the same.
 - A count's likely range reaches `4 * sqrt(p * (1 - p) / n) + 16 / (3 * n)` past each end of the range of its chance p, and no further than that end if it's 0 or 1. Here n is the length, divided by the stream's variance factor.
 - The factor of a generated or regenerated stream is 1. A product or a blend has the largest of its operands' factors, unless it's an average. A blend with a delayed stream behind it adds a half if it's flagged, and otherwise half of its selector's factor or of its inputs' larger one, whichever is less.
 - An average is a blend whose inputs are each one origin stream, or a delay or an average of it, and whose selector is a generated or regenerated stream, perhaps delayed. A blend of two copies with the same delay, modulo the length, is just that copy, whatever its selector.
