@@ -262,9 +262,8 @@ pub type Program { code: Code, plan: Plan, shared: List<GeneratorNumber?>, histo
   }
 
 fn program_of(take built: Code, take marks: History) -> Program {
-  proved require ancestry.is_sound(built.instructions)
-    or (marks.streams.size == built.instructions.size
-      and marks.generators.size == built.generators.size)
+  proved require marks.streams.size == built.instructions.size
+    and marks.generators.size == built.generators.size
   claim identical(result.code, built)
 
   shared = ancestry.shared_generators(built)
@@ -427,8 +426,12 @@ pub fn Program.repaired(self) -> Program {
     )
   }
 
-  // With no flags, it never has to name a Stream.
-  program_of(repair.repaired(@code), History.new())
+  if @shared.all(flag => flag is none) { return self }
+
+  // It's proved to have no flags, so there are none to look for, and it never has to name a Stream.
+  sound = repair.repaired(@code)
+  shared = List<GeneratorNumber?>.filled(sound.instructions.size, none)
+  Program { plan: Plan.new(sound), shared, code: sound, history: History.new() }
 }
 
 // What ordinary arithmetic gives for one of the program's counts.
