@@ -84,6 +84,20 @@ pub fn Tracker.shared_generator(self, instruction: Instruction) -> GeneratorNumb
   }
 }
 
+// Returns a generator that's behind both the stream and one of the others.
+pub fn Tracker.shared_with(self, stream: Position, others: [Position]) -> GeneratorNumber? {
+  for other in others {
+    if @common_ancestor(other, stream) is some(g) { return g }
+  }
+
+  none
+}
+
+// Whether one of the streams is known to descend from the generator. Not every ancestor is known.
+pub fn Tracker.is_known_behind(self, generator: GeneratorNumber, streams: [Position]) -> Bool {
+  streams.any(stream => @examples[stream] == generator or @kept[stream].contains(generator))
+}
+
 fn Tracker.common_ancestor(self, a: Position, b: Position) -> GeneratorNumber? {
   claim if result is some(g) { @are_related(a, b, g) }
   claim if result is none and @is_needed(a) and @is_needed(b) {

@@ -1,42 +1,54 @@
 // Maps from keys to depths, where a missing key has a depth of 0. A repair needs one for each
-// stream, and a stream's is nearly the same as its inputs'. So they're trees that never change, and
-// that share their branches.
+// stream. In a chain, each is nearly the same as the last, so they're trees that share branches. In
+// a mesh, they differ at most keys, so each leaf packs many depths.
 
-// A map is known by the number of its top node.
-pub type MapId = Size
+// A depth counts instructions, and no memory holds a program with more of them than this.
+pub type Depth = u32
 
-pub const empty: MapId = 0
+// An empty map is none.
+pub type DepthMap = Frozen<Node>?
 
 // A node's keys are all in `least..=greatest`. It's split at the highest bit in which those differ,
-// so maps with the same keys have the same shape.
-type Node { least: Size, greatest: Size, content: Content }
-type Content = depth(Size) | halves(MapId, MapId)
+// so maps with the same keys have the same shape. Its serial shows when two maps share it.
+pub type Node { serial: Size, least: Size, greatest: Size, content: Content }
+type Content = leaf(List<Depth>) | halves(Frozen<Node>, Frozen<Node>)
 
+const leaf_width = 128
+
+// allow(may-not-terminate): each call goes down a level, and a tree has at most one for each bit.
+pub fn depth(map: DepthMap, key: Size) -> Depth {
+  node = map else return 0
+  if not node.least <= key <= node.greatest { return 0 }
+  match node.content {
+    :leaf(depths) => depths[key - node.least]
+    :halves(low, high) => max(depth(low, key), depth(high, key))
+  }
+}
+
+// Makes and compares maps, and knows which keys they no longer need.
 pub type DepthMaps {
-  nodes: List<Node> = [Node { least: 0, greatest: 0, content: :depth(0) }],
+  next_serial: Size = 0,
 
   // Keys are closed in order. For each, this is one more than the latest so far that was kept.
   kept_ends: List<Size> = [],
 
-  // Two large maps often meet again with few changes, so the answers for branches are remembered.
-  merges: Map<(MapId, MapId), MapId> = Map(),
-  disjoint: Set<(MapId, MapId)> = Set(),
+  // Two large maps often meet again with few changes, so the answers for their branches are
+  // remembered by their serials. Each of these starts again when it has outgrown its room.
+  merges: Map<(Size, Size), DepthMap> = Map(),
+  disjoint: Set<(Size, Size)> = Set(),
+  room: Size,
 }
 
-pub fn DepthMaps.new() -> DepthMaps { DepthMaps {} }
-
-pub fn DepthMaps.depth(self, map: MapId, key: Size) -> Size {
-  node = @nodes[map]
-  if not node.least <= key <= node.greatest { return 0 }
-  match node.content {
-    :depth(depth) => depth
-    :halves(low, high) => max(@depth(low, key), @depth(high, key))
-  }
+// There's room to remember the branches of sixteen maps that have every key.
+pub fn DepthMaps.new(key_count: Size) -> DepthMaps {
+  DepthMaps { room: 16 * (key_count / leaf_width) }
 }
+
+pub fn DepthMaps.closed_count(self) -> Size { @kept_ends.size }
 
 // Makes a map with one key.
-pub fn DepthMaps.single(edit self, key: Size, depth: Size) -> MapId {
-  @add(Node { least: key, greatest: key, content: :depth(depth) })
+pub fn DepthMaps.single(edit self, key: Size, its_depth: Depth) -> DepthMap {
+  @node(key, key, :leaf([its_depth]))
 }
 
 // Says whether the next key, counting from 0, still matters. If not, later merges may leave it out.
@@ -45,83 +57,104 @@ pub fn DepthMaps.close_key(edit self, is_kept: Bool) {
 }
 
 // Makes a map with the larger of each key's two depths.
-pub fn DepthMaps.merged(edit self, a: MapId, b: MapId) -> MapId {
-  if @is_spent(a) {
-    return if @is_spent(b) { empty } else { b }
-  }
+// allow(may-not-terminate): each call halves the range of keys.
+pub fn DepthMaps.merged(edit self, first: DepthMap, second: DepthMap) -> DepthMap {
+  a = @unless_spent(first) else return @unless_spent(second)
+  b = @unless_spent(second) else return a
+  if a.serial == b.serial { return a }
 
-  if @is_spent(b) or a == b { return a }
-
-  least = min(@nodes[a].least, @nodes[b].least)
-  greatest = max(@nodes[a].greatest, @nodes[b].greatest)
-  if least == greatest {
-    return if @depth(a, least) >= @depth(b, least) { a } else { b }
+  (least, greatest) = (min(a.least, b.least), max(a.greatest, b.greatest))
+  if least / leaf_width == greatest / leaf_width
+      and a.content is :leaf(ours)
+      and b.content is :leaf(theirs) {
+    var depths = List<Depth>.filled(greatest - least + 1, 0)
+    raise(edit depths[a.least - least..=a.greatest - least], ours)
+    raise(edit depths[b.least - least..=b.greatest - least], theirs)
+    if depths == ours { return a }
+    if depths == theirs { return b }
+    return @node(least, greatest, :leaf(depths))
   }
 
   middle = middle_of(least, greatest)
-  (a_low, a_high) = @halves(a, middle)
-  (b_low, b_high) = @halves(b, middle)
+  (a_low, a_high) = halves(a, middle)
+  (b_low, b_high) = halves(b, middle)
 
   // Following one path down is quicker than remembering it.
   is_forked = takes_work(a_low, b_low) and takes_work(a_high, b_high)
-  if is_forked and @merges.get((a, b)) is some(known) { return known }
+  if is_forked and @merges.get((a.serial, b.serial)) is some(known) { return known }
 
   (low, high) = (@merged(a_low, b_low), @merged(a_high, b_high))
-  both = if low == a_low and high == a_high {
+  both: DepthMap = if are_same(low, a_low) and are_same(high, a_high) {
     a
-  } else if low == b_low and high == b_high {
+  } else if are_same(low, b_low) and are_same(high, b_high) {
     b
   } else {
     @joined(low, high)
   }
 
-  if is_forked { @merges[(a, b)] = both }
+  if @merges.size > @room { @merges.clear() }
+  if is_forked { @merges[(a.serial, b.serial)] = both }
   both
 }
 
 // Whether some key has a depth in both maps.
-pub fn DepthMaps.overlap(edit self, a: MapId, b: MapId) -> Bool {
-  if a == empty or b == empty { return false }
+// allow(may-not-terminate): of any two calls in a row, one goes down a level.
+pub fn DepthMaps.overlap(edit self, first: DepthMap, second: DepthMap) -> Bool {
+  a = first else return false
+  b = second else return false
+  (least, greatest) = (max(a.least, b.least), min(a.greatest, b.greatest))
+  if least > greatest { return false }
 
-  (first, second) = (@nodes[a], @nodes[b])
-  if first.greatest < second.least or second.greatest < first.least { return false }
-
-  is_wider = first.greatest - first.least >= second.greatest - second.least
-  (wide, narrow) = if is_wider { (a, b) } else { (b, a) }
-  :halves(low, high) =
-    @nodes[wide].content else return @depth(a, first.least) > 0 and @depth(b, first.least) > 0
-
-  if @disjoint.has((a, b)) { return false }
-  if @overlap(low, narrow) or @overlap(high, narrow) { return true }
-  @disjoint.add((a, b))
-  false
+  is_wider = a.greatest - a.least >= b.greatest - b.least
+  match (a.content, b.content) {
+    (:leaf(ours), :leaf(theirs)) => {
+      any key in least..=greatest { ours[key - a.least] > 0 and theirs[key - b.least] > 0 }
+    }
+    (:halves(low, high), other) if is_wider or other is :leaf(_) => {
+      if @disjoint.has((a.serial, b.serial)) { return false }
+      if @overlap(low, b) or @overlap(high, b) { return true }
+      if @disjoint.size > @room { @disjoint.clear() }
+      @disjoint.add((a.serial, b.serial))
+      false
+    }
+    else => @overlap(b, a)
+  }
 }
 
-// Whether the map has no key that still matters.
-fn DepthMaps.is_spent(self, map: MapId) -> Bool {
-  node = @nodes[map]
-  map == empty or (@kept_ends.get(node.greatest) is some(end) and end <= node.least)
+// The map, or none if it has no key that still matters.
+fn DepthMaps.unless_spent(self, map: DepthMap) -> DepthMap {
+  node = try map
+  if @kept_ends.get(node.greatest) is some(end) and end <= node.least { none } else { node }
+}
+
+fn DepthMaps.joined(edit self, first: DepthMap, second: DepthMap) -> DepthMap {
+  low = first else return second
+  high = second else return low
+  @node(min(low.least, high.least), max(low.greatest, high.greatest), :halves(low, high))
+}
+
+fn DepthMaps.node(edit self, least: Size, greatest: Size, take content: Content) -> DepthMap {
+  @next_serial += 1
+  Frozen.of(Node { serial: @next_serial - 1, least, greatest, content })
+}
+
+fn are_same(a: DepthMap, b: DepthMap) -> Bool { a?.serial == b?.serial }
+
+fn takes_work(a: DepthMap, b: DepthMap) -> Bool {
+  a is not none and b is not none and not are_same(a, b)
+}
+
+fn raise(edit depths: [Depth], floors: [Depth]) {
+  require depths.size == floors.size
+
+  for i, floor in floors { depths[i] = max(depths[i], floor) }
 }
 
 // The parts of a map that are below the middle, and from there on.
-fn DepthMaps.halves(self, map: MapId, middle: Size) -> (MapId, MapId) {
-  node = @nodes[map]
-  if node.least >= middle { return (empty, map) }
+fn halves(node: Frozen<Node>, middle: Size) -> (DepthMap, DepthMap) {
+  if node.least >= middle { return (none, node) }
   if node.greatest >= middle and node.content is :halves(low, high) { return (low, high) }
-  (map, empty)
-}
-
-fn DepthMaps.joined(edit self, low: MapId, high: MapId) -> MapId {
-  if low == empty { return high }
-  if high == empty { return low }
-  least = min(@nodes[low].least, @nodes[high].least)
-  greatest = max(@nodes[low].greatest, @nodes[high].greatest)
-  @add(Node { least, greatest, content: :halves(low, high) })
-}
-
-fn DepthMaps.add(edit self, node: Node) -> MapId {
-  @nodes.push(node)
-  @nodes.size - 1
+  (node, none)
 }
 
 // The first key that has a one in the highest bit in which the two ends differ.
@@ -129,5 +162,3 @@ fn middle_of(least: Size, greatest: Size) -> Size {
   lower_bits = (least ^ greatest).bit_width() - 1
   (greatest >> lower_bits) << lower_bits
 }
-
-fn takes_work(a: MapId, b: MapId) -> Bool { a != b and a != empty and b != empty }

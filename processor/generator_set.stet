@@ -8,6 +8,12 @@ pub spec fn GeneratorSet.has(self, generator: GeneratorNumber) -> Bool {
   has_bit(@word(generator / 64), generator % 64)
 }
 
+pub fn GeneratorSet.contains(self, generator: GeneratorNumber) -> Bool {
+  claim result == @has(generator)
+
+  ((@word(generator / 64) >> (generator % 64)) & 1) == 1
+}
+
 pub fn GeneratorSet.new() -> GeneratorSet {
   claim every g: GeneratorNumber { not result.has(g) }
 

@@ -1,11 +1,13 @@
 // Rewrites a program so that nothing in it is flagged.
-import ./ancestry { Tracker }
+import ./ancestry
+import ./copies { Copies }
 import ./formula
 import ./code { Code, GeneratorNumber, Instruction, Position }
 
 // Gives each flagged instruction a regenerated copy of its last input, which is a multiplication's
 // right operand or a blend's selector. Descent is followed through the repairs so far, so an
-// instruction that an earlier repair has already cleared costs nothing.
+// instruction that an earlier repair has already cleared costs nothing. Nor does one that can use
+// an earlier one's copy.
 pub fn repaired(original: Code) -> Code {
   claim is_same_arithmetic(original, result)
   claim ancestry.is_sound(result.instructions)
@@ -14,7 +16,7 @@ pub fn repaired(original: Code) -> Code {
 
   spec added_from = original.generators.size
   var out = Code.new(original.generators, original.inputs)
-  var tracker = Tracker.new(original), moved_to = List<Position>()
+  var made = Copies.new(original), moved_to = List<Position>()
   for at, instruction in original.instructions {
     invariant moved_to.size == at
       and every position in moved_to { position < out.instructions.size }
@@ -30,35 +32,39 @@ pub fn repaired(original: Code) -> Code {
       )
     }
 
-    invariant ancestry.is_sound(out.instructions) and tracker.ancestors.size == at
+    invariant ancestry.is_sound(out.instructions) and made.ancestors.size == at
     invariant every stream, position in moved_to {
       every g: GeneratorNumber {
-        tracker.ancestors[stream].has(g) == ancestry.descends(out.instructions, position, g)
+        made.ancestors[stream].has(g) == ancestry.descends(out.instructions, position, g)
       }
     }
 
     var rewritten = moved(instruction, moved_to)
     var inputs = instruction.inputs()
-    if tracker.shared_generator(instruction) is none {
+    if not made.needs_repair(instruction) {
       prove if instruction.generator() is some(g) and original.generators.get(g) != :shared {
-        every all in tracker.ancestors { not all.has(g) }
+        every all in made.ancestors { not all.has(g) }
       } by {
         if instruction.generator() is some(g) {
           ancestry.unused_has_no_descendants(out.instructions, g)
         }
       }
 
-      tracker.push(inputs, instruction.generator())
+      made.push(inputs, instruction.generator())
     } else {
       stale = inputs.pop() else panic("a flagged instruction has inputs")
-      spec before = out.instructions
-      fresh = out.add_regeneration(moved_to[stale])
-      proof formula.is_kept(before, out.instructions[fresh], added_from)
-      proof ancestry.unused_has_no_descendants(before, out.generators.size - 1)
-      proof ancestry.descent_is_kept(before, out.instructions[fresh])
-      rewritten = with_last_input(rewritten, fresh)
-      tracker.push(inputs, out.instructions[fresh].generator())
-      tracker.drop_if_finished(stale)
+      if made.usable(stale, inputs) is some(fresh) {
+        rewritten = with_last_input(rewritten, fresh)
+        made.push_repaired(stale, inputs, fresh, none)
+      } else {
+        spec before = out.instructions
+        fresh = out.add_regeneration(moved_to[stale])
+        proof formula.is_kept(before, out.instructions[fresh], added_from)
+        proof ancestry.unused_has_no_descendants(before, out.generators.size - 1)
+        proof ancestry.descent_is_kept(before, out.instructions[fresh])
+        rewritten = with_last_input(rewritten, fresh)
+        made.push_repaired(stale, inputs, fresh, out.instructions[fresh].generator())
+      }
     }
 
     proof formula.is_kept(out.instructions, rewritten, added_from)

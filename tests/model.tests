@@ -293,24 +293,50 @@ pub fn Assembly.register_count(self) -> Int {
   held.max() else 0
 }
 
-// Mends the first flag and then looks again from the top, until there's none left.
+// Mends the first flag and then looks again from the top, until there's none left. It tries each
+// regeneration that it has inserted of the same stream, before it inserts another.
 pub fn Assembly.repaired(self) -> Assembly {
   var out = copy self
-  while out.shared_generators().find_where(clash => not clash.is_empty()) is some(at) {
-    out.regenerate_before(at)
+  while out.first_flag() is some(at) {
+    if out.reusing_a_copy(at, added_from: @generators) is some(mended) {
+      out = mended
+    } else {
+      out.regenerate_before(at)
+    }
   }
 
   out
 }
 
-// Inserts a regeneration of a product's right operand, or of a blend's selector.
-fn Assembly.regenerate_before(edit self, at: Size) {
-  (stale, mended): (Size, Step) = match @steps[at] {
-    :multiply(a, b) => (b, :multiply(a, at))
-    :blend(a, b, s) => (s, :blend(a, b, at))
-    else => panic("only a product can be flagged")
+fn Assembly.first_flag(self) -> Size? {
+  @shared_generators().find_where(clash => not clash.is_empty())
+}
+
+fn Assembly.reusing_a_copy(self, at: Size, added_from: Size) -> Assembly? {
+  for fresh, step in @steps[..at] {
+    (stale, mended) = @steps[at].replacing_last(fresh)
+    if step is :regenerate(source, generator) and source == stale and generator >= added_from {
+      var tried = copy self
+      tried.steps[at] = mended
+      if tried.first_flag() != at { return tried }
+    }
   }
 
+  none
+}
+
+// A product's right operand or a blend's selector, and the step with another stream in its place.
+fn Step.replacing_last(self, fresh: Size) -> (Size, Step) {
+  match self {
+    :multiply(a, b) => (b, :multiply(a, fresh))
+    :blend(a, b, s) => (s, :blend(a, b, fresh))
+    else => panic("only a product can be flagged")
+  }
+}
+
+// Inserts a regeneration of a product's right operand, or of a blend's selector.
+fn Assembly.regenerate_before(edit self, at: Size) {
+  (stale, mended) = @steps[at].replacing_last(at)
   @steps = @steps.map(step => match step {
     :generate(_, _) => step
     :multiply(a, b) => :multiply(past(at, a), past(at, b))

@@ -21,8 +21,8 @@ fn over_tenths(program: Program, tolerance: Fraction, longest: Int) -> Text {
 
 test "a repaired contrast curve is sized" {
   expect over_tenths(contrast_curve().repaired(), 0.01, 65_536) == """
-    length 16384 is enough, at 196608 cycles
-    worst: y at x=0.4: exact 0.3520, mean 0.3511, rms error 0.0072, 0 of 100 runs out of range
+    length 16384 is enough, at 163840 cycles
+    worst: y at x=0.5: exact 0.5000, mean 0.4992, rms error 0.0075, 0 of 100 runs out of range
     """
 }
 

@@ -1,0 +1,116 @@
+// A repair uses a copy that it already has, wherever it can.
+import coinflip { Builder, Program, Setting }
+import ./surveys { first_seeds }
+
+// The regenerations, cycles and counts of a run of 1,000 bits with the seed 1.
+fn figures(program: Program) -> (Size, Int, List<Int>) {
+  (program.regeneration_count(), program.cycles(1000), program.counts(1000, 1))
+}
+
+fn colour_sensor() -> Program {
+  var builder = Builder.new()
+  gain = builder.generate_from(builder.add_input("x", 0.6))
+  channels = [builder.generate(0.9), builder.generate(0.5), builder.generate(0.2)]
+  for i, name in ["red", "green", "blue"] {
+    builder.count(name, builder.multiply(builder.multiply(channels[i], gain), gain))
+  }
+
+  builder.build()
+}
+
+test "three channels share one copy of their gain" {
+  repaired = colour_sensor().repaired()
+  expect figures(repaired) == (1, 15_000, [303, 157, 73])
+  expect repaired.listing() == """
+    input x = 0.6
+    s0 = generate input x from g0
+    s1 = generate 0.9 from g1
+    s2 = generate 0.5 from g2
+    s3 = generate 0.2 from g3
+    s4 = multiply s1 s0
+    s5 = regenerate s0 from g4
+    s6 = multiply s4 s5
+    s7 = multiply s2 s0
+    s8 = multiply s7 s5
+    s9 = multiply s3 s0
+    s10 = multiply s9 s5
+    count s6 as red
+    count s8 as green
+    count s10 as blue
+    """
+}
+
+test "a shared copy follows its input, whether that's set before the repair or after" {
+  (gain, counts) = each((0.3, [84, 35, 24]), (0.0, [0, 0, 0]), (1.0, [891, 473, 205]))
+  expect colour_sensor().repaired().with_setting([gain]).counts(1000, 1) == counts
+  expect colour_sensor().with_setting([gain]).repaired().counts(1000, 1) == counts
+}
+
+test "a sizing charges a shared copy once" {
+  tenths: List<Setting> = List.filled_by(11, i => [F64(i) / 10.0])
+  expect "{colour_sensor().repaired().sizing(tenths, first_seeds(100), 0.01, 65_536)}" == """
+    length 8192 is enough, at 122880 cycles
+    worst: red at x=0.7: exact 0.4410, mean 0.4411, rms error 0.0082, 0 of 100 runs out of range
+    """
+}
+
+test "a multiplication and a blend share a copy" {
+  var builder = Builder.new()
+  (x, one) = (builder.generate(0.6), builder.generate(1.0))
+  builder.count("both", builder.multiply(x, x))
+  builder.count("either", builder.blend(x, one, x))
+  repaired = builder.build().repaired()
+  expect figures(repaired) == (1, 8000, [323, 829])
+  expect repaired.listing() == """
+    s0 = generate 0.6 from g0
+    s1 = generate 1 from g1
+    s2 = regenerate s0 from g2
+    s3 = multiply s0 s2
+    s4 = blend s0 s1 by s2
+    count s3 as both
+    count s4 as either
+    """
+}
+
+test "a copy isn't used for another stream of the same value, or where no repair is needed" {
+  var builder = Builder.new()
+  (x, y) = (builder.generate(0.6), builder.generate(0.6))
+  builder.count("a", builder.multiply(x, x))
+  builder.count("b", builder.multiply(x, x))
+  builder.count("c", builder.multiply(y, y))
+  builder.count("d", builder.multiply(y, x))
+  program = builder.build()
+  expect figures(program.repaired()) == (2, 14_000, [323, 323, 349, 365])
+  expect program.counts(1000, 1)[3] == 365
+  expect program.repaired().listing() == """
+    s0 = generate 0.6 from g0
+    s1 = generate 0.6 from g1
+    s2 = regenerate s0 from g2
+    s3 = multiply s0 s2
+    s4 = multiply s0 s2
+    s5 = regenerate s1 from g3
+    s6 = multiply s1 s5
+    s7 = multiply s1 s0
+    count s3 as a
+    count s4 as b
+    count s6 as c
+    count s7 as d
+    """
+}
+
+test "a copy isn't used for a delay of its stream" {
+  var builder = Builder.new()
+  x = builder.generate(0.6)
+  delayed = builder.delay(x, 1)
+  builder.count("square", builder.multiply(x, x))
+  builder.count("delayed", builder.multiply(x, delayed))
+  expect figures(builder.build().repaired()) == (2, 10_000, [359, 323])
+}
+
+test "the designer's regenerations aren't merged, or used as copies" {
+  var builder = Builder.new()
+  x = builder.generate(0.6)
+  _ = (builder.regenerate(x), builder.regenerate(x))
+  builder.count("square", builder.multiply(x, x))
+  expect figures(builder.build().repaired()) == (3, 9000, [369])
+}
