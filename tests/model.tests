@@ -308,6 +308,13 @@ pub fn Assembly.repaired(self) -> Assembly {
   out
 }
 
+// Gives each flag that's left a regeneration of its own.
+pub fn Assembly.repaired_without_sharing(self) -> Assembly {
+  var out = copy self
+  while out.first_flag() is some(at) { out.regenerate_before(at) }
+  out
+}
+
 fn Assembly.first_flag(self) -> Size? {
   @shared_generators().find_where(clash => not clash.is_empty())
 }

@@ -26,6 +26,56 @@ test "so does the repair of a tangled program" {
   for seed in 0..100 { expect_plain_repair(tangled_calls(seed), u64(seed)) }
 }
 
+// Most instructions here combine a recent stream with one of a few that are used again and again.
+fn calls_with_gains(seed: Int) -> List<Call> {
+  var rng = random.new(seed)
+  List.filled_by(40, made => {
+    (a, b) = (u8(rng.below(8)), u8(rng.below(8)))
+    gain = u8(made % 12 + rng.below(3))
+    match rng.below(if made < 4 { 1 } else { 12 }) {
+      0 => :generate(:large, :own)
+      1 => :generate(:half, :first_shared)
+      2 => :delay(gain, 1)
+      3 => :regenerate(gain)
+      4 => :multiply(a, b)
+      5 => :blend(a, gain, b)
+      6 | 7 => :blend(a, b, gain)
+      else => :multiply(a, gain)
+    }
+  })
+}
+
+test "so does the repair of a program that keeps using a few streams" {
+  var saved = 0
+  for seed in 0..150 {
+    calls = calls_with_gains(seed)
+    expect_plain_repair(calls, u64(seed))
+    plain = model.assembled(calls)
+    saved += plain.repaired_without_sharing().generators - plain.repaired().generators
+  }
+
+  expect saved > 300
+}
+
+test "where separate copies would regenerate no stream twice, they're what a repair gives" {
+  var checked = 0
+  for seed in 0..600 {
+    calls = tangled_calls(seed)[..10]
+    original = model.assembled(calls)
+    separate = original.repaired_without_sharing()
+    sources = separate.steps.filter_map(step => {
+      if step is :regenerate(source, g) and g >= original.generators { source } else { none }
+    })
+
+    if Set.of(sources).size == sources.size {
+      expect scripts.build(calls).program.repaired().listing() == separate.lines().join("\n")
+      if sources.size > 1 { checked += 1 }
+    }
+  }
+
+  expect checked > 100
+}
+
 test "a repair leaves a sound count as it was, even if it depends on how far a stream is delayed" {
   var builder = Builder.new()
   (x, y) = (builder.generate(0.5), builder.generate(0.5))

@@ -114,3 +114,37 @@ test "the designer's regenerations aren't merged, or used as copies" {
   builder.count("square", builder.multiply(x, x))
   expect figures(builder.build().repaired()) == (3, 9000, [369])
 }
+
+test "a copy isn't multiplied by its own descendant, and the earliest that will do is used" {
+  var builder = Builder.new()
+  x = builder.generate(0.6)
+  for _ in 0..2 {
+    builder.count("cube", builder.multiply(builder.multiply(x, x), x))
+  }
+
+  repaired = builder.build().repaired()
+  expect repaired.compare(1 << 16, 1).all(reading => reading.error().abs() < 0.005)
+  expect repaired.listing() == """
+    s0 = generate 0.6 from g0
+    s1 = regenerate s0 from g1
+    s2 = multiply s0 s1
+    s3 = regenerate s0 from g2
+    s4 = multiply s2 s3
+    s5 = multiply s0 s1
+    s6 = multiply s5 s3
+    count s4 as cube
+    count s6 as cube
+    """
+}
+
+test "streams that have nothing but a copy in common are still kept apart" {
+  var builder = Builder.new()
+  (p, q) = (builder.generate(0.8), builder.generate(0.7))
+  x = builder.multiply(p, q)
+  (a, b) = (builder.multiply(p, x), builder.multiply(q, x))
+  builder.count("ab", builder.multiply(a, b))
+  builder.count("ba", builder.multiply(b, a))
+  repaired = builder.build().repaired()
+  expect repaired.regeneration_count() == 3
+  expect repaired.compare(1 << 16, 1).all(reading => reading.error().abs() < 0.005)
+}
