@@ -155,6 +155,11 @@ pub fn Instruction.operands(self) -> List<Position> {
   if self is :regenerate(source, _) { [source] } else { @inputs() }
 }
 
+// A multiplication's right operand or a blend's selector, which multiplies each other input.
+pub fn Instruction.last_factor(self) -> Position? {
+  if self is :multiply(_, last) | :blend(_, _, last) { last } else { none }
+}
+
 // The generator that this instruction draws from.
 pub fn Instruction.generator(self) -> GeneratorNumber? {
   match self {

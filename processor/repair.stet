@@ -1,6 +1,6 @@
 // Rewrites a program so that nothing in it is flagged.
 import ./ancestry
-import ./copies { Copies }
+import ./copies { Copies, Fresh }
 import ./formula
 import ./code { Code, GeneratorNumber, Instruction, Position }
 
@@ -17,6 +17,7 @@ pub fn repaired(original: Code) -> Code {
   spec added_from = original.generators.size
   var out = Code.new(original.generators, original.inputs)
   var made = Copies.new(original), moved_to = List<Position>()
+  spec last_use = made.tracker.last_use
   for at, instruction in original.instructions {
     invariant moved_to.size == at
       and every position in moved_to { position < out.instructions.size }
@@ -39,9 +40,27 @@ pub fn repaired(original: Code) -> Code {
       }
     }
 
+    invariant made.tracker.last_use == last_use and made.tracker.generators == original.generators
+    invariant made.places.size == out.generators.size
+    invariant every source: Position {
+      every fresh in made.of(source) {
+        source < at
+          and fresh.position < out.instructions.size
+          and fresh.generator >= added_from
+          and out.instructions[fresh.position] is :regenerate(copied, g)
+          and copied == moved_to[source]
+          and g == fresh.generator
+      }
+    }
+
     var rewritten = moved(instruction, moved_to)
-    var inputs = instruction.inputs()
-    if not made.needs_repair(instruction) {
+    inputs = instruction.inputs()
+    if instruction.last_factor() is some(stale) and made.clashes(stale, inputs[..inputs.size - 1]) {
+      others = inputs[..inputs.size - 1]
+      fresh = made.usable(stale, others) else add_copy(edit out, moved_to[stale])
+      rewritten = with_last_input(rewritten, fresh.position)
+      made.push_repaired(stale, others, fresh)
+    } else {
       prove if instruction.generator() is some(g) and original.generators.get(g) != :shared {
         every all in made.ancestors { not all.has(g) }
       } by {
@@ -51,20 +70,6 @@ pub fn repaired(original: Code) -> Code {
       }
 
       made.push(inputs, instruction.generator())
-    } else {
-      stale = inputs.pop() else panic("a flagged instruction has inputs")
-      if made.usable(stale, inputs) is some(fresh) {
-        rewritten = with_last_input(rewritten, fresh)
-        made.push_repaired(stale, inputs, fresh, none)
-      } else {
-        spec before = out.instructions
-        fresh = out.add_regeneration(moved_to[stale])
-        proof formula.is_kept(before, out.instructions[fresh], added_from)
-        proof ancestry.unused_has_no_descendants(before, out.generators.size - 1)
-        proof ancestry.descent_is_kept(before, out.instructions[fresh])
-        rewritten = with_last_input(rewritten, fresh)
-        made.push_repaired(stale, inputs, fresh, out.instructions[fresh].generator())
-      }
     }
 
     proof formula.is_kept(out.instructions, rewritten, added_from)
@@ -87,6 +92,40 @@ pub spec fn is_same_arithmetic(original: Code, copied: Code) -> Bool {
         formula.of(original.instructions, counter.stream, added_from),
       )
   }
+}
+
+fn add_copy(edit out: Code, stream: Position) -> Fresh {
+  spec before = old out.instructions
+  proved require stream < out.instructions.size
+  claim result.position == before.size and result.generator == old out.generators.size
+  claim identical(out.instructions, before + [:regenerate(stream, result.generator)])
+  claim out.generators == old out.generators + [:private]
+  claim identical(out.inputs, old out.inputs) and out.counters == old out.counters
+
+  // No earlier stream changes, or descends from the copy.
+  claim every earlier in 0..before.size {
+    not ancestry.descends(before, earlier, result.generator) and every g: GeneratorNumber {
+      ancestry.descends(out.instructions, earlier, g) == ancestry.descends(before, earlier, g)
+    }
+  }
+
+  claim every added_from: Size {
+    every earlier in 0..before.size {
+      identical(
+        formula.of(out.instructions, earlier, added_from),
+        formula.of(before, earlier, added_from),
+      )
+    }
+  } by {
+    formula.is_kept(before, out.instructions[before.size], added_from)
+  }
+
+  claim if ancestry.is_sound(before) { ancestry.is_sound(out.instructions) }
+
+  fresh = Fresh { position: out.add_regeneration(stream), generator: out.generators.size - 1 }
+  proof ancestry.unused_has_no_descendants(before, fresh.generator)
+  proof ancestry.descent_is_kept(before, out.instructions[fresh.position])
+  fresh
 }
 
 fn moved(instruction: Instruction, moved_to: [Position]) -> Instruction {

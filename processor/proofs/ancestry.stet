@@ -1,7 +1,7 @@
 part of ancestry
 
 // The generator, if there is one, and every ancestor of the inputs.
-spec fn joined(
+pub spec fn joined(
   ancestors: [SpecSet<Int>],
   inputs: [Position],
   generator: GeneratorNumber?,
