@@ -406,12 +406,22 @@ spec fn Program.is_true_flag(self, flag: Flag) -> Bool {
 }
 
 // Returns a program for the same arithmetic that has no flags, with regenerations inserted where
-// they're needed. It has the same inputs, and its counts have the same names and order.
+// they're needed. One is shared by all the instructions that can use it. It has the same inputs,
+// and its counts have the same names and order.
 pub fn Program.repaired(self) -> Program {
   claim result.flags().is_empty()
   claim repair.is_same_arithmetic(@code, result.code)
   claim identical(result.code.inputs, @code.inputs)
   claim @code.generators.is_prefix_of(result.code.generators)  // A private one stays private.
+  claim repair.wastes_no_copy(result.code.instructions, @code.generators.size)
+
+  // A copy is counted and charged once, however many instructions use it.
+  spec copies = result.code.generators.size - @code.generators.size
+  claim result.regeneration_count() == @regeneration_count() + copies
+  claim every length: Length {
+    result.cycles(length) == @cycles(length) + 2 * length * copies
+  }
+
   claim every i, counter in @code.counters {
     identical(result.exact_value(i), @exact_value(i))
   } by {

@@ -141,6 +141,7 @@ pub spec fn Copies.has_pushed(
 pub fn Copies.new(program: Code) -> Copies {
   claim result.ancestors.is_empty() and result.places.size == program.generators.size
   claim identical(result.tracker, Tracker.new(program))
+  claim result.keys.size == program.instructions.size
   claim every source: Position { result.of(source).is_empty() }
   claim every at, instruction in program.instructions {
     if instruction.last_factor() is some(source) {

@@ -1,4 +1,6 @@
 // Rewrites a program so that nothing in it is flagged.
+part proofs/repair
+
 import ./ancestry
 import ./copies { Copies, Fresh }
 import ./formula
@@ -13,6 +15,8 @@ pub fn repaired(original: Code) -> Code {
   claim ancestry.is_sound(result.instructions)
   claim original.generators.is_prefix_of(result.generators)
   claim identical(result.inputs, original.inputs)
+  claim wastes_no_copy(result.instructions, original.generators.size)
+  claim adds_only_copies(original, result)
 
   spec added_from = original.generators.size
   var out = Code.new(original.generators, original.inputs)
@@ -53,13 +57,43 @@ pub fn repaired(original: Code) -> Code {
       }
     }
 
+    invariant wastes_no_copy(out.instructions, added_from) and out.counters.is_empty()
+    invariant out.instructions.size == at + out.generators.size - added_from
+    invariant regenerations(out.instructions)
+      == regenerations(original.instructions[..at]) + out.generators.size - added_from
+
+    // Each copy that's still of use can be found.
+    invariant made.keys.size == original.instructions.size
+    invariant every a, position in moved_to {
+      every b in 0..a { moved_to[b] < position }
+    }
+
+    invariant has_every_copy(made, original.instructions, out.instructions, moved_to, added_from)
+
+    spec before = out.instructions
     var rewritten = moved(instruction, moved_to)
     inputs = instruction.inputs()
     if instruction.last_factor() is some(stale) and made.clashes(stale, inputs[..inputs.size - 1]) {
       others = inputs[..inputs.size - 1]
-      fresh = made.usable(stale, others) else add_copy(edit out, moved_to[stale])
+      usable = made.usable(stale, others)
+      prove would_clash(before, rewritten, moved_to[stale])
+      prove if usable is none {
+        every fresh in made.of(stale) { would_clash(before, rewritten, fresh.position) }
+      }
+
+      prove if usable is none {
+        has_no_usable_copy(before, rewritten, moved_to[stale], added_from)
+      }
+
+      fresh = usable else add_copy(edit out, moved_to[stale])
       rewritten = with_last_input(rewritten, fresh.position)
+      prove not would_clash(out.instructions, rewritten, fresh.position)
       made.push_repaired(stale, others, fresh)
+      proof if usable is none {
+        adds_needed_copy(before, moved_to[stale], fresh.generator, rewritten, added_from)
+      } else {
+        adds_no_copy(before, rewritten, added_from)
+      }
     } else {
       prove if instruction.generator() is some(g) and original.generators.get(g) != :shared {
         every all in made.ancestors { not all.has(g) }
@@ -69,16 +103,26 @@ pub fn repaired(original: Code) -> Code {
         }
       }
 
+      prove if rewritten.last_factor() is some(last) { not would_clash(before, rewritten, last) }
       made.push(inputs, instruction.generator())
+      proof adds_no_copy(before, rewritten, added_from)
     }
 
     proof formula.is_kept(out.instructions, rewritten, added_from)
     proof ancestry.descent_is_kept(out.instructions, rewritten)
-    proof ancestry.stays_sound(out.instructions, rewritten)
+    proof stays_sound(out.instructions, rewritten)
     moved_to.push(out.add(rewritten))
   }
 
-  for counter in original.counters { out.add_counter(counter.name, moved_to[counter.stream]) }
+  for i, counter in original.counters {
+    invariant out.counters.size == i and every j, done in out.counters {
+      done.name == original.counters[j].name
+        and done.stream == moved_to[original.counters[j].stream]
+    }
+
+    out.add_counter(counter.name, moved_to[counter.stream])
+  }
+
   out
 }
 
@@ -91,6 +135,57 @@ pub spec fn is_same_arithmetic(original: Code, copied: Code) -> Bool {
         formula.of(copied.instructions, copied.counters[i].stream, added_from),
         formula.of(original.instructions, counter.stream, added_from),
       )
+  }
+}
+
+// Whether there's just one more instruction for each new generator, and that's a regeneration.
+pub spec fn adds_only_copies(original: Code, copied: Code) -> Bool {
+  added = copied.generators.size - original.generators.size
+  copied.instructions.size == original.instructions.size + added
+    and regenerations(copied.instructions) == regenerations(original.instructions) + added
+}
+
+spec fn regenerations(instructions: [Instruction]) -> Int {
+  instructions.count(instruction => instruction is :regenerate(_, _))
+}
+
+// Whether each inserted copy is the next instruction's last factor, and that instruction would be
+// flagged if it had the source instead, or any earlier copy of the source. The inserted ones have
+// generators numbered `added_from` or more.
+pub spec fn wastes_no_copy(instructions: [Instruction], added_from: Int) -> Bool {
+  opaque
+
+  every at, instruction in instructions {
+    if instruction is :regenerate(source, generator) and generator >= added_from {
+      instructions.get(at + 1) is some(next)
+        and next.last_factor() == at
+        and would_clash(instructions[..at], next, source)
+        and has_no_usable_copy(instructions[..at], next, source, added_from)
+    }
+  }
+}
+
+spec fn has_no_usable_copy(
+  earlier: [Instruction],
+  next: Instruction,
+  source: Position,
+  added_from: Int,
+) -> Bool {
+  every at, instruction in earlier {
+    if instruction is :regenerate(copied, g) and copied == source and g >= added_from {
+      would_clash(earlier, next, at)
+    }
+  }
+}
+
+// Whether the next instruction would be flagged if it had this stream as its last factor.
+spec fn would_clash(earlier: [Instruction], next: Instruction, stream: Int) -> Bool {
+  any g: GeneratorNumber {
+    ancestry.descends(earlier, stream, g) and match next {
+      :multiply(left, _) => ancestry.descends(earlier, left, g)
+      :blend(a, b, _) => ancestry.descends(earlier, a, g) or ancestry.descends(earlier, b, g)
+      :generate(_, _, _) | :delay(_, _) | :regenerate(_, _) => false
+    }
   }
 }
 
