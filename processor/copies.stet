@@ -360,14 +360,7 @@ fn inherit(
 
   var all: DepthMap = none
   if place is some(Place { key, rank }) { all = maps.single(key, Depth(rank + 1)) }
-  for i, input in inputs {
-    invariant maps.extends(old maps) and maps.owns(all)
-    invariant every key: Size {
-      is_inherited(depth_at(all, key), maps, key, depths, inputs[..i], place)
-    }
-
-    all = maps.merged(depths[input], all)
-  }
+  for input in inputs { all = maps.merged(depths[input], all) }
 
   all
 }

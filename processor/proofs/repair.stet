@@ -25,8 +25,6 @@ proof fn adds_no_copy(before: [Instruction], next: Instruction, added_from: Int)
   require wastes_no_copy(before, added_from)
   require if next is :regenerate(_, generator) { generator < added_from }
   claim wastes_no_copy(before + [next], added_from)
-
-  prove every at in 0..=before.size { identical((before + [next])[..at], before[..at]) }
 }
 
 proof fn adds_needed_copy(
@@ -42,8 +40,6 @@ proof fn adds_needed_copy(
   require would_clash(before, next, source) and has_no_usable_copy(before, next, source, added_from)
 
   claim wastes_no_copy(after, added_from)
-
-  prove every at in 0..=before.size { identical(after[..at], before[..at]) }
 }
 
 proof fn stays_sound(before: [Instruction], next: Instruction) {
