@@ -2,6 +2,7 @@
 
 ## Open questions about the spec
 - **Should a repair share a copy even where that costs more later?** It does, since the ticket says "wherever it can". But two streams that use one copy are related by it, so combining them takes another regeneration. With x = p * q, a = p * x and b = q * x, a program that ends with a * b and b * a gets three regenerations, where separate copies of x would need two. Avoiding that would take a search.
+- **Is a slower repair acceptable for a mesh that reuses thousands of weights?** Most large programs are repaired as quickly as with separate copies, as the ticket asks. But to share wherever it can, a repair has to know how many copies of each weight are behind each stream, and in a mesh those all differ. That takes three to five times as long. README.md has the figures.
 
 ## Rules that must always hold
 1. The same program, length and seed always give exactly the same counts.

@@ -55,7 +55,7 @@ A value is a `Fraction`, from 0 to 1, and a stream's `Length` is at least 1. Che
 | `compare(length, seed)` | A Reading for each count: the measured and exact values, the range that chance and rounding would keep it in, and a verdict |
 | `flags()` | Each multiplication of two descendants of one generator, and each blend whose selector is related in that way to an input. A regeneration ends a stream's descent, and a delay doesn't |
 | `flags_for(count)` | The flags that one count depends on, even through a regeneration, each once and in the program's order. Counts are numbered from 0, in the order that they were added. Each call goes through the whole program |
-| `repaired()` | The program with regenerations inserted, so that it has no flags |
+| `repaired()` | The program with regenerations inserted, so that it has no flags. Instructions that need a fresh copy of the same stream share one wherever they can |
 | `cycles(length)`, `regeneration_count()` | What a run costs the processor |
 | `register_count()` | How many streams a run holds at once. Each takes `length / 8` bytes |
 | `listing()` | The program as assembly code, with its inputs first and its flags marked |
@@ -65,6 +65,8 @@ A value is a `Fraction`, from 0 to 1, and a stream's `Length` is at least 1. Che
 | `sizing(settings, seeds, tolerance, longest)` | The shortest power of two that's an accurate enough length |
 
 A verdict is `:within_noise`, `:shared_randomness(flag)` if the count is out of its range and depends on a flagged instruction, or else `:unexplained`. If several flags feed a count, the verdict names the earliest, which may not be the one that did the harm. The reading's `has_several_flags` is then true, a spoiled one's text ends with ", and other flags feed it too", and `flags_for` lists them all.
+
+A repair gives a multiplication a regenerated copy of its right operand, or a blend a copy of its selector. If three channels each multiply by one gain twice, they share one copy, which is charged once. A copy is never multiplied by its own descendant, so `x * x * x` still takes two. Streams that share a copy are related by it, so combining them later can take another regeneration.
 
 ## How long a stream has to be
 A sizing says how many cycles a circuit needs to be within a tolerance at each setting that you give it.
@@ -109,7 +111,7 @@ On one core with AVX-512, bench/main.stet generates about 22 billion bits a seco
 
 Working out `compare`'s ranges and verdicts takes time and memory in proportion to the program's size, however many counts it has.
 
-`build()` and `repaired()` usually take under a second for a million instructions. They slow down to quadratic time, and sometimes memory, if a long chain keeps taking in new streams or shared generators that are each used more than once.
+`build()` and `repaired()` usually take under a second for a million instructions. They slow down to quadratic time, and sometimes memory, if a long chain keeps taking in new streams or shared generators that are each used more than once. A repair also has to follow each copy that could still be shared. A chain with a hundred thousand of those takes two or three times as long as one without. It's worst in a mesh that reuses thousands of weights: blurring a 64 by 64 picture 81 times with the same selectors takes 4 s to build, and about 35 s to repair.
 
 `with_setting` takes time in proportion to the program's size, even if building was slow. A survey's memory doesn't grow with the number of seeds.
 
@@ -122,7 +124,8 @@ These hold for every program, length and seed. They're about calls that return, 
 - **Zero and one.** If ordinary arithmetic with no rounding makes a stream exactly zero, its count is 0, and if exactly one, its count is the length. That's so through every instruction, flagged or not.
 - **Flags.** A multiplication is flagged exactly when both operands descend from one generator without being regenerated, and the flag names such a generator. The same goes for a blend's selector and either input.
 - **A count's flags.** `flags_for` gives exactly the flagged instructions that the count depends on, through regenerations too, each once and in order. It never returns for a count that isn't there.
-- **Repair.** A repaired program has no flags, and has every input with its value. Its counts have the same names, order and exact values, and apart from the inserted regenerations each is made by the same operations, with the same values, inputs, generators and delays. The proof doesn't say where regenerations are inserted or how many, or what becomes of an instruction that feeds no count.
+- **Repair.** A repaired program has no flags, and has every input with its value. Its counts have the same names, order and exact values, and apart from the inserted regenerations each is made by the same operations, with the same values, inputs, generators and delays. The proof doesn't say what becomes of an instruction that feeds no count.
+- **A repair's copies.** Each inserted regeneration comes just before an instruction that has it as its right operand or selector. That instruction would be flagged if it had the copy's source there instead, or any copy of that source that was inserted earlier. Each adds one to `regeneration_count()` and two cycles a bit, however many instructions use it. The proof doesn't say that a repair has the fewest regenerations possible, and it may not.
 - **Cycles.** The total charges every regeneration twice for each bit, and every other instruction once.
 - **Readings.** Each has its count's name and ones, and the value that ordinary floating-point arithmetic gives. It's `:within_noise` exactly when `measured` is in its likely range, and otherwise blames the earliest flag that feeds the count, if there is one. `has_several_flags` is true exactly when two or more do. Whether the range is a good one is only tested.
 - **Settings.** `with_setting` gives each input its value from the setting. The copy has the counts, exact values, flagged instructions and cycles of a program with those values written in. That their likely ranges match, and so their verdicts, and that their flags name the same generators, is only tested.
@@ -132,7 +135,8 @@ These hold for every program, length and seed. They're about calls that return, 
 ## What's only tested
 - The likely ranges, and all that's said above about their width. They match a plain model, and for a set of sound programs they're compared with the spread of 500 to 100,000 runs, to see that they're neither too narrow nor too wide. They also allow for the rounding of values.
 - That different generators' streams look random and unrelated, and that a seed's counts don't change from one version to the next.
-- That a repair inserts just the regenerations that a plain one would and keeps every other instruction, that a count which depended on no flag stays the same, and that repaired answers are within noise.
+- That a repair's listing is that of a plain model. So it uses the earliest copy that will do, numbers its generators in order, keeps every other instruction, and leaves the operands alone where no repair is needed. Where separate copies would regenerate no stream twice, it gives just those.
+- That a count which depended on no flag stays the same after a repair, and that repaired answers are within noise.
 - That a reading's `measured` is its ones over the length.
 - A row's exact value, mean, rms error and runs out of range. They match those from rebuilding the program for each setting, and calling `compare` with each seed.
 - Which characters an input's name may have.
