@@ -125,12 +125,12 @@ These hold for every program, length and seed. They're about calls that return, 
 - **Flags.** A multiplication is flagged exactly when both operands descend from one generator without being regenerated, and the flag names such a generator. The same goes for a blend's selector and either input.
 - **A count's flags.** `flags_for` gives exactly the flagged instructions that the count depends on, through regenerations too, each once and in order. It never returns for a count that isn't there.
 - **Repair.** A repaired program has no flags, and has every input with its value. Its counts have the same names, order and exact values, and apart from the inserted regenerations each is made by the same operations, with the same values, inputs, generators and delays. The proof doesn't say what becomes of an instruction that feeds no count.
-- **A repair's copies.** Each inserted regeneration comes just before an instruction that has it as its right operand or selector. That instruction would be flagged if it had the copy's source there instead, or any copy of that source that was inserted earlier. Each adds one to `regeneration_count()` and two cycles a bit, however many instructions use it. The proof doesn't say that a repair has the fewest regenerations possible, and it may not.
+- **A repair's copies.** A repair only inserts a copy of a stream where the very next instruction needs it, as its right operand or selector. That instruction would be flagged if it used the stream itself, or any copy of it that the repair made earlier. Each copy adds one to `regeneration_count()` and two cycles a bit, however many instructions use it. The proof doesn't say that a repair has the fewest regenerations possible, and it may not.
 - **Cycles.** The total charges every regeneration twice for each bit, and every other instruction once.
 - **Readings.** Each has its count's name and ones, and the value that ordinary floating-point arithmetic gives. It's `:within_noise` exactly when `measured` is in its likely range, and otherwise blames the earliest flag that feeds the count, if there is one. `has_several_flags` is true exactly when two or more do. Whether the range is a good one is only tested.
 - **Settings.** `with_setting` gives each input its value from the setting. The copy has the counts, exact values, flagged instructions and cycles of a program with those values written in. That their likely ranges match, and so their verdicts, and that their flags name the same generators, is only tested.
-- **Surveys.** There's a row for each count at each setting, in order, with that count's name and place, the setting, and as many runs as seeds. A survey never returns if it has no settings or no seeds, or a setting is the wrong size. A row's other numbers are only tested.
-- **Sizings.** The length is a power of two that doesn't exceed the longest, and every shorter one has a row in its survey that's over the tolerance. `is_enough` is true exactly when the survey at this length has no such row, and if it's false, this is the last length that fits. The cycles are those of one run, and the worst row is that survey's earliest with the largest rms error.
+- **Surveys.** There's a row for each count at each setting, in order, with that count's name and place, the setting, and as many runs as seeds. A survey never returns if it has no settings or no seeds, or a setting is the wrong size. A row's other numbers, including its rms error, are only tested.
+- **Sizings.** A sizing gives the shortest power of two, up to the longest length, whose survey has no rms error over the tolerance. If there's none, it gives the last that fits, and only then is `is_enough` false. The cycles are those of one run, and the worst row is that survey's earliest with the largest rms error. This takes the survey's rms errors on trust, so it doesn't prove that the length is accurate enough.
 
 ## What's only tested
 - The likely ranges, and all that's said above about their width. They match a plain model, and for a set of sound programs they're compared with the spread of 500 to 100,000 runs, to see that they're neither too narrow nor too wide. They also allow for the rounding of values.
@@ -138,7 +138,7 @@ These hold for every program, length and seed. They're about calls that return, 
 - That a repair's listing is that of a plain model. So it uses the earliest copy that will do, numbers its generators in order, keeps every other instruction, and leaves the operands alone where no repair is needed. Where separate copies would regenerate no stream twice, it gives just those.
 - That a count which depended on no flag stays the same after a repair, and that repaired answers are within noise.
 - That a reading's `measured` is its ones over the length.
-- A row's exact value, mean, rms error and runs out of range. They match those from rebuilding the program for each setting, and calling `compare` with each seed.
+- A row's exact value, mean, rms error and runs out of range. They match those from rebuilding the program for each setting, and calling `compare` with each seed. Also that `setting()` returns the setting that the row holds.
 - Which characters an input's name may have.
 - That `register_count()` is the most streams that are needed at once.
 - That a Builder accepts its own streams, generators and inputs, and that Builders with different calls mark theirs differently.
