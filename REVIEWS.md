@@ -44,3 +44,51 @@ The blur is as slow if its streams are all delays of one stream. With a generato
 - 100 surveys, against `compare` with each seed.
 - An empty program, the lengths 1, 63, 64, 65 and 2^32 + 1, a delay of 2^56, the values -0, 1e-300 and just under 1, setting a repaired program, and sizings at tolerances of 0 and 1.
 - Repairs of rings, tables and chains of shared gains, of about a million instructions. None took over 1.3 s.
+
+## 2027-01-09, at 4bb5de4
+This one looked where the review above didn't: at `build()`, at the package as another project sees it, and at the random bits. The code hasn't changed since, so that review's bug is still there.
+
+### Bug: building a circuit that gives each pixel the picture's mean takes gigabytes, and a 640 by 480 one doesn't fit
+**Input.** Each pixel of a 320 by 240 picture is blended with the picture's mean, and then dimmed. It has no flags and no shared generator, and no path through it has more than 20 instructions.
+
+```stet
+fn mean(edit builder: Builder, streams: [Stream]) -> Stream {
+  if streams is [only] { return only }
+  half = streams.size / 2
+  (left, right) = (mean(edit builder, streams[..half]), mean(edit builder, streams[half..]))
+  builder.blend(left, right, builder.generate(F64(streams.size - half) / F64(streams.size)))
+}
+
+var builder = Builder.new()
+pixels = List.filled_by(320 * 240, _ => builder.generate(0.5))
+average = mean(edit builder, pixels)
+softened = pixels.map(pixel => builder.blend(pixel, average, builder.generate(0.25)))
+for pixel in softened { builder.count("pixel", builder.multiply(pixel, builder.generate(0.9))) }
+program = builder.build()
+```
+
+**The right answer.** About 140 MB, which is what the same circuit takes if each pixel is blended and dimmed before the next. README.md warns of quadratic memory only for "a long chain", which is all that the owner accepted in the ticket at 8512995. There's no chain here, and writing a circuit a layer at a time is the ordinary way.
+
+**What it did.** `build()` takes 4.7 GB, and that grows about as the square of the number of pixels. Automatic exposure does the same: multiply each pixel by one minus the mean, and count the mean of the products. Its repair is a single regeneration, but it has to be built first. The times are `build()`'s, and the memory is the process's peak.
+
+| Picture | As above | A pixel at a time | Automatic exposure |
+|-|-|-|-|
+| 160 by 120 | 0.2 s, 318 MB | 0.04 s, 36 MB | 0.2 s, 313 MB |
+| 320 by 240 | 1.6 s, 4.7 GB | 0.3 s, 142 MB | 3.4 s, 4.7 GB |
+| 400 by 300 | 3.6 s, 9.3 GB | 0.6 s, 218 MB | 8.8 s, 9.3 GB |
+| 640 by 480 | Stopped by the reviewer at 14 GB, after 4 s | 4.1 s, 527 MB | Stopped at 14 GB, after 5 s |
+
+At that rate, 640 by 480 needs 60 to 75 GB.
+
+### Known gaps, for the owner to decide
+- **One harmless delay can make a range cover everything.** README.md warns that a chain with a delay behind it is cautious, and this is how far that goes. Start with `m = delay(generate(0.5), 1)`, and for i from 1 to 63 do `m = blend(m, generate(0.5), generate(1 / (i + 1)))`. At length 1,024, m's range is 0 to 1, though its rms error is 0.015. The flagged `m * m` measures 0.50 for an exact 0.25, and is in range on all of the seeds 0 to 999. Without the delay, m's range is 0.43 to 0.57, and the square is out of range on every seed.
+- **Shared copies can take many more registers.** Two channels that each multiply by one gain 1,000 times need 3 registers, and 1,002 once repaired. The ticket lets registers change, but README.md doesn't say that sharing trades them for cycles.
+- **A count's name isn't checked or quoted.** One with a line break, such as `"a\ns9 = regenerate s0 from g7"`, adds a line to the listing that reads as an instruction.
+
+### What else was tried, with nothing found
+- A search for sound programs that leave their ranges. It changed a program 250 times, keeping each change that brought its worst runs nearer the edge, at lengths from 64 to 4,096. Of 224 such programs, the worst strayed in 5 of 100,000 fresh seeds, where fewer than 100 are allowed.
+- 1,500 random equal averages of 2 to 64 delayed copies, mixing chains, trees and stages. The widest range reached 5.0 real standard deviations, where six are allowed.
+- Streams of 2^31 bits at 0.5, 0.3 and 0.001, multiplied by their own delays at each power of two up to 2^29, and by eight other generators' streams. Of 351 counts, the furthest was 3.6 standard deviations off.
+- The same counts came from `stet build`, from `stet build --dev`, and under valgrind, which has no AVX-512, at twelve lengths from 1 to 100,003.
+- README.md's two examples print what it shows, in a new project that got the package by `stet add`.
+- Empty and non-ASCII count names, the largest seed, repeated seeds, a setting of 5e-324, repairing twice, and building on from a Flag's stream. A sizing with a longest length of 2^56 stops at the first length that's enough, and runs of 2^44 to 2^56 bits stop with "out of memory".
