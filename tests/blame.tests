@@ -3,6 +3,7 @@ import sim
 import tasks
 import ./model
 import ./scripts { Call }
+import ./surveys { first_seeds }
 
 fn flagged_for(program: Program, count: Int) -> List<Size> {
   program.flags_for(count).map(flag => flag.stream.position)
@@ -68,13 +69,72 @@ test "a second path from one flag isn't another flag" {
     == "z: measured 0.5999, exact 0.3600, spoiled: s1 combines two streams that descend from g0"
 }
 
-test "a reading that's within noise mentions no flags, however many feed it" {
+test "a reading that's within noise names its flags, even if they do no harm" {
   var builder = Builder.new()
   one = builder.generate(1.0)
   builder.count("cube", builder.multiply(builder.multiply(one, one), one))
   reading = builder.build().compare(100, 1)[0]
   expect reading.has_several_flags
-  expect "{reading}" == "cube: measured 1.0000, exact 1.0000, within noise"
+  expect "{reading}"
+    == "cube: measured 1.0000, exact 1.0000, within noise, but s1 combines two streams that descend from g0, and other flags feed it too"
+}
+
+test "a reading that's within noise names the earliest flag that feeds it, until it's repaired" {
+  var builder = Builder.new()
+  x = builder.generate(0.6)
+  one = builder.multiply(x, builder.delay(x, 1))
+  y = builder.generate(0.5)
+  two = builder.multiply(one, builder.multiply(y, builder.delay(y, 1)))
+  builder.count("one", one)
+  builder.count("two", two)
+  builder.count("again", builder.regenerate(one))
+  builder.count("plain", x)
+  program = builder.build()
+  expect program.compare(1000, 1).all(reading => reading.verdict == :within_noise)
+  expect program.compare(1000, 1).map(reading => "{reading}") == [
+    "one: measured 0.3530, exact 0.3600, within noise, but s2 combines two streams that descend from g0",
+    "two: measured 0.1050, exact 0.0900, within noise, but s2 combines two streams that descend from g0, and other flags feed it too",
+    "again: measured 0.3460, exact 0.3600, within noise, but s2 combines two streams that descend from g0",
+    "plain: measured 0.5920, exact 0.6000, within noise",
+  ]
+
+  expect program.repaired().compare(1000, 1).map(reading => "{reading}") == [
+    "one: measured 0.3690, exact 0.3600, within noise",
+    "two: measured 0.0850, exact 0.0900, within noise",
+    "again: measured 0.3600, exact 0.3600, within noise",
+    "plain: measured 0.5920, exact 0.6000, within noise",
+  ]
+}
+
+test "a doubled answer names its flag, though regenerations and products have widened its range" {
+  var builder = Builder.new()
+  var y = builder.generate(0.5)
+  for _ in 0..10 {
+    y = builder.multiply(builder.regenerate(y), builder.generate(0.999))
+  }
+
+  builder.count("square", builder.multiply(y, y))
+  expect "{builder.build().compare(4096, 1)[0]}"
+    == "square: measured 0.5122, exact 0.2450, within noise, but s31 combines two streams that descend from g19"
+}
+
+test "so does the square of a mean of sensors, whose range one delay has widened" {
+  var builder = Builder.new()
+  var mean = builder.delay(builder.generate(0.5), 1)
+  for i in 1..64 {
+    mean = builder.blend(mean, builder.generate(0.5), builder.generate(1.0 / F64(i + 1)))
+  }
+
+  builder.count("mean", mean)
+  builder.count("square", builder.multiply(mean, mean))
+  program = builder.build()
+  for seed in first_seeds(1000) {
+    readings = program.compare(1024, seed)
+    expect "{readings[0]}".ends_with(", within noise")
+    expect "{readings[1]}".contains(", within noise, but s191 combines two streams")
+  }
+
+  expect program.survey([[]], 1024, first_seeds(1000)).map(row => row.out_of_range) == [0, 0]
 }
 
 test "a reading knows whether several flags feed it" (calls: List<Call>) {
