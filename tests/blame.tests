@@ -141,3 +141,25 @@ test "a reading knows whether several flags feed it" (calls: List<Call>) {
   expect scripts.build(calls).program.compare(100, 1).map(reading => reading.has_several_flags)
     == model.assembled(calls).flags_by_count().map(flags => flags.size > 1)
 }
+
+// Short streams have wide ranges, so most of their flagged counts are within noise.
+test "a reading names a flag exactly when its count depends on one" (
+  calls: List<Call>,
+  length: u8,
+  seed: u64,
+) {
+  program = scripts.build(calls).program
+  flags_by_count = model.assembled(calls).flags_by_count()
+  for count, reading in program.compare(each(1, 50) * (Int(length) + 1), seed) {
+    (text, flags) = ("{reading}", flags_by_count[count])
+    if flags.is_empty() {
+      expect text.ends_with(", within noise") or text.ends_with(", beyond the usual noise")
+    } else {
+      earliest = program.flags().first_where(flag => flag.stream.position == flags[0])
+        else panic("the program lacks a flag")
+      lead = if reading.verdict is :within_noise { "within noise, but" } else { "spoiled:" }
+      others = if flags.size > 1 { ", and other flags feed it too" } else { "" }
+      expect text.ends_with(", {lead} {earliest}{others}")
+    }
+  }
+}
