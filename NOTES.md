@@ -21,6 +21,7 @@
 14. Changing a setting takes time only in step with the program's size, and a survey's memory doesn't grow with the number of seeds.
 15. A repair's copy is counted as one regeneration, and charged once, however many instructions use it.
 16. If giving each repaired instruction its own copy would regenerate no stream twice, the repair is exactly that one.
+17. A reading names a flag exactly when its count depends on one.
 
 ## Other rules that a user would notice
 - A value, or a regeneration's fraction of ones, is rounded to the nearest multiple of 2^-32 before it's generated. `exact` uses the value as it was given, and the likely range allows for both, so rounding counts as noise.
@@ -40,7 +41,7 @@
 - An average's factor is its origin's, plus the larger of two terms. For the weight w, the first is `2w(1 - w) + (1 - w)^2 * a + w^2 * b`, where a and b are its inputs' first terms. That gains `2w(1 - w) * sqrt(a * b)` if the inputs have a selector's generator in common, or over 64 copies between them. The second is `w(1 - w) + (1 - w) * a + w * b`, for their second terms. Each takes the worst w that the selector's chance allows.
 - A product's or a blend's chance is anything that its operands' chances could give. As an operand, a regeneration's chance is anywhere in its source's likely range, and it forgets the delays and blends before it.
 - When a regeneration is counted or regenerated again, even after delays and averages, its range is its source's, with the two factors added, and with 2^-33 more each way for rounding unless it's exactly 0 or 1.
-- A reading blames the earliest flag that its count depends on, even through a regeneration. If there are other flags too, a spoiled reading's text ends with ", and other flags feed it too". A flag that arrives by several paths is still one flag.
+- A reading names the earliest flag that its count depends on, even through a regeneration. A flag that arrives by several paths is still one flag.
 - A count depends on every operand behind it, even one that can't affect its bits, such as an input that a selector never chooses.
 - An instruction is run and charged even if nothing uses its stream.
 - Counts may have the same name. They're reported in the order that they were added.

@@ -64,7 +64,9 @@ A value is a `Fraction`, from 0 to 1, and a stream's `Length` is at least 1. Che
 | `survey(settings, length, seeds)` | A Row for each count at each setting, from running every setting with every seed |
 | `sizing(settings, seeds, tolerance, longest)` | The shortest power of two that's an accurate enough length |
 
-A verdict is `:within_noise`, `:shared_randomness(flag)` if the count is out of its range and depends on a flagged instruction, or else `:unexplained`. If several flags feed a count, the verdict names the earliest, which may not be the one that did the harm. The reading's `has_several_flags` is then true, a spoiled one's text ends with ", and other flags feed it too", and `flags_for` lists them all.
+A verdict is `:within_noise`, `:shared_randomness(flag)` if the count is out of its range and depends on a flagged instruction, or else `:unexplained`. A range can be wide enough to hide an error, so a reading names a flag whenever its count depends on one, even if the flag does no harm. In its range, its text then ends like "within noise, but s2 combines two streams that descend from g0". Whatever the verdict, its `earliest_flag` has that `position` and `generator`.
+
+If several flags feed a count, the reading names the earliest, which may not be the one that did the harm. Its `has_several_flags` is then true, its text ends with ", and other flags feed it too", and `flags_for` lists them all.
 
 A repair gives a multiplication a regenerated copy of its right operand, or a blend a copy of its selector. If three channels each multiply by one gain twice, they share one copy, which is charged once. A copy is never multiplied by its own descendant, so `x * x * x` still takes two. Streams that share a copy are related by it, so combining them later can take another regeneration.
 
@@ -101,7 +103,7 @@ Each count of a program with no flags leaves its range in fewer than one run in 
 
 Take a generated stream with a value from 0.1 to 0.9, at a length of 4,096 or more. Its range reaches at most six real standard deviations each way after up to 16 regenerations in a row, or after an equal average of up to 64 of its delayed copies, by blends with fresh selectors in a chain, a tree or stages. Runs of regenerations and averages can follow each other, and whatever else is built on such a stream starts from its range.
 
-Other shapes are more cautious. They can be wide enough to hide a real error, so check `flags()` too.
+Other shapes are more cautious. They can be wide enough to hide a real error. A reading still names its flag, but a verdict or a survey doesn't, so check `flags()` too.
 - A product or a blend of regenerated streams adds their margins to its own, as if they all erred the same way. So a chain that alternates regenerations with products or blends, as a repair can make, widens with each link.
 - A blend that has a delay behind it only counts as an average if both inputs are made of one stream's copies, and its selector is a generated or regenerated stream. Any other is allowed the noise of an even blend, however small its weight, and more if its selector and an input are both filtered. So a long chain is cautious if it takes in different streams, multiplies its taps by weights, or computes its selectors.
 - An average is more cautious if the two sides of a blend have a selector in common, or over 64 copies between them, unless one side is a single copy. So is one in which most of the copies, but not all, have the same delay.
@@ -127,7 +129,7 @@ These hold for every program, length and seed. They're about calls that return, 
 - **Repair.** A repaired program has no flags, and has every input with its value. Its counts have the same names, order and exact values, and apart from the inserted regenerations each is made by the same operations, with the same values, inputs, generators and delays. The proof doesn't say what becomes of an instruction that feeds no count.
 - **A repair's copies.** A repair only inserts a copy of a stream where the very next instruction needs it, as its right operand or selector. That instruction would be flagged if it used the stream itself, or any copy of it that the repair made earlier. Each copy adds one to `regeneration_count()` and two cycles a bit, however many instructions use it. The proof doesn't say that a repair has the fewest regenerations possible, and it may not.
 - **Cycles.** The total charges every regeneration twice for each bit, and every other instruction once.
-- **Readings.** Each has its count's name and ones, and the value that ordinary floating-point arithmetic gives. It's `:within_noise` exactly when `measured` is in its likely range, and otherwise blames the earliest flag that feeds the count, if there is one. `has_several_flags` is true exactly when two or more do. Whether the range is a good one is only tested.
+- **Readings.** Each has its count's name and ones, and the value that ordinary floating-point arithmetic gives. It's `:within_noise` exactly when `measured` is in its likely range, and otherwise blames the earliest flag that feeds the count, if there is one. Whatever the verdict, `earliest_flag` is that flag, and is none only if no flag feeds the count. `has_several_flags` is true exactly when two or more do. Whether the range is a good one, and that the text names the flag, are only tested.
 - **Settings.** `with_setting` gives each input its value from the setting. The copy has the counts, exact values, flagged instructions and cycles of a program with those values written in. That their likely ranges match, and so their verdicts, and that their flags name the same generators, is only tested.
 - **Surveys.** There's a row for each count at each setting, in order, with that count's name and place, the setting, and as many runs as seeds. A survey never returns if it has no settings or no seeds, or a setting is the wrong size. A row's other numbers, including its rms error, are only tested.
 - **Sizings.** A sizing gives the shortest power of two, up to the longest length, whose survey has no rms error over the tolerance. If there's none, it gives the last that fits, and only then is `is_enough` false. The cycles are those of one run, and the worst row is that survey's earliest with the largest rms error. This takes the survey's rms errors on trust, so it doesn't prove that the length is accurate enough.

@@ -245,9 +245,20 @@ fn Builder.number_of(self, generator: Generator) -> GeneratorNumber {
 // Says that the multiplication or blend that made `stream` combines two descendants of `generator`.
 pub data Flag { stream: Stream, generator: Generator }
 
+// A Flag's two numbers, as a listing has them. Unlike a Flag, it doesn't belong to one Builder.
+pub data FlagLabel { position: Position, generator: GeneratorNumber }
+
+fn Flag.label(self) -> FlagLabel {
+  FlagLabel { position: @stream.position, generator: @generator.number }
+}
+
 Flag is Shown {
+  fn text(self) -> Text { "{@label()}" }
+}
+
+FlagLabel is Shown {
   fn text(self) -> Text {
-    "s{@stream.position} combines two streams that descend from g{@generator.number}"
+    "s{@position} combines two streams that descend from g{@generator}"
   }
 }
 
@@ -495,18 +506,21 @@ pub data Reading {
 
   // Whether two or more flags feed the count, whatever the verdict. `flags_for` lists them.
   has_several_flags: Bool = false,
+
+  // The first flag that feeds the count, whatever the verdict. A range can be wide enough to hide
+  // the harm that it does.
+  earliest_flag: FlagLabel? = none,
 }
 
 pub fn Reading.error(self) -> F64 { @measured - @exact }
 
 Reading is Shown {
   fn text(self) -> Text {
+    others = if @has_several_flags { ", and other flags feed it too" } else { "" }
     remark = match @verdict {
+      :within_noise if @earliest_flag is some(flag) => "within noise, but {flag}{others}"
       :within_noise => "within noise"
-      :shared_randomness(flag) if @has_several_flags => {
-        "spoiled: {flag}, and other flags feed it too"
-      }
-      :shared_randomness(flag) => "spoiled: {flag}"
+      :shared_randomness(flag) => "spoiled: {flag}{others}"
       :unexplained => "beyond the usual noise"
     }
 
@@ -550,6 +564,19 @@ pub fn Program.compare(self, length: Length, seed: u64) -> List<Reading> uses no
     }
   }
 
+  // Whatever its verdict, a reading has its count's earliest flag, and none if no flag feeds it.
+  claim every i, reading in result {
+    if reading.earliest_flag is some(flag) {
+      ancestry.clashes(@code.instructions, flag.position, flag.generator)
+        and @feeds(flag.position, i)
+        and every at: Position {
+          if @has_flag(i, at) { flag.position <= at }
+        }
+    } else {
+      every at: Position { not @has_flag(i, at) }
+    }
+  }
+
   claim every i, reading in result {
     reading.has_several_flags == any a: Position {
       any b: Position { a != b and @has_flag(i, a) and @has_flag(i, b) }
@@ -575,6 +602,7 @@ pub fn Program.compare(self, length: Length, seed: u64) -> List<Reading> uses no
       likely_high: likely.high,
       verdict: verdict_of(likely.low <= measured <= likely.high, cause),
       has_several_flags: blamed?.has_others else false,
+      earliest_flag: cause.map(flag => flag.label()),
     })
   }
 
