@@ -26,3 +26,29 @@ test "any other name is printed as it is, even an empty one" {
   builder.count(name, builder.generate(0.6))
   expect builder.build().listing() == "s0 = generate 0.6 from g0\ncount s0 as {name}"
 }
+
+// The name is either refused for a control character, or printed within one line of each text.
+fn expect_no_forged_line(name: Str) {
+  found = counted_as(name)
+  expect (found is none) == name.chars.any(c => Int(c) <= 31 or Int(c) == 127)
+
+  program = found else return
+  expect program.listing().lines()
+    == ["input x = 0.6", "s0 = generate input x from g0", "count s0 as {name}"]
+  for text in ["{program.compare(8, 1)[0]}", "{program.survey([[0.6]], 8, [1])[0]}"] {
+    expect text.starts_with(name) and text.lines().size == 1
+  }
+}
+
+test "no name adds a line to a listing, a reading or a row" (name: Text) {
+  sim.allow_panics(1)
+  expect_no_forged_line(name)
+}
+
+test "nor does any of the first 256 characters, wherever it is in a name" {
+  sim.allow_panics(4 * 33)
+  for code in 0..256 {
+    c = Char(u8(code))
+    for name in ["{c}", "{c}a", "a{c}", "é{c}é"] { expect_no_forged_line(name) }
+  }
+}
