@@ -22,6 +22,7 @@
 15. A repair's copy is counted as one regeneration, and charged once, however many instructions use it.
 16. If giving each repaired instruction its own copy would regenerate no stream twice, the repair is exactly that one.
 17. A reading names a flag exactly when its count depends on one.
+18. A listing has one line for each input, instruction and count, and a reading is one line.
 
 ## Other rules that a user would notice
 - A value, or a regeneration's fraction of ones, is rounded to the nearest multiple of 2^-32 before it's generated. `exact` uses the value as it was given, and the likely range allows for both, so rounding counts as noise.

@@ -44,6 +44,8 @@ Each of a Builder's instructions returns a new Stream, apart from `count`. Use a
 
 A value is a `Fraction`, from 0 to 1, and a stream's `Length` is at least 1. Check a number from outside with `Fraction.of(x)` or `Length.of(n)`. To get `1 - x`, blend one and zero with x as the selector.
 
+A count's name can be any text, even empty, that has no ASCII control character. Those are the codes from 0 to 31, and 127, so they include line breaks and tabs.
+
 `add_input(name, value)` declares an Input with its starting value, which can be changed once the program is built. Its name has to be a new one, of one or more ASCII letters, digits or underscores. Declaring takes no cycles, stream or generator, and sharing an input doesn't relate two streams.
 
 ## Using it
@@ -141,13 +143,13 @@ These hold for every program, length and seed. They're about calls that return, 
 - That a count which depended on no flag stays the same after a repair, and that repaired answers are within noise.
 - That a reading's `measured` is its ones over the length.
 - A row's exact value, mean, rms error and runs out of range. They match those from rebuilding the program for each setting, and calling `compare` with each seed. Also that `setting()` returns the setting that the row holds.
-- Which characters an input's name may have.
+- Which characters an input's or a count's name may have, and that no name adds a line to a listing, a reading or a row.
 - That `register_count()` is the most streams that are needed at once.
 - That a Builder accepts its own streams, generators and inputs, and that Builders with different calls mark theirs differently.
 - The time and memory that large programs take to build, repair, compare and set, and that a survey's memory doesn't grow with its seeds.
 - The text of listings, flags, readings, rows and sizings.
 
 ## What's checked at run time
-A value, a length or a delay that's out of range panics, as does a cycle total too large for an Int, or a run too large for memory. So does sharing a generator that didn't come from `add_generator()`, or asking for the flags of a count that isn't there. So does a bad or repeated input name, a setting that's the wrong size, a survey or a sizing with no settings or no seeds, and a sizing of a program with no counts.
+A value, a length or a delay that's out of range panics, as does a cycle total too large for an Int, or a run too large for memory. So does sharing a generator that didn't come from `add_generator()`, or asking for the flags of a count that isn't there. So does a bad or repeated input name, a count's name with a control character, a setting that's the wrong size, a survey or a sizing with no settings or no seeds, and a sizing of a program with no counts.
 
 A Builder panics if it's given another one's Stream, Generator or Input. Each is marked with a 64-bit hash of the calls up to its own, and every call checks that mark. So two Builders that have had exactly the same calls up to there, apart from counts, accept each other's, which then means the same bits in both. A Flag names its own Builder's Stream at every setting, so to compare the flags of two Builders' programs, use their positions or their text, and not `==`.

@@ -169,8 +169,12 @@ pub fn Builder.regenerate(edit self, input: Stream) -> Stream {
   @add(:regenerate(source, @new_generator(:private).number))
 }
 
-// Has each run count the stream's ones.
+// Has each run count the stream's ones. The name is printed as it is, so it can't have an ASCII
+// control character, such as a line break.
+// allow(slow-guard): the name is copied anyway.
 pub fn Builder.count(edit self, name: Str, stream: Stream) {
+  require name.bytes.all(byte => byte > 31 and byte != 127),
+    "a count's name can't have an ASCII control character"
   claim @code.counters == (old @code).counters + [Counter { name, stream: stream.position }]
   claim identical(@code.instructions, (old @code).instructions)
   claim @code.generators == (old @code).generators
