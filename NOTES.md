@@ -1,7 +1,6 @@
 # Notes
 
 ## Open questions about the spec
-- **Should a repair share a copy even where that costs more later?** It does, since the ticket says "wherever it can". But two streams that use one copy are related by it, so combining them takes another regeneration. With x = p * q, a = p * x and b = q * x, a program that ends with a * b and b * a gets three regenerations, where separate copies of x would need two. Avoiding that would take a search.
 - **Is a slower repair acceptable for a mesh that reuses thousands of weights?** Most large programs are repaired as quickly as with separate copies, as the ticket asks. But to share wherever it can, a repair has to know how many copies of each weight are behind each stream, and in a mesh those all differ. That takes three to five times as long. README.md has the figures.
 
 ## Rules that must always hold
@@ -34,6 +33,7 @@
 - A delay that's a multiple of the length leaves a stream as it was.
 - A repair replaces a multiplication's right operand, or a blend's selector, with a regenerated copy. It skips a flag that the repairs before it have cleared, but doesn't search for the fewest regenerations.
 - It uses the earliest of its copies of that stream that no other operand descends from, and only inserts one if there's none. A copy goes just before the first instruction that needs it, and multiplications and blends can share it.
+- A repair shares a copy even where that costs a regeneration later. With x = p * q, a = p * x and b = q * x, a program that ends with a * b and b * a gets three regenerations, where separate copies of x would need two.
 - A copy stands in only for the very stream that it was made from, and not for a delay of it, or another with the same value or input. The designer's own regenerations are never merged or used as copies.
 - A repair moves the positions in a listing, but keeps the generators' numbers, and numbers its own on from them, in order and with no gaps. So a count that depended on no flag stays exactly the same.
 - A count's likely range reaches `4 * sqrt(p * (1 - p) / n) + 16 / (3 * n)` past each end of the range of its chance p, and no further than that end if it's 0 or 1. Here n is the length, divided by the stream's variance factor.

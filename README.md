@@ -72,6 +72,8 @@ If several flags feed a count, the reading names the earliest, which may not be 
 
 A repair gives a multiplication a regenerated copy of its right operand, or a blend a copy of its selector. If three channels each multiply by one gain twice, they share one copy, which is charged once. A copy is never multiplied by its own descendant, so `x * x * x` still takes two. Streams that share a copy are related by it, so combining them later can take another regeneration.
 
+Sharing saves cycles, but it can cost registers, since a copy is held until its last use. Two channels that each multiply by one gain 1,000 times, one after the other, need 1,002 registers once repaired, where separate copies need 4. They take 4,003 cycles a bit, against 6,001. To have separate copies, call `regenerate` yourself.
+
 ## How long a stream has to be
 A sizing says how many cycles a circuit needs to be within a tolerance at each setting that you give it.
 

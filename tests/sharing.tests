@@ -148,3 +148,29 @@ test "streams that have nothing but a copy in common are still kept apart" {
   expect repaired.regeneration_count() == 3
   expect repaired.compare(1 << 16, 1).all(reading => reading.error().abs() < 0.005)
 }
+
+// Two channels that each multiply by one gain 1,000 times. With `is_wired_apart`, the designer
+// regenerates the gain wherever a repair would need a copy.
+fn long_channels(is_wired_apart: Bool) -> Program {
+  var builder = Builder.new()
+  gain = builder.generate(0.999)
+  for name in ["left", "right"] {
+    var channel = builder.multiply(builder.generate(0.5), gain)
+    for _ in 1..1000 {
+      factor = if is_wired_apart { builder.regenerate(gain) } else { gain }
+      channel = builder.multiply(channel, factor)
+    }
+
+    builder.count(name, channel)
+  }
+
+  builder.build()
+}
+
+test "sharing copies saves cycles, and can cost registers" {
+  (shared, separate) = (long_channels(false).repaired(), long_channels(true).repaired())
+  expect (shared.regeneration_count(), shared.cycles(1), shared.register_count())
+    == (999, 4003, 1002)
+  expect (separate.regeneration_count(), separate.cycles(1), separate.register_count())
+    == (1998, 6001, 4)
+}
