@@ -3,7 +3,7 @@ import coinflip { Builder, Generator, Stream }
 import tasks
 
 // Adds up the streams, each divided by about how many there are.
-fn mean(edit builder: Builder, streams: [Stream]) -> Stream {
+pub fn mean(edit builder: Builder, streams: [Stream]) -> Stream {
   if streams is [only] { return only }
   half = streams.size / 2
   (left, right) = (mean(edit builder, streams[..half]), mean(edit builder, streams[half..]))
