@@ -22,6 +22,7 @@
 16. If giving each repaired instruction its own copy would regenerate no stream twice, the repair is exactly that one.
 17. A reading names a flag exactly when its count depends on one.
 18. A listing has one line for each input, instruction and count, and a reading is one line.
+19. When a stream that's made from many feeds a whole layer, building and repairing take memory about in step with the program's size, whether it's written by layers or by pixels.
 
 ## Other rules that a user would notice
 - A value, or a regeneration's fraction of ones, is rounded to the nearest multiple of 2^-32 before it's generated. `exact` uses the value as it was given, and the likely range allows for both, so rounding counts as noise.

@@ -3,36 +3,38 @@
 part proofs/ancestry
 
 import ./code { Code, GeneratorNumber, Instruction, Position, Sharing }
-import ./generator_set { GeneratorSet }
+import ./generator_set { GeneratorSet, GeneratorSets, has }
 
 // Follows a program one instruction at a time. Keeping all of each stream's ancestors would take
 // quadratic time and memory, so it keeps just enough for related streams to have one in common.
 //
 // Two streams can only become related through a shared generator, or through a stream that's used
 // twice. So a shared generator is always kept, and a stream that's used twice keeps at least one
-// ancestor. A weight or a selector that's used once costs nothing. A stream's set is also handed on
-// or dropped at its last use.
+// ancestor. A weight or a selector that's used once costs nothing. A stream's set shares its
+// branches with its inputs' sets, and is dropped at its last use.
 pub type Tracker {
   pub readonly generators: List<Sharing>,
   pub readonly last_use: List<Position>,
   pub readonly ancestors: ProofOnly<List<SpecSet<Int>>> = proof_only([]),
   kept: List<GeneratorSet> = [],
+  sets: GeneratorSets,
 
   // One ancestor of each stream, which is a kept one if it has any.
   examples: List<GeneratorNumber> = [],
 }
   claim @kept.size == @ancestors.size and @examples.size == @ancestors.size
+  claim every set in @kept { @sets.owns(set) }
   claim every stream, all in @ancestors { all.has(@examples[stream]) }
   claim every stream, all in @ancestors {
     every g: GeneratorNumber {
-      if @kept[stream].has(g) { all.has(g) }
+      if has(@kept[stream], g) { all.has(g) }
     }
   }
 
   claim every stream, all in @ancestors {
     every g: GeneratorNumber {
       if @is_needed(stream) and all.has(g) and @generators.get(g) == :shared {
-        @kept[stream].has(g)
+        has(@kept[stream], g)
       }
     }
   }
@@ -69,7 +71,11 @@ pub spec fn Tracker.can_push(self, inputs: [Position], generator: GeneratorNumbe
 }
 
 pub fn Tracker.new(program: Code) -> Tracker {
-  Tracker { generators: program.generators, last_use: code.last_uses(program.instructions) }
+  Tracker {
+    generators: program.generators,
+    last_use: code.last_uses(program.instructions),
+    sets: GeneratorSets.new(program.instructions.size),
+  }
 }
 
 // Returns a generator that's behind both sides of a product in the next instruction. A blend
@@ -95,7 +101,9 @@ pub fn Tracker.shared_with(self, stream: Position, others: [Position]) -> Genera
 
 // Whether one of the streams is known to descend from the generator. Not every ancestor is known.
 pub fn Tracker.is_known_behind(self, generator: GeneratorNumber, streams: [Position]) -> Bool {
-  streams.any(stream => @examples[stream] == generator or @kept[stream].contains(generator))
+  streams.any(
+    stream => @examples[stream] == generator or generator_set.contains(@kept[stream], generator)
+  )
 }
 
 fn Tracker.common_ancestor(self, a: Position, b: Position) -> GeneratorNumber? {
@@ -125,12 +133,15 @@ pub fn Tracker.push(edit self, inputs: [Position], generator: GeneratorNumber?) 
   }
 
   spec earlier = self
-  var inherited = inherit(edit @kept, inputs, @last_use)
-  if generator is some(own) and @generators.get(own) == :shared { inherited.add(own) }
-  example = inherited.first() else generator else @examples[inputs[0]]
+  var inherited = inherit(edit @sets, @kept, inputs)
+  if generator is some(own) and @generators.get(own) == :shared {
+    inherited = @sets.added(inherited, own)
+  }
+
+  example = generator_set.common(inherited, inherited) else generator else @examples[inputs[0]]
   spec all = joined(before, inputs, generator)
   prove every g: GeneratorNumber {
-    if inherited.has(g) { all.has(g) }
+    if has(inherited, g) { all.has(g) }
   }
 
   prove all.has(example)
@@ -138,52 +149,34 @@ pub fn Tracker.push(edit self, inputs: [Position], generator: GeneratorNumber?) 
   @examples.push(example)
   @kept.push(inherited)
   @ancestors = proof_only(before + [all])
+  for input in inputs { @drop_if_finished(input) }
   @drop_if_finished(at)
 }
 
 fn Tracker.keep_example(edit self, stream: Position) {
-  claim identical(self, Tracker { ..old self, kept: @kept })
+  claim identical(self, Tracker { ..old self, kept: @kept, sets: @sets })
   claim identical(@kept, (old @kept).with_item_at(stream, @kept[stream]))
-  claim @kept[stream].has(@examples[stream])
+  claim has(@kept[stream], @examples[stream])
 
-  @kept[stream].add(@examples[stream])
+  @kept[stream] = @sets.added(@kept[stream], @examples[stream])
 }
 
-// Merges the inputs' sets for the next stream. It takes those that no later instruction uses.
-fn inherit(edit kept: [GeneratorSet], inputs: [Position], last_use: [Position]) -> GeneratorSet {
+// The union of the inputs' sets.
+fn inherit(edit sets: GeneratorSets, kept: [GeneratorSet], inputs: [Position]) -> GeneratorSet {
+  proved require every set in kept { sets.owns(set) }
+  claim sets.extends(old sets) and sets.owns(result)
   claim every g: GeneratorNumber {
-    result.has(g) == any input in inputs { (old kept)[input].has(g) }
+    has(result, g) == any input in inputs { has(kept[input], g) }
   }
 
-  claim every stream in 0..kept.size {
-    identical(kept[stream], (old kept)[stream])
-      or (last_use[stream] == kept.size and every g: GeneratorNumber { not kept[stream].has(g) })
-  }
-
-  var all = GeneratorSet.new()
-  for i, input in inputs {
-    invariant every done in inputs[..i] { done < kept.size }
-    invariant every stream in 0..kept.size {
-      identical(kept[stream], (old kept)[stream])
-        or (inputs[..i].has(stream)
-          and stream < last_use.size
-          and last_use[stream] == kept.size
-          and every g: GeneratorNumber { not kept[stream].has(g) })
-    }
-
-    if last_use[input] == kept.size {
-      all.merge(replace(edit kept[input], GeneratorSet.new()))
-    } else {
-      all.merge(kept[input])
-    }
-  }
-
+  var all: GeneratorSet = none
+  for input in inputs { all = sets.union(all, kept[input]) }
   all
 }
 
 // Frees a stream's set if no later instruction uses it.
 pub fn Tracker.drop_if_finished(edit self, stream: Position) {
-  if @last_use[stream] < @kept.size { @kept[stream] = GeneratorSet.new() }
+  if @last_use[stream] < @kept.size { @kept[stream] = none }
 }
 
 // For each instruction, a generator that gets it flagged, or none if it's sound.

@@ -277,7 +277,7 @@ fn halves(node: Frozen<Node>, middle: Size) -> (DepthMap, DepthMap) {
 }
 
 // The first key that has a one in the highest bit in which the two ends differ.
-fn middle_of(least: Size, greatest: Size) -> Size {
+pub fn middle_of(least: Size, greatest: Size) -> Size {
   lower_bits = (least ^ greatest).bit_width() - 1
   (greatest >> lower_bits) << lower_bits
 }

@@ -1,79 +1,241 @@
-// A set of generators. Related streams tend to have neighboring ones, so they're packed sixty-four
-// to a word, and only the words that are in use are stored.
+// Sets of generators. Related streams tend to have neighboring ones, so they're packed sixty-four
+// to a word. When one stream feeds a whole layer, each stream in that layer has nearly the same
+// set, so the sets are trees that share branches.
 import ./code { GeneratorNumber }
+import ./depth_maps { middle_of }
 
-pub type GeneratorSet { words: Map<Size, u64> }
+// An empty set is none.
+pub type GeneratorSet = Frozen<Node>?
 
-pub spec fn GeneratorSet.has(self, generator: GeneratorNumber) -> Bool {
-  has_bit(@word(generator / 64), generator % 64)
-}
+// A node's words are all numbered in `least..=greatest`. It's split at the highest bit in which
+// those differ, so two sets' branches line up. Its serial shows when two sets share it.
+pub type Node { serial: Size, least: Size, greatest: Size, content: Content }
+  claim @content.fits(@least, @greatest)
 
-pub fn GeneratorSet.contains(self, generator: GeneratorNumber) -> Bool {
-  claim result == @has(generator)
+type Content = leaf(List<u64>) | halves(Frozen<Node>, Frozen<Node>)
 
-  ((@word(generator / 64) >> (generator % 64)) & 1) == 1
-}
+const leaf_width = 64
 
-pub fn GeneratorSet.new() -> GeneratorSet {
-  claim every g: GeneratorNumber { not result.has(g) }
-
-  GeneratorSet { words: Map() }
-}
-
-pub fn GeneratorSet.add(edit self, generator: GeneratorNumber) {
-  claim every g: GeneratorNumber { @has(g) == ((old self).has(g) or g == generator) }
-
-  @words[generator / 64] = @word(generator / 64) | (u64(1) << (generator % 64))
-}
-
-// This takes time in proportion to the smaller set.
-pub fn GeneratorSet.merge(edit self, take other: GeneratorSet) {
-  claim every g: GeneratorNumber { @has(g) == ((old self).has(g) or (old other).has(g)) }
-
-  if other.words.size > @words.size { swap(edit self, edit other) }
-  spec larger = self
-  for index, word in other.words {
-    invariant every i: Size {
-      @word(i) == if _rest.has(i) { larger.word(i) } else { larger.word(i) | other.word(i) }
+spec fn Content.fits(self, least: Int, greatest: Int) -> Bool {
+  match self {
+    :leaf(words) => words.size == greatest - least + 1
+    :halves(low, high) => {
+      least <= min(low.least, high.least) and max(low.greatest, high.greatest) <= greatest
     }
-
-    @words[index] = @word(index) | word
   }
 }
 
-// Returns one of the set's generators.
-pub fn GeneratorSet.first(self) -> GeneratorNumber? {
-  claim if result is some(g) { @has(g) }
+pub spec fn has(set: GeneratorSet, generator: GeneratorNumber) -> Bool {
+  set is some(node) and node.has(generator)
+}
 
-  @first_also_in(self)
+spec fn Node.has(self, generator: GeneratorNumber) -> Bool {
+  claim if result { @least <= generator / 64 <= @greatest }
+
+  if not @least <= generator / 64 <= @greatest { return false }
+  match @content {
+    :leaf(words) => has_bit(words.get(generator / 64 - @least) else 0, generator % 64)
+    :halves(low, high) => low.has(generator) or high.has(generator)
+  }
 }
 
 pub spec fn overlap(a: GeneratorSet, b: GeneratorSet) -> Bool {
-  any g: GeneratorNumber { a.has(g) and b.has(g) }
+  any g: GeneratorNumber { has(a, g) and has(b, g) }
 }
 
-// Returns a generator that's in both sets, in time that's in proportion to the smaller.
-pub fn common(a: GeneratorSet, b: GeneratorSet) -> GeneratorNumber? {
-  claim if result is some(g) { a.has(g) and b.has(g) }
+pub spec fn is_union(both: GeneratorSet, a: GeneratorSet, b: GeneratorSet) -> Bool {
+  every g: GeneratorNumber { has(both, g) == (has(a, g) or has(b, g)) }
+}
+
+// allow(may-not-terminate): each call goes down a level, and a tree has at most one for each bit.
+pub fn contains(set: GeneratorSet, generator: GeneratorNumber) -> Bool {
+  claim result == has(set, generator)
+
+  node = set else return false
+  if not node.least <= generator / 64 <= node.greatest { return false }
+  match node.content {
+    :leaf(words) => ((words[generator / 64 - node.least] >> (generator % 64)) & 1) == 1
+    :halves(low, high) => contains(low, generator) or contains(high, generator)
+  }
+}
+
+// Returns the first generator that's in both sets.
+// allow(may-not-terminate): of any two calls in a row, one goes down a level.
+pub fn common(first: GeneratorSet, second: GeneratorSet) -> GeneratorNumber? {
+  claim if result is some(g) { has(first, g) and has(second, g) }
   claim if result is none {
-    every g: GeneratorNumber { not (a.has(g) and b.has(g)) }
+    every g: GeneratorNumber { not (has(first, g) and has(second, g)) }
   }
 
-  if a.words.size <= b.words.size { a.first_also_in(b) } else { b.first_also_in(a) }
+  (a, b) = (try first, try second)
+  (least, greatest) = (max(a.least, b.least), min(a.greatest, b.greatest))
+  if least > greatest { return none }
+
+  is_wider = a.greatest - a.least >= b.greatest - b.least
+  match (a.content, b.content) {
+    (:leaf(ours), :leaf(theirs)) => {
+      for index in least..greatest + 1 {
+        both = ours[index - a.least] & theirs[index - b.least]
+        if both != 0 { return 64 * index + both.trailing_zeros() }
+      }
+
+      none
+    }
+    (:halves(low, high), other) if is_wider or other is :leaf(_) => {
+      common(low, b) else common(high, b)
+    }
+    else => common(b, a)
+  }
 }
 
-fn GeneratorSet.first_also_in(self, other: GeneratorSet) -> GeneratorNumber? {
-  claim if result is some(g) { @has(g) and other.has(g) }
-  claim if result is none {
-    every g: GeneratorNumber { not (@has(g) and other.has(g)) }
+// Makes sets.
+pub type GeneratorSets {
+  next_serial: Size = 0,
+
+  // Two large sets may meet in each stream of a layer, so the unions of their branches are
+  // remembered by their serials, and shared too. This starts again when it has outgrown its room.
+  unions: Map<(Size, Size), GeneratorSet> = Map(),
+  room: Size,
+
+  // Every node that has been made, by its serial.
+  pub readonly nodes: ProofOnly<List<Frozen<Node>>> = proof_only([]),
+}
+  claim @nodes.size == @next_serial
+  claim every serial, node in @nodes {
+    node.serial == serial and if node.content is :halves(low, high) { @owns(low) and @owns(high) }
   }
 
-  for index, word in @words {
-    both = word & other.word(index)
-    if both != 0 { return 64 * index + both.trailing_zeros() }
+  claim every pair, both in @unions {
+    max(pair.0, pair.1) < @nodes.size
+      and @owns(both)
+      and is_union(both, @nodes[pair.0], @nodes[pair.1])
   }
 
-  none
+// Whether the set was made here, so that its serial stands for it.
+pub spec fn GeneratorSets.owns(self, set: GeneratorSet) -> Bool {
+  if set is some(node) {
+    node.serial < @nodes.size and identical(@nodes[node.serial], node)
+  }
 }
 
-fn GeneratorSet.word(self, index: Size) -> u64 { @words.get(index) else 0 }
+// Whether this has all of the earlier one's sets.
+pub spec fn GeneratorSets.extends(self, earlier: GeneratorSets) -> Bool {
+  @nodes.size >= earlier.nodes.size
+    and every serial, node in earlier.nodes { identical(@nodes[serial], node) }
+}
+
+// There's room to remember as many words as the program has instructions, four times over.
+pub fn GeneratorSets.new(instruction_count: Size) -> GeneratorSets {
+  GeneratorSets { room: 4 * (instruction_count / leaf_width) }
+}
+
+// Makes a set that also has the generator.
+pub fn GeneratorSets.added(
+  edit self,
+  set: GeneratorSet,
+  generator: GeneratorNumber,
+) -> GeneratorSet {
+  proved require @owns(set)
+  claim @extends(old self) and @owns(result)
+  claim every g: GeneratorNumber { has(result, g) == (has(set, g) or g == generator) }
+
+  if contains(set, generator) { return set }
+  single = @node(generator / 64, generator / 64, :leaf([u64(1) << (generator % 64)]))
+  @union(set, single)
+}
+
+// allow(may-not-terminate): each call halves the range of words.
+pub fn GeneratorSets.union(edit self, first: GeneratorSet, second: GeneratorSet) -> GeneratorSet {
+  proved require @owns(first) and @owns(second)
+  claim @extends(old self) and @owns(result)
+  claim is_union(result, first, second)
+
+  a = first else return second
+  b = second else return a
+  if a.serial == b.serial { return a }
+
+  (least, greatest) = (min(a.least, b.least), max(a.greatest, b.greatest))
+  if least / leaf_width == greatest / leaf_width
+      and a.content is :leaf(ours)
+      and b.content is :leaf(theirs) {
+    var words = List<u64>.filled(greatest - least + 1, 0)
+    include(edit words, ours, from: a.least - least)
+    include(edit words, theirs, from: b.least - least)
+    if words == ours { return a }
+    if words == theirs { return b }
+    return @node(least, greatest, :leaf(words))
+  }
+
+  middle = middle_of(least, greatest)
+  (a_low, a_high) = halves(a, middle)
+  (b_low, b_high) = halves(b, middle)
+
+  // Following one path down is quicker than remembering it.
+  is_forked = takes_work(a_low, b_low) and takes_work(a_high, b_high)
+  if is_forked and @unions.get((a.serial, b.serial)) is some(known) { return known }
+
+  (low, high) = (@union(a_low, b_low), @union(a_high, b_high))
+  both: GeneratorSet = if are_same(low, a_low) and are_same(high, a_high) {
+    a
+  } else if are_same(low, b_low) and are_same(high, b_high) {
+    b
+  } else {
+    @joined(low, high)
+  }
+
+  if @unions.size > @room { @unions.clear() }
+  if is_forked { @unions[(a.serial, b.serial)] = both }
+  both
+}
+
+fn GeneratorSets.joined(edit self, first: GeneratorSet, second: GeneratorSet) -> GeneratorSet {
+  proved require @owns(first) and @owns(second)
+  claim @extends(old self) and @owns(result)
+  claim is_union(result, first, second)
+
+  low = first else return second
+  high = second else return low
+  @node(min(low.least, high.least), max(low.greatest, high.greatest), :halves(low, high))
+}
+
+fn GeneratorSets.node(
+  edit self,
+  least: Size,
+  greatest: Size,
+  take content: Content,
+) -> GeneratorSet {
+  proved require content.fits(least, greatest)
+  proved require if content is :halves(low, high) { @owns(low) and @owns(high) }
+  claim @extends(old self) and @owns(result)
+  claim result is some(made)
+    and made.least == least
+    and made.greatest == greatest
+    and identical(made.content, old content)
+
+  made = Frozen.of(Node { serial: @next_serial, least, greatest, content })
+  @next_serial += 1
+  @nodes = proof_only(@nodes + [made])
+  made
+}
+
+fn are_same(a: GeneratorSet, b: GeneratorSet) -> Bool { a?.serial == b?.serial }
+
+fn takes_work(a: GeneratorSet, b: GeneratorSet) -> Bool {
+  a is not none and b is not none and not are_same(a, b)
+}
+
+fn include(edit words: [u64], others: [u64], from: Size) {
+  require from + others.size <= words.size
+  claim every i, word in words { word == ((old words)[i] | (others.get(i - from) else 0)) }
+
+  for i, other in others { words[from + i] |= other }
+}
+
+// The parts of a set that are below the middle word, and from there on.
+fn halves(node: Frozen<Node>, middle: Size) -> (GeneratorSet, GeneratorSet) {
+  claim is_union(node, result.0, result.1)
+
+  if node.least >= middle { return (none, node) }
+  if node.greatest >= middle and node.content is :halves(low, high) { return (low, high) }
+  (node, none)
+}

@@ -1,24 +1,58 @@
-fn set_of(generators: [u8]) -> GeneratorSet {
-  var set = GeneratorSet.new()
-  for generator in generators { set.add(generator) }
+import random
+
+// A spacing of more than one spreads the generators over several leaves.
+fn GeneratorSets.set_of(edit self, generators: [u8], spacing: Size = 1) -> GeneratorSet {
+  var set: GeneratorSet = none
+  for generator in generators { set = @added(set, spacing * generator) }
   set
 }
 
 test "merged sets have a generator in common exactly when lists do" (a: [u8], b: [u8], c: [u8]) {
-  var merged = set_of(a)
-  merged.merge(set_of(b))
+  var sets = GeneratorSets.new(1000)
+  spacing = each(1, 250)
+  merged = sets.union(sets.set_of(a, spacing), sets.set_of(b, spacing))
   both = c.filter(generator => a.has(generator) or b.has(generator))
-  expect if common(merged, set_of(c)) is some(found) {
-    both.has(u8(found))
-  } else {
-    both.is_empty()
-  }
+  expect common(merged, sets.set_of(c, spacing)) == both.min().map(least => spacing * least)
 }
 
 test "each generator is told apart from every other" {
+  var sets = GeneratorSets.new(0)
   for a in 0..200 {
     for b in 0..200 {
-      expect common(set_of([u8(a)]), set_of([u8(b)])) == if a == b { a } else { none }
+      expect common(sets.set_of([u8(a)]), sets.set_of([u8(b)])) == if a == b { a } else { none }
     }
   }
+}
+
+// These are spread over several leaves, with some at each end of one.
+const spread: List<Size> = List.filled_by(48, i => {
+  i / 4 * (32 * leaf_width) + [0, 1, 100, 32 * leaf_width - 1][i % 4]
+})
+
+test "sets that share branches have the generators of plain ones" {
+  var rng = random.new(each(0..40)), sets = GeneratorSets.new(each(0, 10_000))
+  var made: List<(GeneratorSet, Set<Size>)> = [(none, Set())]
+  for _ in 0..200 {
+    (a, plain_a) = made[rng.below(made.size)]
+    (b, plain_b) = made[rng.below(made.size)]
+    expect common(a, b) == plain_a.intersection(plain_b).keys().min()
+
+    extra = spread[rng.below(spread.size)]
+    set = sets.added(sets.union(a, b), extra)
+    plain = plain_a.union(plain_b).union(Set.of([extra]))
+    expect spread.all(generator => contains(set, generator) == plain.has(generator))
+    made.push((set, plain))
+  }
+}
+
+test "large sets that meet again and again only cost what has changed" {
+  size = 100_000
+  var sets = GeneratorSets.new(size), even: GeneratorSet = none, odd: GeneratorSet = none
+  for i in 0..size {
+    (even, odd) = (sets.added(even, 4 * i), sets.added(odd, 4 * i + 1))
+  }
+
+  before = sets.next_serial
+  for i in 0..size { _ = sets.union(sets.added(even, 4 * i + 2), odd) }
+  expect sets.next_serial - before < 20 * size
 }

@@ -1,29 +1,25 @@
 // Inputs shouldn't make a large program slow, and a setting shouldn't build it again.
 import coinflip { Builder, Program, Setting }
+import random
 import tasks
 
-// A chain that keeps taking in new streams, each of which is used twice, is slow to build.
-fn slow_to_build(size: Size) -> Program {
-  var builder = Builder.new()
+// A network that's wired at random is slow to build, since its streams' ancestors all differ.
+fn slow_to_build(width: Size) -> Program {
+  var builder = Builder.new(), rng = random.new(1)
   x = builder.add_input("x", 0.5)
-  var total = builder.generate_from(x)
-  for _ in 0..size {
-    fresh = builder.generate_from(x)
-    total = builder.blend(
-      builder.delay(total, 1),
-      total,
-      builder.multiply(builder.delay(fresh, 1), fresh),
-    )
+  var layer = List.filled_by(width, _ => builder.generate_from(x))
+  for _ in 0..16 {
+    layer = List.filled_by(width, i => builder.multiply(layer[i], layer[rng.below(width)]))
   }
 
-  builder.count("total", total)
+  builder.count("first", layer[0])
   builder.build()
 }
 
-// Ten settings take about a fiftieth of the time that building does.
+// Ten settings take about a hundredth of the time that building does.
 fn check_slow_program() {
   start = Clock.monotonic()
-  program = slow_to_build(150_000)
+  program = slow_to_build(32_768)
   built = Clock.monotonic()
   for i in 0..10 {
     value = F64(i) / 10.0

@@ -35,12 +35,12 @@ proof fn keeps_relations(
   require tracker.can_push(inputs, generator)
   require every input in inputs {
     (every g: GeneratorNumber {
-      if tracker.kept[input].has(g) { inherited.has(g) }
-    }) and if tracker.last_use[input] > at { tracker.kept[input].has(tracker.examples[input]) }
+      if has(tracker.kept[input], g) { has(inherited, g) }
+    }) and if tracker.last_use[input] > at { has(tracker.kept[input], tracker.examples[input]) }
   }
 
   require if generator is some(own) and tracker.generators.get(own) == :shared {
-    inherited.has(own)
+    has(inherited, own)
   }
 
   claim every other in 0..at {
