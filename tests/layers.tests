@@ -96,3 +96,33 @@ test "layers that are fed by summaries take memory in step with their size, in e
 
   expect by_layers == by_pixels and by_layers.1 == 0
 }
+
+// The pixels are squared again at the end, so the repair has to follow every pixel's copy.
+test "so do many layers that each have a summary of their own, in either order" {
+  (size, bands, is_by_layers) = (8192, each(3, 32), each(true, false))
+  regenerations = tasks.isolated(limits: tasks.Limits { memory: (bands + 8) * 600 * size }, () => {
+    var builder = Builder.new()
+    pixels = List.filled_by(size, _ => builder.generate(0.5))
+    squares = pixels.map(pixel => builder.multiply(pixel, pixel))
+    summaries = List.filled_by(bands, band => {
+      mean(edit builder, List.filled_by(size / bands, i => squares[i * bands + band]))
+    })
+
+    var outputs = List.filled_by(size, _ => builder.generate(0.5))
+    for step in 0..bands * size {
+      (band, i) = if is_by_layers {
+        (step / size, step % size)
+      } else {
+        (step % bands, step / bands)
+      }
+
+      outputs[i] = builder.blend(outputs[i], summaries[band], builder.generate(0.5))
+    }
+
+    for pixel in pixels { builder.count("square", builder.multiply(pixel, pixel)) }
+    builder.count("mean", mean(edit builder, outputs))
+    builder.build().repaired().regeneration_count()
+  })
+
+  expect regenerations == size
+}
