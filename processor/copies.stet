@@ -194,7 +194,7 @@ pub fn Copies.new(program: Code) -> Copies {
     tracker: Tracker.new(program),
     keys,
     stocks: List.filled(deadlines.size, Stock {}),
-    maps: DepthMaps.new(deadlines.size),
+    maps: DepthMaps.new(deadlines.size, size),
     deadlines,
     places: proof_only(program.generators.map(_ => none)),
   }

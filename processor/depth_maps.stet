@@ -118,9 +118,10 @@ pub spec fn DepthMaps.extends(self, earlier: DepthMaps) -> Bool {
     and every serial, node in earlier.nodes { identical(@nodes[serial], node) }
 }
 
-// There's room to remember the branches of sixteen maps that have every key.
-pub fn DepthMaps.new(key_count: Size) -> DepthMaps {
-  DepthMaps { room: 16 * (key_count / leaf_width) }
+// There's room to remember the branches of sixteen maps that have every key, and a depth for each
+// instruction, which is about a map for each layer. Much more would slow a mesh down.
+pub fn DepthMaps.new(key_count: Size, instruction_count: Size = 0) -> DepthMaps {
+  DepthMaps { room: 16 * (key_count / leaf_width) + instruction_count / leaf_width }
 }
 
 pub fn DepthMaps.closed_count(self) -> Size { @kept_ends.size }
