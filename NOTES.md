@@ -1,7 +1,7 @@
 # Notes
 
 ## Open questions about the spec
-- **Is a slower repair acceptable for a mesh that reuses thousands of weights?** Most large programs are repaired as quickly as with separate copies, as the ticket asks. But to share wherever it can, a repair has to know how many copies of each weight are behind each stream, and in a mesh those all differ. That takes three to five times as long. README.md has the figures.
+None.
 
 ## Rules that must always hold
 1. The same program, length and seed always give exactly the same counts.
@@ -23,6 +23,7 @@
 17. A reading names a flag exactly when its count depends on one.
 18. A listing has one line for each input, instruction and count, and a reading is one line.
 19. When a stream that's made from many feeds a whole layer, building and repairing take memory about in step with the program's size, whether it's written by layers or by pixels.
+20. A network in which each node takes in its own last value, so that no copy of its weight can be used again, is repaired about as quickly as with separate copies. Any other mesh that reuses thousands of weights may be slow.
 
 ## Other rules that a user would notice
 - A value, or a regeneration's fraction of ones, is rounded to the nearest multiple of 2^-32 before it's generated. `exact` uses the value as it was given, and the likely range allows for both, so rounding counts as noise.

@@ -454,7 +454,7 @@ pub fn Program.repaired(self) -> Program {
   if @shared.all(flag => flag is none) { return self }
 
   // It's proved to have no flags, so there are none to look for, and it never has to name a Stream.
-  sound = repair.repaired(@code)
+  sound = repair.repaired(@code, @shared)
   shared = List<GeneratorNumber?>.filled(sound.instructions.size, none)
   Program { plan: Plan.new(sound), shared, code: sound, history: History.new() }
 }

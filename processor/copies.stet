@@ -27,8 +27,8 @@ pub type Copies {
   // This follows the program's own generators, and the copies of sources that have no key.
   pub readonly tracker: Tracker,
 
-  // A source has a key if several instructions could use its copies. The last of those is the key's
-  // deadline, and keys are numbered in that order.
+  // A source has a key if several instructions might share a copy of it. The last that has it as a
+  // last factor is the key's deadline, and keys are numbered in that order.
   pub readonly keys: List<Size?>,
   pub readonly deadlines: List<Position>,
   stocks: List<Stock>,
@@ -138,21 +138,21 @@ pub spec fn Copies.has_pushed(
     and @tracker.generators == earlier.tracker.generators
 }
 
-pub fn Copies.new(program: Code) -> Copies {
+// `is_reusable` says of each stream whether two instructions might share a copy of it.
+pub fn Copies.new(program: Code, is_reusable: [Bool]) -> Copies {
+  proved require is_reusable.size == program.instructions.size
   claim result.ancestors.is_empty() and result.places.size == program.generators.size
   claim identical(result.tracker, Tracker.new(program))
   claim result.keys.size == program.instructions.size
   claim every source: Position { result.of(source).is_empty() }
   claim every at, instruction in program.instructions {
     if instruction.last_factor() is some(source) {
-      result.is_open(source, at) and every earlier in 0..at {
-        if program.instructions[earlier].last_factor() == source { result.keys[source] is not none }
-      }
+      result.is_open(source, at) and if is_reusable[source] { result.keys[source] is not none }
     }
   }
 
   size = program.instructions.size
-  var last_chance = List<Position?>.filled(size, none), is_reused = List.filled(size, false)
+  var last_chance = List<Position?>.filled(size, none)
   for at, instruction in program.instructions {
     invariant every source, chance in last_chance {
       if chance is some(last) {
@@ -162,12 +162,11 @@ pub fn Copies.new(program: Code) -> Copies {
 
     invariant every done in 0..at {
       if program.instructions[done].last_factor() is some(source) {
-        last_chance[source] is some(last) and (last == done or (last > done and is_reused[source]))
+        last_chance[source] is some(last) and last >= done
       }
     }
 
     source = instruction.last_factor() else continue
-    is_reused[source] = last_chance[source] is not none
     last_chance[source] = at
   }
 
@@ -179,12 +178,12 @@ pub fn Copies.new(program: Code) -> Copies {
           and last_chance[source] == deadlines[k]
           and every other in 0..source { keys[other] != k }
       } else {
-        not (is_reused[source] and last_chance[source] is some(last) and last < at)
+        not (is_reusable[source] and last_chance[source] is some(last) and last < at)
       }
     }
 
     source = instruction.last_factor() else continue
-    if is_reused[source] and last_chance[source] == at {
+    if is_reusable[source] and last_chance[source] == at {
       keys[source] = deadlines.size
       deadlines.push(at)
     }

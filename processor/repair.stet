@@ -4,13 +4,20 @@ part proofs/repair
 import ./ancestry
 import ./copies { Copies, Fresh }
 import ./formula
+import ./reuse
 import ./code { Code, GeneratorNumber, Instruction, Position }
 
 // Gives each flagged instruction a regenerated copy of its last input, which is a multiplication's
 // right operand or a blend's selector. Descent is followed through the repairs so far, so an
 // instruction that an earlier repair has already cleared costs nothing. Nor does one that can use
-// an earlier one's copy.
-pub fn repaired(original: Code) -> Code {
+// an earlier one's copy. `shared` has an entry for each instruction, which is a generator if the
+// instruction is flagged.
+pub fn repaired(original: Code, shared: [GeneratorNumber?]) -> Code {
+  proved require shared.size == original.instructions.size
+  proved require every at, entry in shared {
+    ancestry.is_right_flag(original.instructions, at, entry)
+  }
+
   claim is_same_arithmetic(original, result)
   claim ancestry.is_sound(result.instructions)
   claim original.generators.is_prefix_of(result.generators)
@@ -20,7 +27,8 @@ pub fn repaired(original: Code) -> Code {
 
   spec added_from = original.generators.size
   var out = Code.new(original.generators, original.inputs)
-  var made = Copies.new(original), moved_to = List<Position>()
+  is_reusable = reuse.reusable(original.instructions, shared)
+  var made = Copies.new(original, is_reusable), moved_to = List<Position>()
   spec last_use = made.tracker.last_use
   for at, instruction in original.instructions {
     invariant moved_to.size == at

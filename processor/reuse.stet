@@ -1,0 +1,159 @@
+// Works out which streams' copies a repair might use again. Following a stream's copies is the slow
+// part of a repair, and there's no need if each instruction that could use one is made from the one
+// before, as when a node takes in its own last value. It then descends from every copy so far.
+//
+// Throughout, `shared` has an entry for each instruction, which is a generator if it's flagged.
+import ./code { GeneratorNumber, Instruction, Position }
+import ./depth_maps { DepthMap, DepthMaps, depth_at }
+
+// The source that a repair may replace with a copy in this instruction, which is then a use of it.
+pub spec fn source_at(
+  instructions: [Instruction],
+  shared: [GeneratorNumber?],
+  at: Int,
+) -> Position? {
+  if shared.get(at) is some(some(_)) { instructions.get(at)?.last_factor() } else { none }
+}
+
+// Whether a stream is the other one, or is made from its bits by operands that no repair replaces.
+pub spec fn carries(
+  instructions: [Instruction],
+  shared: [GeneratorNumber?],
+  stream: Int,
+  other: Int,
+) -> Bool {
+  claim if result { 0 <= other <= stream }
+  decreases stream
+
+  if not (0 <= stream < instructions.size and instructions[stream].reads_before(stream)) {
+    return false
+  }
+
+  is_sound = source_at(instructions, shared, stream) is none
+  stream == other or match instructions[stream] {
+    :generate(_, _, _) | :regenerate(_, _) => false
+    :delay(a, _) => carries(instructions, shared, a, other)
+    :multiply(a, b) => {
+      carries(instructions, shared, a, other)
+        or (is_sound and carries(instructions, shared, b, other))
+    }
+    :blend(a, b, selector) => {
+      carries(instructions, shared, a, other)
+        or carries(instructions, shared, b, other)
+        or (is_sound and carries(instructions, shared, selector, other))
+    }
+  }
+}
+
+// Whether the stream carries all the earlier uses of the source that's used at `next`.
+pub spec fn carries_uses_before(
+  instructions: [Instruction],
+  shared: [GeneratorNumber?],
+  stream: Int,
+  next: Int,
+) -> Bool {
+  every use in 0..next {
+    if source_at(instructions, shared, use) == source_at(instructions, shared, next) {
+      carries(instructions, shared, stream, use)
+    }
+  }
+}
+
+// For each stream, whether two instructions might share a copy of it.
+pub fn reusable(instructions: [Instruction], shared: [GeneratorNumber?]) -> List<Bool> {
+  proved require code.is_ordered(instructions) and shared.size == instructions.size
+  claim result.size == instructions.size
+  claim every at in 0..instructions.size {
+    if source_at(instructions, shared, at) is some(source) and not result[source] {
+      carries_uses_before(instructions, shared, at, at)
+    }
+  }
+
+  // Each use makes a mark, which streams hand on until it's looked for at the source's next use.
+  // That position is its key. It's then forgotten, so a stream in a network has only a few.
+  size = instructions.size
+  (next_use, last_use) = (next_uses(instructions, shared), code.last_uses(instructions))
+  var maps = DepthMaps.new(0, size), marks = List<DepthMap>()
+  var is_used = List.filled(size, false), is_reusable = List.filled(size, false)
+  for at, instruction in instructions {
+    invariant marks.size == at and every map in marks { maps.owns(map) }
+    invariant every stream, map in marks {
+      every key: Size {
+        if depth_at(map, key) > 0 { carries_uses_before(instructions, shared, stream, key) }
+      }
+    }
+
+    invariant every done in 0..at {
+      if source_at(instructions, shared, done) is some(source) {
+        is_used[source]
+          and (is_reusable[source] or carries_uses_before(instructions, shared, done, done))
+      }
+    }
+
+    inputs = instruction.inputs()
+    stale = if shared[at] is none { none } else { instruction.last_factor() }
+    var carried =
+      inherit(edit maps, marks, if stale is none { inputs[..] } else { inputs[..inputs.size - 1] })
+    if stale is some(source) and not is_reusable[source] {
+      if is_used[source] and depth_maps.depth(carried, at) == 0 {
+        is_reusable[source] = true
+      } else if next_use[at] is some(next) {
+        carried = maps.merged(carried, maps.single(next, 1))
+      }
+
+      is_used[source] = true
+    }
+
+    maps.close_key(is_kept: false)
+    marks.push(if last_use[at] > at { carried } else { none })
+    for input in inputs {
+      if last_use[input] == at { marks[input] = none }
+    }
+  }
+
+  is_reusable
+}
+
+// For each use of a source, the next one.
+fn next_uses(instructions: [Instruction], shared: [GeneratorNumber?]) -> List<Position?> {
+  proved require code.is_ordered(instructions) and shared.size == instructions.size
+  claim result.size == instructions.size
+  claim every at, entry in result {
+    if entry is some(next) {
+      source = source_at(instructions, shared, at)
+      source_at(instructions, shared, next) == source
+        and every between in at + 1..next { source_at(instructions, shared, between) != source }
+    }
+  }
+
+  var next_use = List<Position?>.filled(instructions.size, none), earliest = copy next_use
+  for at, instruction in reverse instructions {
+    invariant every source, entry in earliest {
+      if entry is some(first) {
+        source_at(instructions, shared, first) == source
+          and every before in at..first { source_at(instructions, shared, before) != source }
+      }
+    }
+
+    if shared[at] is not none and instruction.last_factor() is some(source) {
+      next_use[at] = replace(edit earliest[source], at)
+    }
+  }
+
+  next_use
+}
+
+// The marks of a stream that carries the inputs.
+fn inherit(edit maps: DepthMaps, marks: [DepthMap], inputs: [Position]) -> DepthMap {
+  proved require every map in marks { maps.owns(map) }
+  claim maps.extends(old maps) and maps.owns(result)
+  claim every key: Size {
+    if depth_at(result, key) > 0 {
+      any input in inputs { depth_at(marks[input], key) > 0 }
+    }
+  }
+
+  var all: DepthMap = none
+  for input in inputs { all = maps.merged(marks[input], all) }
+  all
+}
