@@ -59,6 +59,10 @@ pub spec fn carries_uses_before(
   }
 }
 
+// Which of a blend's inputs a search follows. A node usually takes in its own last value on the
+// same side each time, and following just that side is quick however long a weight goes unused.
+type Route = when_zero | when_one | both
+
 // For each stream, whether two instructions might share a copy of it.
 pub fn reusable(instructions: [Instruction], shared: [GeneratorNumber?]) -> List<Bool> {
   proved require code.is_ordered(instructions) and shared.size == instructions.size
@@ -69,12 +73,42 @@ pub fn reusable(instructions: [Instruction], shared: [GeneratorNumber?]) -> List
     }
   }
 
-  // Each use makes a mark, which streams hand on until it's looked for at the source's next use.
-  // That position is its key. It's then forgotten, so a stream in a network has only a few.
-  size = instructions.size
   (next_use, last_use) = (next_uses(instructions, shared), code.last_uses(instructions))
+  var suspects = List.filled(instructions.size, true)
+  for route in Route.all {
+    if suspects.has(true) {
+      suspects = with_gaps(instructions, shared, next_use, last_use, suspects, route)
+    }
+  }
+
+  suspects
+}
+
+// For each stream, whether it's a suspect, and the route fails to join one of its uses to the next.
+//
+// Each use makes a mark, which streams hand on until it's looked for at the next use. That position
+// is its key. It's then forgotten, so a stream in a network has only a few.
+fn with_gaps(
+  instructions: [Instruction],
+  shared: [GeneratorNumber?],
+  next_use: [Position?],
+  last_use: [Position],
+  suspects: [Bool],
+  route: Route,
+) -> List<Bool> {
+  proved require code.is_ordered(instructions)
+  proved require shared.size == instructions.size and suspects.size == instructions.size
+  proved require are_next_uses(instructions, shared, next_use)
+  claim result.size == instructions.size
+  claim every at in 0..instructions.size {
+    if source_at(instructions, shared, at) is some(source) and suspects[source] {
+      result[source] or carries_uses_before(instructions, shared, at, at)
+    }
+  }
+
+  size = instructions.size
   var maps = DepthMaps.new(0, size), marks = List<DepthMap>()
-  var is_used = List.filled(size, false), is_reusable = List.filled(size, false)
+  var is_used = List.filled(size, false), has_gap = List.filled(size, false)
   for at, instruction in instructions {
     invariant marks.size == at and every map in marks { maps.owns(map) }
     invariant every stream, map in marks {
@@ -84,19 +118,26 @@ pub fn reusable(instructions: [Instruction], shared: [GeneratorNumber?]) -> List
     }
 
     invariant every done in 0..at {
-      if source_at(instructions, shared, done) is some(source) {
+      if source_at(instructions, shared, done) is some(source) and suspects[source] {
         is_used[source]
-          and (is_reusable[source] or carries_uses_before(instructions, shared, done, done))
+          and (has_gap[source] or carries_uses_before(instructions, shared, done, done))
       }
     }
 
-    inputs = instruction.inputs()
     stale = if shared[at] is none { none } else { instruction.last_factor() }
-    var carried =
-      inherit(edit maps, marks, if stale is none { inputs[..] } else { inputs[..inputs.size - 1] })
-    if stale is some(source) and not is_reusable[source] {
+    var carried: DepthMap = none
+    for input in followed(instruction, route, is_sound: stale is none) {
+      invariant maps.owns(carried) and every map in marks { maps.owns(map) }
+      invariant every key: Size {
+        if depth_at(carried, key) > 0 { carries_uses_before(instructions, shared, at, key) }
+      }
+
+      carried = maps.merged(marks[input], carried)
+    }
+
+    if stale is some(source) and suspects[source] and not has_gap[source] {
       if is_used[source] and depth_maps.depth(carried, at) == 0 {
-        is_reusable[source] = true
+        has_gap[source] = true
       } else if next_use[at] is some(next) {
         carried = maps.merged(carried, maps.single(next, 1))
       }
@@ -106,25 +147,49 @@ pub fn reusable(instructions: [Instruction], shared: [GeneratorNumber?]) -> List
 
     maps.close_key(is_kept: false)
     marks.push(if last_use[at] > at { carried } else { none })
-    for input in inputs {
+    for input in instruction.inputs() {
       if last_use[input] == at { marks[input] = none }
     }
   }
 
-  is_reusable
+  has_gap
 }
 
-// For each use of a source, the next one.
-fn next_uses(instructions: [Instruction], shared: [GeneratorNumber?]) -> List<Position?> {
-  proved require code.is_ordered(instructions) and shared.size == instructions.size
-  claim result.size == instructions.size
-  claim every at, entry in result {
+// The instruction's inputs that are on the route, and that no repair replaces.
+fn followed(instruction: Instruction, route: Route, is_sound: Bool) -> List<Position> {
+  var inputs = instruction.inputs()
+  if not is_sound { _ = inputs.pop() }
+  if instruction is :blend(_, _, _) {
+    match route {
+      :when_zero => _ = inputs.remove(1)
+      :when_one => _ = inputs.remove(0)
+      :both => {}
+    }
+  }
+
+  inputs
+}
+
+// Whether each entry is a use of the same source as its own instruction, with no other between
+// them.
+spec fn are_next_uses(
+  instructions: [Instruction],
+  shared: [GeneratorNumber?],
+  next_use: [Position?],
+) -> Bool {
+  next_use.size == instructions.size and every at, entry in next_use {
     if entry is some(next) {
       source = source_at(instructions, shared, at)
       source_at(instructions, shared, next) == source
         and every between in at + 1..next { source_at(instructions, shared, between) != source }
     }
   }
+}
+
+// For each use of a source, the next one.
+fn next_uses(instructions: [Instruction], shared: [GeneratorNumber?]) -> List<Position?> {
+  proved require code.is_ordered(instructions) and shared.size == instructions.size
+  claim are_next_uses(instructions, shared, result)
 
   var next_use = List<Position?>.filled(instructions.size, none), earliest = copy next_use
   for at, instruction in reverse instructions {
@@ -141,19 +206,4 @@ fn next_uses(instructions: [Instruction], shared: [GeneratorNumber?]) -> List<Po
   }
 
   next_use
-}
-
-// The marks of a stream that carries the inputs.
-fn inherit(edit maps: DepthMaps, marks: [DepthMap], inputs: [Position]) -> DepthMap {
-  proved require every map in marks { maps.owns(map) }
-  claim maps.extends(old maps) and maps.owns(result)
-  claim every key: Size {
-    if depth_at(result, key) > 0 {
-      any input in inputs { depth_at(marks[input], key) > 0 }
-    }
-  }
-
-  var all: DepthMap = none
-  for input in inputs { all = maps.merged(marks[input], all) }
-  all
 }

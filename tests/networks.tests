@@ -32,6 +32,15 @@ fn stepped(edit builder: Builder, step: Step, y: Stream) -> Stream {
   }
 }
 
+// Every node needs a copy of its own in each round.
+fn expect_cheap_repair(take builder: Builder, outputs: [Stream]) {
+  for stream in outputs { builder.count("out", stream) }
+  program = builder.build()
+  limits = tasks.Limits { cpu: :total(20s), memory: 400 * program.cycles(1) }
+  expect tasks.isolated(limits: limits, () => program.repaired().regeneration_count())
+    == 2 * stages * width
+}
+
 test "however a node takes in its own last value, a repair takes memory in step with the network" {
   set_time_limit(120s)
   (step, seed) = (each(Step.all), each(0..2))
@@ -51,9 +60,23 @@ test "however a node takes in its own last value, a repair takes memory in step 
     })
   }
 
-  for stream in y { builder.count("out", stream) }
-  program = builder.build()
-  limits = tasks.Limits { cpu: :total(20s), memory: 400 * program.cycles(1) }
-  expect tasks.isolated(limits: limits, () => program.repaired().regeneration_count())
-    == 2 * stages * width
+  expect_cheap_repair(builder, y)
+}
+
+// By the time that a weight comes round again, its last use has reached every node.
+test "so does a butterfly that has weights for each stage, and is applied twice" {
+  (join, step) = (each(Join.all), each(Step.nothing, Step.right))
+  var builder = Builder.new()
+  shared = builder.add_generator()
+  var y = List.filled_by(width, _ => builder.generate(0.5, shared))
+  weights = List.filled_by(stages, _ => List.filled_by(width, _ => builder.generate(0.5, shared)))
+  for round in 0..2 * stages {
+    stage = round % stages
+    y = List.filled_by(width, i => {
+      node = joined(edit builder, join, y[i], y[i ^ (1 << stage)], weights[stage][i])
+      stepped(edit builder, step, node)
+    })
+  }
+
+  expect_cheap_repair(builder, y)
 }
