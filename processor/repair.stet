@@ -30,6 +30,8 @@ pub fn repaired(original: Code, shared: [GeneratorNumber?]) -> Code {
   is_reusable = reuse.reusable(original.instructions, shared)
   var made = Copies.new(original, is_reusable), moved_to = List<Position>()
   spec last_use = made.tracker.last_use
+  spec var first_users: [Int] = []  // For each copy, the instruction that it was inserted for.
+  proof follows_at_first(original.instructions, shared, added_from)
   for at, instruction in original.instructions {
     invariant moved_to.size == at
       and every position in moved_to { position < out.instructions.size }
@@ -46,12 +48,7 @@ pub fn repaired(original: Code, shared: [GeneratorNumber?]) -> Code {
     }
 
     invariant ancestry.is_sound(out.instructions) and made.ancestors.size == at
-    invariant every stream, position in moved_to {
-      every g: GeneratorNumber {
-        made.ancestors[stream].has(g) == ancestry.descends(out.instructions, position, g)
-      }
-    }
-
+    invariant has_descent(made.ancestors, out.instructions, moved_to)
     invariant made.tracker.last_use == last_use and made.tracker.generators == original.generators
     invariant made.places.size == out.generators.size
     invariant every source: Position {
@@ -76,27 +73,46 @@ pub fn repaired(original: Code, shared: [GeneratorNumber?]) -> Code {
       every b in 0..a { moved_to[b] < position }
     }
 
-    invariant has_every_copy(made, original.instructions, out.instructions, moved_to, added_from)
+    invariant has_every_copy(
+      made, original.instructions, shared, out.instructions, moved_to, first_users, added_from,
+    )
+    invariant first_users.size == out.generators.size - added_from
+    invariant follows_original(
+      made.ancestors, original.instructions, shared, first_users, added_from,
+    )
 
     spec before = out.instructions
+    spec earlier = made
+    spec earlier_users = first_users
     var rewritten = moved(instruction, moved_to)
     inputs = instruction.inputs()
     if instruction.last_factor() is some(stale) and made.clashes(stale, inputs[..inputs.size - 1]) {
       others = inputs[..inputs.size - 1]
+      proof repairs_a_use(
+        made, original.instructions, shared, first_users, added_from, stale, others,
+      )
       usable = made.usable(stale, others)
+      proof clashes_if_behind(made, before, moved_to, instruction, rewritten, stale, others)
       prove would_clash(before, rewritten, moved_to[stale])
-      prove if usable is none {
-        every fresh in made.of(stale) { would_clash(before, rewritten, fresh.position) }
-      }
-
-      prove if usable is none {
-        has_no_usable_copy(before, rewritten, moved_to[stale], added_from)
+      proof if usable is none {
+        needs_new_copy(
+          made, original.instructions, shared, before, moved_to, first_users, added_from, rewritten,
+          stale, others,
+        )
       }
 
       fresh = usable else add_copy(edit out, moved_to[stale])
       rewritten = with_last_input(rewritten, fresh.position)
       prove not would_clash(out.instructions, rewritten, fresh.position)
       made.push_repaired(stale, others, fresh)
+      proof descends_repaired(
+        earlier, made, out.instructions, moved_to, instruction, rewritten, stale, others, fresh,
+      )
+      spec first_users = if usable is none { first_users + [at] } else { first_users }
+      proof follows_repaired(
+        earlier, made, original.instructions, shared, earlier_users, first_users, added_from, stale,
+        others, fresh.generator,
+      )
       proof if usable is none {
         adds_needed_copy(before, moved_to[stale], fresh.generator, rewritten, added_from)
       } else {
@@ -113,12 +129,21 @@ pub fn repaired(original: Code, shared: [GeneratorNumber?]) -> Code {
 
       prove if rewritten.last_factor() is some(last) { not would_clash(before, rewritten, last) }
       made.push(inputs, instruction.generator())
+      proof descends_unrepaired(earlier, made, before, moved_to, instruction, rewritten)
+      proof follows_unrepaired(
+        earlier, made, original.instructions, shared, first_users, added_from,
+      )
       proof adds_no_copy(before, rewritten, added_from)
     }
 
     proof formula.is_kept(out.instructions, rewritten, added_from)
     proof ancestry.descent_is_kept(out.instructions, rewritten)
     proof stays_sound(out.instructions, rewritten)
+    proof counts_regeneration(out.instructions, rewritten)
+    proof counts_regeneration(original.instructions[..at], instruction)
+    prove original.instructions[..at + 1].size == at + 1
+    prove identical(original.instructions[..at + 1], original.instructions[..at] + [instruction])
+    prove (rewritten is :regenerate(_, _)) == (instruction is :regenerate(_, _))
     moved_to.push(out.add(rewritten))
   }
 
@@ -202,6 +227,7 @@ fn add_copy(edit out: Code, stream: Position) -> Fresh {
   proved require stream < out.instructions.size
   claim result.position == before.size and result.generator == old out.generators.size
   claim identical(out.instructions, before + [:regenerate(stream, result.generator)])
+  claim regenerations(out.instructions) == regenerations(before) + 1
   claim out.generators == old out.generators + [:private]
   claim identical(out.inputs, old out.inputs) and out.counters == old out.counters
 

@@ -119,20 +119,16 @@ fn with_gaps(
 
     invariant every done in 0..at {
       if source_at(instructions, shared, done) is some(source) and suspects[source] {
-        is_used[source]
-          and (has_gap[source] or carries_uses_before(instructions, shared, done, done))
+        has_gap[source]
+          or (is_used[source] and carries_uses_before(instructions, shared, done, done))
       }
     }
 
     stale = if shared[at] is none { none } else { instruction.last_factor() }
-    var carried: DepthMap = none
-    for input in followed(instruction, route, is_sound: stale is none) {
-      invariant maps.owns(carried) and every map in marks { maps.owns(map) }
-      invariant every key: Size {
-        if depth_at(carried, key) > 0 { carries_uses_before(instructions, shared, at, key) }
-      }
-
-      carried = maps.merged(marks[input], carried)
+    prove stale == source_at(instructions, shared, at)
+    var carried = inherit(edit maps, marks, followed(instruction, route, is_sound: stale is none))
+    prove every key: Size {
+      if depth_at(carried, key) > 0 { carries_uses_before(instructions, shared, at, key) }
     }
 
     if stale is some(source) and suspects[source] and not has_gap[source] {
@@ -157,6 +153,15 @@ fn with_gaps(
 
 // The instruction's inputs that are on the route, and that no repair replaces.
 fn followed(instruction: Instruction, route: Route, is_sound: Bool) -> List<Position> {
+  claim every input in result {
+    match instruction {
+      :generate(_, _, _) | :regenerate(_, _) => false
+      :delay(a, _) => input == a
+      :multiply(a, b) => input == a or (is_sound and input == b)
+      :blend(a, b, selector) => input == a or input == b or (is_sound and input == selector)
+    }
+  }
+
   var inputs = instruction.inputs()
   if not is_sound { _ = inputs.pop() }
   if instruction is :blend(_, _, _) {
@@ -168,6 +173,21 @@ fn followed(instruction: Instruction, route: Route, is_sound: Bool) -> List<Posi
   }
 
   inputs
+}
+
+// The marks of a stream that carries the inputs.
+fn inherit(edit maps: DepthMaps, marks: [DepthMap], inputs: [Position]) -> DepthMap {
+  proved require every map in marks { maps.owns(map) }
+  claim maps.extends(old maps) and maps.owns(result)
+  claim every key: Size {
+    if depth_at(result, key) > 0 {
+      any input in inputs { depth_at(marks[input], key) > 0 }
+    }
+  }
+
+  var all: DepthMap = none
+  for input in inputs { all = maps.merged(marks[input], all) }
+  all
 }
 
 // Whether each entry is a use of the same source as its own instruction, with no other between
