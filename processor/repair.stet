@@ -139,10 +139,6 @@ pub fn repaired(original: Code, shared: [GeneratorNumber?]) -> Code {
     proof formula.is_kept(out.instructions, rewritten, added_from)
     proof ancestry.descent_is_kept(out.instructions, rewritten)
     proof stays_sound(out.instructions, rewritten)
-    proof counts_regeneration(out.instructions, rewritten)
-    proof counts_regeneration(original.instructions[..at], instruction)
-    prove original.instructions[..at + 1].size == at + 1
-    prove identical(original.instructions[..at + 1], original.instructions[..at] + [instruction])
     prove (rewritten is :regenerate(_, _)) == (instruction is :regenerate(_, _))
     moved_to.push(out.add(rewritten))
   }

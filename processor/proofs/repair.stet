@@ -267,11 +267,6 @@ proof fn needs_new_copy(
   claim has_no_usable_copy(before, next, moved_to[source], added_from)
 }
 
-proof fn counts_regeneration(before: [Instruction], next: Instruction) {
-  claim regenerations(before + [next])
-    == regenerations(before) + if next is :regenerate(_, _) { 1 } else { 0 }
-}
-
 proof fn adds_no_copy(before: [Instruction], next: Instruction, added_from: Int) {
   require wastes_no_copy(before, added_from)
   require if next is :regenerate(_, generator) { generator < added_from }
