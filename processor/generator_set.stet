@@ -12,17 +12,35 @@ pub type GeneratorSet = Frozen<Node>?
 pub type Node { serial: Size, least: Size, greatest: Size, content: Content }
   claim @content.fits(@least, @greatest)
 
-type Content = leaf(List<u64>) | halves(Frozen<Node>, Frozen<Node>)
+// A leaf has just the words that are in use, in order, so a small set is one list however
+// scattered.
+type Content = leaf(List<Word>) | halves(Frozen<Node>, Frozen<Node>)
 
-const leaf_width = 64
+data Word { index: Size, bits: u64 }
+
+const leaf_size = 64
 
 spec fn Content.fits(self, least: Int, greatest: Int) -> Bool {
   match self {
-    :leaf(words) => words.size == greatest - least + 1
+    :leaf(words) => is_rising(words) and every word in words { least <= word.index <= greatest }
     :halves(low, high) => {
       least <= min(low.least, high.least) and max(low.greatest, high.greatest) <= greatest
     }
   }
+}
+
+spec fn is_rising(words: [Word]) -> Bool {
+  every i, word in words {
+    every earlier in 0..i { words[earlier].index < word.index }
+  }
+}
+
+spec fn Word.has(self, generator: GeneratorNumber) -> Bool {
+  @index == generator / 64 and has_bit(@bits, generator % 64)
+}
+
+spec fn is_among(words: [Word], generator: GeneratorNumber) -> Bool {
+  any word in words { word.has(generator) }
 }
 
 pub spec fn has(set: GeneratorSet, generator: GeneratorNumber) -> Bool {
@@ -34,7 +52,7 @@ spec fn Node.has(self, generator: GeneratorNumber) -> Bool {
 
   if not @least <= generator / 64 <= @greatest { return false }
   match @content {
-    :leaf(words) => has_bit(words.get(generator / 64 - @least) else 0, generator % 64)
+    :leaf(words) => is_among(words, generator)
     :halves(low, high) => low.has(generator) or high.has(generator)
   }
 }
@@ -54,7 +72,9 @@ pub fn contains(set: GeneratorSet, generator: GeneratorNumber) -> Bool {
   node = set else return false
   if not node.least <= generator / 64 <= node.greatest { return false }
   match node.content {
-    :leaf(words) => ((words[generator / 64 - node.least] >> (generator % 64)) & 1) == 1
+    :leaf(words) => {
+      words.any(word => word.index == generator / 64 and ((word.bits >> (generator % 64)) & 1) == 1)
+    }
     :halves(low, high) => contains(low, generator) or contains(high, generator)
   }
 }
@@ -68,24 +88,46 @@ pub fn common(first: GeneratorSet, second: GeneratorSet) -> GeneratorNumber? {
   }
 
   (a, b) = (try first, try second)
-  (least, greatest) = (max(a.least, b.least), min(a.greatest, b.greatest))
-  if least > greatest { return none }
+  if max(a.least, b.least) > min(a.greatest, b.greatest) { return none }
 
   is_wider = a.greatest - a.least >= b.greatest - b.least
   match (a.content, b.content) {
-    (:leaf(ours), :leaf(theirs)) => {
-      for index in least..greatest + 1 {
-        both = ours[index - a.least] & theirs[index - b.least]
-        if both != 0 { return 64 * index + both.trailing_zeros() }
-      }
-
-      none
-    }
+    (:leaf(ours), :leaf(theirs)) => first_in_both(ours, theirs)
     (:halves(low, high), other) if is_wider or other is :leaf(_) => {
       common(low, b) else common(high, b)
     }
     else => common(b, a)
   }
+}
+
+fn first_in_both(ours: [Word], theirs: [Word]) -> GeneratorNumber? {
+  proved require is_rising(ours) and is_rising(theirs)
+  claim if result is some(g) { is_among(ours, g) and is_among(theirs, g) }
+  claim if result is none {
+    every g: GeneratorNumber { not (is_among(ours, g) and is_among(theirs, g)) }
+  }
+
+  var i = 0, j = 0
+  while i < ours.size and j < theirs.size {
+    invariant every p, x in ours {
+      every q, y in theirs {
+        if (p < i or q < j) and x.index == y.index { (x.bits & y.bits) == 0 }
+      }
+    }
+
+    (a, b) = (ours[i], theirs[j])
+    if a.index == b.index {
+      both = a.bits & b.bits
+      if both != 0 { return 64 * a.index + both.trailing_zeros() }
+      (i, j) = (i + 1, j + 1)
+    } else if a.index < b.index {
+      i += 1
+    } else {
+      j += 1
+    }
+  }
+
+  none
 }
 
 // Makes sets.
@@ -96,6 +138,9 @@ pub type GeneratorSets {
   // remembered by their serials, and shared too. This starts again when it has outgrown its room.
   unions: Map<(Size, Size), GeneratorSet> = Map(),
   room: Size,
+
+  // For the same reason, a leaf that's split again gets the same halves.
+  splits: Map<Size, (GeneratorSet, GeneratorSet)> = Map(),
 
   // Every node that has been made, by its serial.
   pub readonly nodes: ProofOnly<List<Frozen<Node>>> = proof_only([]),
@@ -109,6 +154,13 @@ pub type GeneratorSets {
     max(pair.0, pair.1) < @nodes.size
       and @owns(both)
       and is_union(both, @nodes[pair.0], @nodes[pair.1])
+  }
+
+  claim every serial, parts in @splits {
+    serial < @nodes.size
+      and @owns(parts.0)
+      and @owns(parts.1)
+      and is_union(@nodes[serial], parts.0, parts.1)
   }
 
 // Whether the set was made here, so that its serial stands for it.
@@ -126,7 +178,7 @@ pub spec fn GeneratorSets.extends(self, earlier: GeneratorSets) -> Bool {
 
 // There's room to remember as many words as the program has instructions, four times over.
 pub fn GeneratorSets.new(instruction_count: Size) -> GeneratorSets {
-  GeneratorSets { room: 4 * (instruction_count / leaf_width) }
+  GeneratorSets { room: 4 * (instruction_count / leaf_size) }
 }
 
 // Makes a set that also has the generator.
@@ -140,7 +192,7 @@ pub fn GeneratorSets.added(
   claim every g: GeneratorNumber { has(result, g) == (has(set, g) or g == generator) }
 
   if contains(set, generator) { return set }
-  single = @node(generator / 64, generator / 64, :leaf([u64(1) << (generator % 64)]))
+  single = @tree([Word { index: generator / 64, bits: u64(1) << (generator % 64) }])
   @union(set, single)
 }
 
@@ -155,20 +207,16 @@ pub fn GeneratorSets.union(edit self, first: GeneratorSet, second: GeneratorSet)
   if a.serial == b.serial { return a }
 
   (least, greatest) = (min(a.least, b.least), max(a.greatest, b.greatest))
-  if least / leaf_width == greatest / leaf_width
-      and a.content is :leaf(ours)
-      and b.content is :leaf(theirs) {
-    var words = List<u64>.filled(greatest - least + 1, 0)
-    include(edit words, ours, from: a.least - least)
-    include(edit words, theirs, from: b.least - least)
+  if a.content is :leaf(ours) and b.content is :leaf(theirs) {
+    words = merged(ours, theirs, span: greatest - least + 1)
     if words == ours { return a }
     if words == theirs { return b }
-    return @node(least, greatest, :leaf(words))
+    return @tree(words)
   }
 
   middle = middle_of(least, greatest)
-  (a_low, a_high) = halves(a, middle)
-  (b_low, b_high) = halves(b, middle)
+  (a_low, a_high) = @halves(a, middle)
+  (b_low, b_high) = @halves(b, middle)
 
   // Following one path down is quicker than remembering it.
   is_forked = takes_work(a_low, b_low) and takes_work(a_high, b_high)
@@ -186,6 +234,52 @@ pub fn GeneratorSets.union(edit self, first: GeneratorSet, second: GeneratorSet)
   if @unions.size > @room { @unions.clear() }
   if is_forked { @unions[(a.serial, b.serial)] = both }
   both
+}
+
+// The parts of a set that are below the middle word, and from there on.
+fn GeneratorSets.halves(
+  edit self,
+  node: Frozen<Node>,
+  middle: Size,
+) -> (GeneratorSet, GeneratorSet) {
+  proved require @owns(node)
+  claim @extends(old self) and @owns(result.0) and @owns(result.1)
+  claim is_union(node, result.0, result.1)
+
+  if node.least >= middle { return (none, node) }
+  if node.greatest < middle { return (node, none) }
+  match node.content {
+    :halves(low, high) => (low, high)
+    :leaf(words) => {
+      if @splits.get(node.serial) is some(known) { return known }
+      parts = @split(words, middle)
+      if @splits.size > @room { @splits.clear() }
+      @splits[node.serial] = parts
+      parts
+    }
+  }
+}
+
+// allow(may-not-terminate): each call halves the range of words.
+fn GeneratorSets.tree(edit self, take words: List<Word>) -> GeneratorSet {
+  proved require is_rising(words)
+  claim @extends(old self) and @owns(result)
+  claim every g: GeneratorNumber { has(result, g) == is_among(old words, g) }
+
+  (least, greatest) = ((try words.first()).index, (try words.last()).index)
+  if words.size <= leaf_size { return @node(least, greatest, :leaf(words)) }
+  (low, high) = @split(words, middle_of(least, greatest))
+  @joined(low, high)
+}
+
+// allow(may-not-terminate): each call halves the range of words.
+fn GeneratorSets.split(edit self, words: [Word], middle: Size) -> (GeneratorSet, GeneratorSet) {
+  proved require is_rising(words)
+  claim @extends(old self) and @owns(result.0) and @owns(result.1)
+  claim every g: GeneratorNumber { (has(result.0, g) or has(result.1, g)) == is_among(words, g) }
+
+  below = words.count(word => word.index < middle)
+  (@tree(copy words[..below]), @tree(copy words[below..]))
 }
 
 fn GeneratorSets.joined(edit self, first: GeneratorSet, second: GeneratorSet) -> GeneratorSet {
@@ -224,18 +318,41 @@ fn takes_work(a: GeneratorSet, b: GeneratorSet) -> Bool {
   a is not none and b is not none and not are_same(a, b)
 }
 
-fn include(edit words: [u64], others: [u64], from: Size) {
-  require from + others.size <= words.size
-  claim every i, word in words { word == ((old words)[i] | (others.get(i - from) else 0)) }
+// The span is the number of indexes that the words range over.
+fn merged(ours: [Word], theirs: [Word], span: Size) -> List<Word> {
+  proved require is_rising(ours) and is_rising(theirs)
+  claim is_rising(result)
+  claim every g: GeneratorNumber {
+    is_among(result, g) == (is_among(ours, g) or is_among(theirs, g))
+  }
 
-  for i, other in others { words[from + i] |= other }
-}
+  var words = List<Word>(), i = 0, j = 0
+  words.reserve(min(ours.size + theirs.size, span))
+  while i < ours.size and j < theirs.size {
+    invariant 0 <= i <= ours.size and 0 <= j <= theirs.size and is_rising(words)
+    invariant every word in words {
+      (i == ours.size or word.index < ours[i].index)
+        and (j == theirs.size or word.index < theirs[j].index)
+    }
 
-// The parts of a set that are below the middle word, and from there on.
-fn halves(node: Frozen<Node>, middle: Size) -> (GeneratorSet, GeneratorSet) {
-  claim is_union(node, result.0, result.1)
+    invariant every g: GeneratorNumber {
+      is_among(words, g) == (is_among(ours[..i], g) or is_among(theirs[..j], g))
+    }
 
-  if node.least >= middle { return (none, node) }
-  if node.greatest >= middle and node.content is :halves(low, high) { return (low, high) }
-  (node, none)
+    (a, b) = (ours[i], theirs[j])
+    if a.index == b.index {
+      words.push(Word { index: a.index, bits: a.bits | b.bits })
+      (i, j) = (i + 1, j + 1)
+    } else if a.index < b.index {
+      words.push(a)
+      i += 1
+    } else {
+      words.push(b)
+      j += 1
+    }
+  }
+
+  words.extend(ours[i..])
+  words.extend(theirs[j..])
+  words
 }

@@ -24,10 +24,9 @@ test "each generator is told apart from every other" {
   }
 }
 
-// These are spread over several leaves, with some at each end of one.
-const spread: List<Size> = List.filled_by(48, i => {
-  i / 4 * (32 * leaf_width) + [0, 1, 100, 32 * leaf_width - 1][i % 4]
-})
+// Some of these share a word, some have neighboring words, and some are far apart.
+const spread: List<Size> =
+  List.filled_by(8 * leaf_size, i => i / 4 * (i / 4) * 256 + [0, 1, 63, 64][i % 4])
 
 test "sets that share branches have the generators of plain ones" {
   var rng = random.new(each(0..40)), sets = GeneratorSets.new(each(0, 10_000))
@@ -37,9 +36,13 @@ test "sets that share branches have the generators of plain ones" {
     (b, plain_b) = made[rng.below(made.size)]
     expect common(a, b) == plain_a.intersection(plain_b).keys().min()
 
-    extra = spread[rng.below(spread.size)]
-    set = sets.added(sets.union(a, b), extra)
-    plain = plain_a.union(plain_b).union(Set.of([extra]))
+    var set = sets.union(a, b), plain = plain_a.union(plain_b)
+    for _ in 0..rng.below(12) {
+      extra = spread[rng.below(spread.size)]
+      set = sets.added(set, extra)
+      plain.add(extra)
+    }
+
     expect spread.all(generator => contains(set, generator) == plain.has(generator))
     made.push((set, plain))
   }
@@ -55,4 +58,15 @@ test "large sets that meet again and again only cost what has changed" {
   before = sets.next_serial
   for i in 0..size { _ = sets.union(sets.added(even, 4 * i + 2), odd) }
   expect sets.next_serial - before < 20 * size
+}
+
+test "so does a small, scattered set that meets a large one again and again" {
+  size = 100_000
+  var sets = GeneratorSets.new(size), large: GeneratorSet = none, small: GeneratorSet = none
+  for i in 0..size { large = sets.added(large, 4 * i) }
+  for i in 0..leaf_size { small = sets.added(small, 4 * i * (size / leaf_size) + 1) }
+
+  before = sets.next_serial
+  for i in 0..size { _ = sets.union(sets.added(large, 4 * i + 2), small) }
+  expect sets.next_serial - before < 30 * size
 }
