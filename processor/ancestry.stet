@@ -138,7 +138,7 @@ pub fn Tracker.push(edit self, inputs: [Position], generator: GeneratorNumber?) 
     inherited = @sets.added(inherited, own)
   }
 
-  example = generator_set.common(inherited, inherited) else generator else @examples[inputs[0]]
+  example = generator_set.first(inherited) else generator else @examples[inputs[0]]
   spec all = joined(before, inputs, generator)
   prove every g: GeneratorNumber {
     if has(inherited, g) { all.has(g) }

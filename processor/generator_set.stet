@@ -1,6 +1,7 @@
 // Sets of generators. Related streams tend to have neighboring ones, so they're packed sixty-four
 // to a word. When one stream feeds a whole layer, each stream in that layer has nearly the same
-// set, so the sets are trees that share branches.
+// set, so the sets are trees that share branches. They're like depth maps, whose leaves would take
+// thirty-two times the bits.
 import ./code { GeneratorNumber }
 import ./depth_maps { middle_of }
 
@@ -77,6 +78,13 @@ pub fn contains(set: GeneratorSet, generator: GeneratorNumber) -> Bool {
     }
     :halves(low, high) => contains(low, generator) or contains(high, generator)
   }
+}
+
+// Returns one of the set's generators.
+pub fn first(set: GeneratorSet) -> GeneratorNumber? {
+  claim if result is some(g) { has(set, g) }
+
+  common(set, set)
 }
 
 // Returns the first generator that's in both sets.
