@@ -117,7 +117,22 @@ On one core with AVX-512, bench/main.stet generates about 22 billion bits a seco
 
 Working out `compare`'s ranges and verdicts takes time and memory in proportion to the program's size, however many counts it has.
 
-`build()` and `repaired()` usually take under a second for a million instructions. They slow down to quadratic time, and sometimes memory, if a long chain keeps taking in new streams or shared generators that are each used more than once. A repair also has to follow each copy that could still be shared. A chain with a hundred thousand of those takes two or three times as long as one without. It's worst in a mesh that reuses thousands of weights: blurring a 64 by 64 picture 81 times with the same selectors takes 4 s to build, and about 35 s to repair.
+`build()` and `repaired()` usually take under a second and a few hundred megabytes for a million instructions. That includes a picture whose mean feeds every pixel, whether it's written by layers or by pixels. It also includes a network on one generator in which each node takes in its own last value, since no copy of a weight can then be used again.
+
+They slow down to quadratic time and memory in a mesh, where many streams each have a different large set of ancestors. The repair is slowest if the mesh reuses thousands of weights, because it has to follow each copy that could still be shared, and the worst case that's known is a network wired at random. These figures are from one core, and the memory is the whole process's peak.
+
+| Program | Instructions | Build | Repair | Memory |
+|-|-|-|-|-|
+| A 640 by 480 picture, with each pixel blended with the mean and then dimmed | 2.2 million | 0.3 s | It has no flags | 340 MB |
+| The same picture, with automatic exposure | 1.8 million | 0.3 s | 0.3 s | 350 MB |
+| A butterfly network on one generator, 32,768 wide, for 30 rounds with the same weights | 1 million | 0.1 s | 0.2 s | 230 MB |
+| That butterfly, with a generator for each value and weight | 1 million | 3 s | 4 s | 580 MB |
+| A 64 by 64 picture, blurred 81 times with the same selectors | 1 million | 2 s | About 30 s | 440 MB |
+| A network of the butterfly's size on one generator, in which each node blends two chosen at random | 1 million | 0.2 s | About two minutes | 6 GB |
+
+That random network's memory grows as the square of its width. For the same million instructions, one that's 16,384 wide takes a minute and 1.6 GB, and one that's 65,536 wide had passed 14 GB when it was stopped.
+
+A picture is a mesh too if each pixel takes in a different pair of means whose pixels are scattered, such as its column's and its diagonal's. That takes 1 GB at 320 by 240.
 
 `with_setting` takes time in proportion to the program's size, even if building was slow. A survey's memory doesn't grow with the number of seeds.
 
