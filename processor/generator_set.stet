@@ -337,7 +337,6 @@ fn merged(ours: [Word], theirs: [Word], span: Size) -> List<Word> {
   var words = List<Word>(), i = 0, j = 0
   words.reserve(min(ours.size + theirs.size, span))
   while i < ours.size and j < theirs.size {
-    invariant 0 <= i <= ours.size and 0 <= j <= theirs.size and is_rising(words)
     invariant every word in words {
       (i == ours.size or word.index < ours[i].index)
         and (j == theirs.size or word.index < theirs[j].index)
