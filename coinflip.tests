@@ -76,7 +76,6 @@ test "zero and one stay exact through every instruction" {
   expect builder.build().counts(length, 3) == List.filled(5, 0) + List.filled(5, length)
 }
 
-// No seed that's quick to find gives this verdict, so it's tried by itself.
 expect verdict_of(false, none) == :unexplained
 
 test "a reading that nothing explains says so" {

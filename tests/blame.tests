@@ -163,3 +163,17 @@ test "a reading names a flag exactly when its count depends on one" (
     }
   }
 }
+
+test "a count depends on an operand that's never chosen" {
+  var builder = Builder.new()
+  x = builder.generate(0.6)
+  square = builder.multiply(x, x)
+  plain = builder.generate(0.3)
+  chosen = builder.blend(plain, square, builder.generate(0.0))
+  builder.count("plain", plain)
+  builder.count("chosen", chosen)
+  expect builder.build().compare(1000, 1).map(reading => "{reading}") == [
+    "plain: measured 0.2990, exact 0.3000, within noise",
+    "chosen: measured 0.2990, exact 0.3000, within noise, but s1 combines two streams that descend from g0",
+  ]
+}

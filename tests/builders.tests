@@ -212,3 +212,14 @@ test "no two ways of making up to three calls end with the same Stream or Genera
 
   expect seen.size == 3 + 21 + 361  // The ways to make one, two and three calls.
 }
+
+test "a Builder can go on after it's built, and that leaves the first program alone" {
+  var builder = Builder.new()
+  x = builder.generate(0.6)
+  builder.count("x", x)
+  first = builder.build()
+  builder.count("product", builder.multiply(x, builder.generate(0.5)))
+  second = builder.build()
+  expect first.counts(1000, 1) == [592] and first.cycles(1000) == 2000
+  expect second.counts(1000, 1) == [592, 306] and second.cycles(1000) == 5000
+}

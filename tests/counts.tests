@@ -1,4 +1,6 @@
 import coinflip { Builder }
+import sim
+import tasks
 import ./model
 import ./scripts { Call }
 
@@ -82,4 +84,16 @@ test "a product of many factors holds three streams, unless the factors are all 
   product = factors[0]
   for factor in factors[1..] { product = gathered.multiply(product, factor) }
   expect gathered.build().register_count() == 101
+}
+
+test "a cycle total is exact while it fits in an Int, and panics once it doesn't" {
+  sim.allow_panics(1)
+  var builder = Builder.new()
+  streams = List.filled_by(126, _ => builder.generate(0.5))
+  builder.count("first", streams[0])
+  expect builder.build().cycles(1 << 56) == 9_151_314_442_816_847_872
+
+  _ = builder.generate(0.5)
+  program = builder.build()
+  expect tasks.isolated(() => program.cycles(1 << 56)) fails tasks.StopReport { .. }
 }

@@ -1,4 +1,4 @@
-import coinflip { Builder, Length, Program }
+import coinflip { Builder, FlagLabel, Length, Program, Reading, Verdict }
 import ./model
 import ./scripts { Call }
 
@@ -80,4 +80,38 @@ test "the likely range allows for blends that repeat a delayed stream's bits" {
 
   builder.count("smoothed", stream)
   expect strays_per_thousand(builder.build(), 1024) <= 1
+}
+
+test "a sound count that strays by chance is unexplained, and a survey has it out of range" {
+  var builder = Builder.new()
+  builder.count("half", builder.generate(0.5))
+  program = builder.build()
+  reading = program.compare(65_536, 2326)[0]
+  expect reading.ones == 32_240 and reading.verdict == :unexplained
+  expect reading.earliest_flag is none
+  expect "{reading}" == "half: measured 0.4919, exact 0.5000, beyond the usual noise"
+  expect "{program.survey([[]], 65_536, [2326, 1])[0]}"
+    == "half: exact 0.5000, mean 0.4954, rms error 0.0058, 1 of 2 runs out of range"
+}
+
+test "a value is rounded to a multiple of 2^-32, but its exact value isn't" {
+  var builder = Builder.new()
+  tiny = 1.0 / F64(1 << 34)
+  builder.count("low", builder.generate(tiny))
+  builder.count("high", builder.regenerate(builder.generate(1.0 - tiny)))
+  expect builder.build()
+      .compare(1000, 1)
+      .map(reading => (reading.ones, reading.exact, reading.verdict))
+    == [(0, tiny, Verdict.within_noise), (1000, 1.0 - tiny, Verdict.within_noise)]
+}
+
+// A Reading's fields are public, so a caller can make one that `compare` never would.
+test "a spoiled reading that's made by hand names its verdict's flag" {
+  var builder = Builder.new()
+  x = builder.generate(0.6)
+  builder.count("square", builder.multiply(x, x))
+  reading = builder.build().compare(1000, 1)[0]
+  other: FlagLabel? = each(none, some(FlagLabel { position: 7, generator: 3 }))
+  expect "{Reading { ..reading, earliest_flag: other }}"
+    == "square: measured 0.5920, exact 0.3600, spoiled: s1 combines two streams that descend from g0"
 }

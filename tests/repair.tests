@@ -159,3 +159,23 @@ test "once tangled programs are repaired, their answers are right" {
 
   expect spoiled > 100
 }
+
+test "an instruction that feeds no count is still charged and repaired" {
+  var builder = Builder.new()
+  x = builder.generate(0.6)
+  _ = builder.multiply(x, x)
+  builder.count("x", x)
+  program = builder.build()
+  repaired = program.repaired()
+  expect program.cycles(1000) == 3000 and repaired.cycles(1000) == 5000
+  for version in [program, repaired] {
+    expect "{version.compare(1000, 1)[0]}" == "x: measured 0.5920, exact 0.6000, within noise"
+  }
+
+  expect repaired.listing() == """
+    s0 = generate 0.6 from g0
+    s1 = regenerate s0 from g1
+    s2 = multiply s0 s1
+    count s0 as x
+    """
+}

@@ -125,3 +125,16 @@ test "a sizing needs counts, seeds and settings, and checks a setting after one 
   expect not can_size(program, [[0.7, 0.4]], []) and not can_size(program, [], [1])
   expect not can_size(Builder.new().build(), [[]], [1])
 }
+
+test "two counts may have one name, and the worst row's place tells them apart" {
+  var builder = Builder.new()
+  (low, high) = (builder.generate(0.25), builder.generate(0.75))
+  builder.count("y", high)
+  builder.count("y", low)
+  sizing = builder.build().sizing([[]], first_seeds(10), 0.05, 1024)
+  expect sizing.worst.place == 1
+  expect "{sizing}" == """
+    length 128 is enough, at 512 cycles
+    worst: y: exact 0.2500, mean 0.2656, rms error 0.0421, 0 of 10 runs out of range
+    """
+}
