@@ -361,7 +361,7 @@ fn Program.check_size(self, setting: [Fraction]) {
 }
 
 // Lists each multiplication whose operands descend from one generator without being regenerated,
-// and each blend whose selector is related in that way to one of its inputs.
+// and each blend whose selector is related in that way to one of its sides.
 pub fn Program.flags(self) -> List<Flag> {
   claim never panics
   claim every at in 0..@code.instructions.size {

@@ -11,7 +11,7 @@ import ./generator_set { GeneratorSet, GeneratorSets, has }
 // Two streams can only become related through a shared generator, or through a stream that's used
 // twice. So a shared generator is always kept, and a stream that's used twice keeps at least one
 // ancestor. A weight or a selector that's used once costs nothing. A stream's set shares its
-// branches with its inputs' sets, and is dropped at its last use.
+// branches with its operands' sets, and is dropped at its last use.
 pub type Tracker {
   pub readonly generators: List<Sharing>,
   pub readonly last_use: List<Position>,
@@ -62,9 +62,10 @@ pub spec fn Tracker.are_related(self, a: Int, b: Int, generator: Int) -> Bool {
     and @ancestors[b].has(generator)
 }
 
-// Whether the inputs are still there, and nothing has drawn from the generator unless it's shared.
-pub spec fn Tracker.can_push(self, inputs: [Position], generator: GeneratorNumber?) -> Bool {
-  (every input in inputs { @is_needed(input) })
+// Whether the operands are still there, and nothing has drawn from the generator unless it's
+// shared.
+pub spec fn Tracker.can_push(self, operands: [Position], generator: GeneratorNumber?) -> Bool {
+  (every operand in operands { @is_needed(operand) })
     and if generator is some(own) and @generators.get(own) != :shared {
       every all in @ancestors { not all.has(own) }
     }
@@ -79,7 +80,7 @@ pub fn Tracker.new(program: Code) -> Tracker {
 }
 
 // Returns a generator that's behind both sides of a product in the next instruction. A blend
-// multiplies each input by its selector, but never one input by the other.
+// multiplies each side by its selector, but never one side by the other.
 pub fn Tracker.shared_generator(self, instruction: Instruction) -> GeneratorNumber? {
   match instruction {
     :multiply(left, right) => @common_ancestor(left, right)
@@ -116,40 +117,40 @@ fn Tracker.common_ancestor(self, a: Position, b: Position) -> GeneratorNumber? {
 }
 
 // Records the next instruction's stream, given the streams and the generator that it's made from.
-pub fn Tracker.push(edit self, inputs: [Position], generator: GeneratorNumber?) {
+pub fn Tracker.push(edit self, operands: [Position], generator: GeneratorNumber?) {
   spec before = old @ancestors
-  proved require @can_push(inputs, generator)
+  proved require @can_push(operands, generator)
   claim @last_use == old @last_use and @generators == old @generators
   claim @ancestors.size == before.size + 1
   claim every stream in 0..before.size { identical(@ancestors[stream], before[stream]) }
   claim every g: GeneratorNumber {
     @ancestors[before.size].has(g)
-      == (generator == g or any input in inputs { before[input].has(g) })
+      == (generator == g or any operand in operands { before[operand].has(g) })
   }
 
   at = @kept.size
-  for input in inputs {
-    if @last_use[input] > at { @keep_example(input) }
+  for operand in operands {
+    if @last_use[operand] > at { @keep_example(operand) }
   }
 
   spec earlier = self
-  var inherited = inherit(edit @sets, @kept, inputs)
+  var inherited = inherit(edit @sets, @kept, operands)
   if generator is some(own) and @generators.get(own) == :shared {
     inherited = @sets.added(inherited, own)
   }
 
-  example = generator_set.first(inherited) else generator else @examples[inputs[0]]
-  spec all = joined(before, inputs, generator)
+  example = generator_set.first(inherited) else generator else @examples[operands[0]]
+  spec all = joined(before, operands, generator)
   prove every g: GeneratorNumber {
     if has(inherited, g) { all.has(g) }
   }
 
   prove all.has(example)
-  proof keeps_relations(earlier, inputs, generator, inherited)
+  proof keeps_relations(earlier, operands, generator, inherited)
   @examples.push(example)
   @kept.push(inherited)
   @ancestors = proof_only(before + [all])
-  for input in inputs { @drop_if_finished(input) }
+  for operand in operands { @drop_if_finished(operand) }
   @drop_if_finished(at)
 }
 
@@ -161,16 +162,16 @@ fn Tracker.keep_example(edit self, stream: Position) {
   @kept[stream] = @sets.added(@kept[stream], @examples[stream])
 }
 
-// The union of the inputs' sets.
-fn inherit(edit sets: GeneratorSets, kept: [GeneratorSet], inputs: [Position]) -> GeneratorSet {
+// The union of the operands' sets.
+fn inherit(edit sets: GeneratorSets, kept: [GeneratorSet], operands: [Position]) -> GeneratorSet {
   proved require every set in kept { sets.owns(set) }
   claim sets.extends(old sets) and sets.owns(result)
   claim every g: GeneratorNumber {
-    has(result, g) == any input in inputs { has(kept[input], g) }
+    has(result, g) == any operand in operands { has(kept[operand], g) }
   }
 
   var all: GeneratorSet = none
-  for input in inputs { all = sets.union(all, kept[input]) }
+  for operand in operands { all = sets.union(all, kept[operand]) }
   all
 }
 
@@ -202,7 +203,7 @@ pub fn shared_generators(program: Code) -> List<GeneratorNumber?> {
     }
 
     shared.push(tracker.shared_generator(instruction))
-    tracker.push(instruction.inputs(), instruction.generator())
+    tracker.push(instruction.bit_operands(), instruction.generator())
   }
 
   shared

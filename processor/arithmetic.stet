@@ -54,9 +54,9 @@ pub fn estimates(
         average = averages.blended(instructions, as_averages, weight.low, weight.high)
         if average.origin == at { mixed } else { averaged(mixed, all[average.origin], average) }
       }
-      :delay(input, steps) => {
-        average = as_averages[input].delayed(steps, length)
-        Estimate { ..all[input], is_delayed: true }
+      :delay(source, steps) => {
+        average = as_averages[source].delayed(steps, length)
+        Estimate { ..all[source], is_delayed: true }
       }
       :regenerate(source, _) => regenerated(all[source], length)
     })
@@ -126,12 +126,12 @@ fn product(a: Estimate, b: Estimate) -> Estimate {
 fn mixture(a: Estimate, b: Estimate, selector: Estimate, is_flagged: Bool) -> Estimate {
   (least, most) = (selector.chance.low, selector.chance.high)
   is_delayed = a.is_delayed or b.is_delayed or selector.is_delayed
-  input_factor = max(a.variance_factor, b.variance_factor)
-  inherited_factor = max(input_factor, selector.variance_factor)
+  side_factor = max(a.variance_factor, b.variance_factor)
+  inherited_factor = max(side_factor, selector.variance_factor)
 
-  // If the selector's bits repeat where the inputs' do, each of its choices counts several times. A
+  // If the selector's bits repeat where the sides' do, each of its choices counts several times. A
   // stream that selects from itself would compound this at each stage, and so hide its own error.
-  repeats = if is_flagged { 1.0 } else { min(input_factor, selector.variance_factor) }
+  repeats = if is_flagged { 1.0 } else { min(side_factor, selector.variance_factor) }
   Estimate {
     exact: mix(a.exact, b.exact, selector.exact),
     chance: Range {
@@ -143,7 +143,7 @@ fn mixture(a: Estimate, b: Estimate, selector: Estimate, is_flagged: Bool) -> Es
   }
 }
 
-// Narrows the estimate of a blend whose inputs are both made of one stream's delayed copies.
+// Narrows the estimate of a blend whose sides are both made of one stream's delayed copies.
 fn averaged(mixed: Estimate, origin: Estimate, average: Average) -> Estimate {
   Estimate {
     ..mixed,

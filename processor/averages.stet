@@ -1,7 +1,7 @@
 // Follows the streams that are averages of one stream's delayed copies, and works out how much
 // noise their selectors add.
 //
-// A delay keeps a count. A blend's count is the weighted mean of its inputs' counts, plus an error
+// A delay keeps a count. A blend's count is the weighted mean of its sides' counts, plus an error
 // from its selector's choices. So an average's count is its origin's, plus each selector's error
 // times the weight of its blend in the whole. Different generators' errors are independent.
 import ./bits { Length }
@@ -82,7 +82,7 @@ fn may_share_selector(instructions: [Instruction], all: [Average], a: Average, b
   first.any(generator => second.has(generator))
 }
 
-// allow(may-not-terminate): each input has fewer copies, and the caller allows at most most_copies.
+// allow(may-not-terminate): each side has fewer copies, and the caller allows at most most_copies.
 fn add_selectors(
   edit generators: List<GeneratorNumber>,
   instructions: [Instruction],

@@ -69,49 +69,49 @@ pub simd fn count(words: [u64]) -> Int {
 }
 
 // Moves each bit later by `steps`. Those that fall off the end come round to the front.
-pub fn delay(edit out: [u64], input: [u64], length: Length, steps: Size) {
-  require out.size == word_count(length), input.size == out.size
-  claim if is_stream(input, length) {
+pub fn delay(edit out: [u64], source: [u64], length: Length, steps: Size) {
+  require out.size == word_count(length), source.size == out.size
+  claim if is_stream(source, length) {
     is_stream(out, length)
-      and every t in 0..length { bit(out, t) == bit(input, (t - steps).floor_mod(length)) }
+      and every t in 0..length { bit(out, t) == bit(source, (t - steps).floor_mod(length)) }
   }
 
   shift = steps % length
   out[..shift / 64].fill(0)
-  shift_later(edit out[shift / 64..], input, shift % 64)
-  prove every t in 0..length { bit(out, t) == bit(input, t - shift) }
+  shift_later(edit out[shift / 64..], source, shift % 64)
+  prove every t in 0..length { bit(out, t) == bit(source, t - shift) }
   clear_padding(edit out, length)
 
   wrapped_from = length - shift
-  merge_earlier(edit out, input[wrapped_from / 64..], wrapped_from % 64)
+  merge_earlier(edit out, source[wrapped_from / 64..], wrapped_from % 64)
 
   prove every t in 0..length {
     (t - steps).floor_mod(length) == if t < shift { t + wrapped_from } else { t - shift }
   }
 }
 
-// Fills `out` with the input, moved later by less than a word. Here and below, the carry between
+// Fills `out` with the source, moved later by less than a word. Here and below, the carry between
 // words is shifted in two steps, since a shift of 0 would otherwise need one of 64.
-simd fn shift_later(edit out: [u64], input: [u64], shift: Size) {
-  require 1 <= out.size <= input.size, shift < 64
-  claim every t in 0..64 * out.size { bit(out, t) == bit(input, t - shift) }
+simd fn shift_later(edit out: [u64], source: [u64], shift: Size) {
+  require 1 <= out.size <= source.size, shift < 64
+  claim every t in 0..64 * out.size { bit(out, t) == bit(source, t - shift) }
 
-  out[0] = input[0] <<% shift
+  out[0] = source[0] <<% shift
   for i in 1..out.size {
-    out[i] = (input[i] <<% shift) | ((input[i - 1] >> 1) >> (63 - shift))
+    out[i] = (source[i] <<% shift) | ((source[i - 1] >> 1) >> (63 - shift))
   }
 }
 
-// Adds the input's ones to `out`, moved earlier by less than a word.
-simd fn merge_earlier(edit out: [u64], input: [u64], shift: Size) {
-  require input.size <= out.size, shift < 64
-  claim every t in 0..64 * out.size { bit(out, t) == (bit(old out, t) or bit(input, t + shift)) }
+// Adds the source's ones to `out`, moved earlier by less than a word.
+simd fn merge_earlier(edit out: [u64], source: [u64], shift: Size) {
+  require source.size <= out.size, shift < 64
+  claim every t in 0..64 * out.size { bit(out, t) == (bit(old out, t) or bit(source, t + shift)) }
 
-  if input.is_empty() { return }
-  last = input.size - 1
+  if source.is_empty() { return }
+  last = source.size - 1
   for i in 0..last {
-    out[i] |= (input[i] >> shift) | ((input[i + 1] <<% 1) <<% (63 - shift))
+    out[i] |= (source[i] >> shift) | ((source[i + 1] <<% 1) <<% (63 - shift))
   }
 
-  out[last] |= input[last] >> shift
+  out[last] |= source[last] >> shift
 }

@@ -31,10 +31,10 @@ test "multiply, blend and count agree with one bit at a time" {
 
 test "every delay moves each bit later, and brings the last ones to the front" {
   length = each(1, 2, 63, 64, 65, 127, 128, 129, 200, 320)
-  input = coin_flips(length, length)
+  source = coin_flips(length, length)
   for steps in 0..=2 * length {
     var out = used_register(length)
-    delay(edit out, packed(input), length, steps)
-    expect out == packed(List.filled_by(length, t => input[(t - steps).floor_mod(length)]))
+    delay(edit out, packed(source), length, steps)
+    expect out == packed(List.filled_by(length, t => source[(t - steps).floor_mod(length)]))
   }
 }

@@ -93,7 +93,7 @@ pub fn blames(instructions: [Instruction], shared: [GeneratorNumber?]) -> List<B
       :blend(when_zero, when_one, selector) => {
         joined(joined(all[when_zero], all[when_one]), all[selector])
       }
-      :delay(input, _) | :regenerate(input, _) => all[input]
+      :delay(source, _) | :regenerate(source, _) => all[source]
     }
 
     all.push(joined(inherited, shared[at].map(_ => Blame { earliest: at, has_others: false })))

@@ -1,4 +1,7 @@
 // The processor's instruction set.
+//
+// An input is one of a program's named values. The streams that an instruction reads are its
+// operands, and the two that a blend chooses between are its sides.
 import ./bits { Length }
 import ./noise { Fraction }
 
@@ -58,7 +61,7 @@ pub spec fn Instruction.reads_before(self, at: Int) -> Bool {
     :generate(_, _, _) => true
     :multiply(left, right) => left < at and right < at
     :blend(when_zero, when_one, selector) => when_zero < at and when_one < at and selector < at
-    :delay(input, _) | :regenerate(input, _) => input < at
+    :delay(source, _) | :regenerate(source, _) => source < at
   }
 }
 
@@ -134,28 +137,28 @@ pub fn Instruction.text(self, inputs: [NamedValue]) -> Text {
     :generate(_, generator, some(input)) => "generate input {inputs[input].name} from g{generator}"
     :multiply(left, right) => "multiply s{left} s{right}"
     :blend(when_zero, when_one, selector) => "blend s{when_zero} s{when_one} by s{selector}"
-    :delay(input, steps) => "delay s{input} by {steps}"
+    :delay(source, steps) => "delay s{source} by {steps}"
     :regenerate(source, generator) => "regenerate s{source} from g{generator}"
   }
 }
 
 // The streams whose bits go into this instruction's stream. A regeneration has none, since it only
 // reads a count.
-pub fn Instruction.inputs(self) -> List<Position> {
+pub fn Instruction.bit_operands(self) -> List<Position> {
   match self {
     :generate(_, _, _) | :regenerate(_, _) => []
     :multiply(left, right) => [left, right]
     :blend(when_zero, when_one, selector) => [when_zero, when_one, selector]
-    :delay(input, _) => [input]
+    :delay(source, _) => [source]
   }
 }
 
 // The streams that this instruction reads, whether for their bits or for their count.
 pub fn Instruction.operands(self) -> List<Position> {
-  if self is :regenerate(source, _) { [source] } else { @inputs() }
+  if self is :regenerate(source, _) { [source] } else { @bit_operands() }
 }
 
-// A multiplication's right operand or a blend's selector, which multiplies each other input.
+// A multiplication's right operand or a blend's selector, which multiplies each other operand.
 pub fn Instruction.last_factor(self) -> Position? {
   if self is :multiply(_, last) | :blend(_, _, last) { last } else { none }
 }
@@ -230,17 +233,17 @@ pub fn Code.cycles(self, length: Length) -> Int {
   length * (@instructions.size + @counters.size + @regeneration_count())
 }
 
-// For each stream, the last instruction that has it as an input, or else the one that made it.
+// For each stream, the last instruction that reads its bits, or else the one that made it.
 pub fn last_uses(instructions: [Instruction]) -> List<Position> {
   claim result.size == instructions.size
   claim every at, instruction in instructions {
-    every input in instruction.inputs() { input < result.size and result[input] >= at }
+    every operand in instruction.bit_operands() { operand < result.size and result[operand] >= at }
   }
 
   var last_use = List<Position>()
   for at, instruction in instructions {
     last_use.push(at)
-    for input in instruction.inputs() { last_use[input] = at }
+    for operand in instruction.bit_operands() { last_use[operand] = at }
   }
 
   last_use

@@ -1,9 +1,9 @@
 // Follows a repair one instruction at a time, and knows which of its copies each stream descends
 // from. Streams are known by their positions in the original program.
 //
-// An instruction takes the earliest copy that its other inputs don't descend from. So a stream that
-// descends from one copy of a source descends from all the earlier ones too, and it's enough to
-// know how many there are. That number is its depth.
+// An instruction takes the earliest copy that its other operands don't descend from. So a stream
+// that descends from one copy of a source descends from all the earlier ones too, and it's enough
+// to know how many there are. That number is its depth.
 import ./ancestry { Tracker }
 import ./code { Code, GeneratorNumber, Instruction, Position }
 import ./depth_maps { Depth, DepthMap, DepthMaps, depth_at }
@@ -121,18 +121,19 @@ pub spec fn Copies.is_behind(self, generator: Int, streams: [Position]) -> Bool 
   }
 }
 
-// Whether this is the earlier one with one more stream, made from those inputs and that generator.
+// Whether this is the earlier one with one more stream, made from those operands and that
+// generator.
 pub spec fn Copies.has_pushed(
   self,
   earlier: Copies,
-  inputs: [Position],
+  operands: [Position],
   generator: GeneratorNumber?,
 ) -> Bool {
   at = earlier.ancestors.size
   @ancestors.size == at + 1
     and (every stream in 0..at { identical(@ancestors[stream], earlier.ancestors[stream]) })
     and (every g: GeneratorNumber {
-      @ancestors[at].has(g) == (generator == g or earlier.is_behind(g, inputs))
+      @ancestors[at].has(g) == (generator == g or earlier.is_behind(g, operands))
     })
     and @tracker.last_use == earlier.tracker.last_use
     and @tracker.generators == earlier.tracker.generators
@@ -199,7 +200,7 @@ pub fn Copies.new(program: Code, is_reusable: [Bool]) -> Copies {
   }
 }
 
-// Whether the source has an ancestor in common with one of the next instruction's other inputs.
+// Whether the source has an ancestor in common with one of the next instruction's other operands.
 pub fn Copies.clashes(edit self, source: Position, others: [Position]) -> Bool {
   proved require @tracker.is_needed(source) and every other in others { @tracker.is_needed(other) }
   claim identical(self, Copies { ..old self, maps: @maps })
@@ -222,7 +223,7 @@ fn Copies.share_a_copy(edit self, a: Position, b: Position) -> Bool {
   @maps.overlap(@depths[a], @depths[b])
 }
 
-// The earliest copy of the source that none of the next instruction's other inputs descend from.
+// The earliest copy of the source that none of the next instruction's other operands descend from.
 pub fn Copies.usable(self, source: Position, others: [Position]) -> Fresh? {
   proved require @is_open(source, @ancestors.size)
   proved require every other in others { @tracker.is_needed(other) }
@@ -236,27 +237,27 @@ pub fn Copies.usable(self, source: Position, others: [Position]) -> Fresh? {
   @stocks[key].copies.get(@depth_of(others, key))
 }
 
-fn Copies.depth_of(self, inputs: [Position], key: Size) -> Depth {
+fn Copies.depth_of(self, operands: [Position], key: Size) -> Depth {
   proved require key < @stocks.size and @deadlines[key] >= @ancestors.size
-  proved require every input in inputs { @tracker.is_needed(input) }
+  proved require every operand in operands { @tracker.is_needed(operand) }
   claim result <= @stocks[key].copies.size
   claim every rank, fresh in @stocks[key].copies {
-    @is_behind(fresh.generator, inputs) == (rank < result)
+    @is_behind(fresh.generator, operands) == (rank < result)
   }
 
   var depth: Depth = 0
-  for input in inputs { depth = max(depth, depth_maps.depth(@depths[input], key)) }
+  for operand in operands { depth = max(depth, depth_maps.depth(@depths[operand], key)) }
   depth
 }
 
 // Records the next instruction's stream, given the streams and the generator that it's made from.
-pub fn Copies.push(edit self, inputs: [Position], generator: GeneratorNumber?) {
-  proved require @tracker.can_push(inputs, generator)
+pub fn Copies.push(edit self, operands: [Position], generator: GeneratorNumber?) {
+  proved require @tracker.can_push(operands, generator)
   proved require if generator is some(g) { g < @places.size and @places[g] is none }
-  claim @has_pushed(old self, inputs, generator)
+  claim @has_pushed(old self, operands, generator)
   claim identical(@stocks, old @stocks) and identical(@places, old @places)
 
-  @add_stream(inputs, generator, none)
+  @add_stream(operands, generator, none)
 }
 
 // Records the next instruction's stream, when it reads a copy in place of the source. That's the
@@ -315,8 +316,8 @@ fn Copies.add_copy(edit self, key: Size, fresh: Fresh) {
 }
 
 // The generator has a place if it belongs to a copy that's in a stock.
-fn Copies.add_stream(edit self, inputs: [Position], generator: GeneratorNumber?, place: Place?) {
-  proved require @tracker.can_push(inputs, if place is none { generator } else { none })
+fn Copies.add_stream(edit self, operands: [Position], generator: GeneratorNumber?, place: Place?) {
+  proved require @tracker.can_push(operands, if place is none { generator } else { none })
   proved require if generator is some(g) {
     g < @places.size and @places[g] == place
   } else {
@@ -324,42 +325,42 @@ fn Copies.add_stream(edit self, inputs: [Position], generator: GeneratorNumber?,
   }
 
   proved require if place is some(Place { key, rank }) {
-    (every earlier in 0..rank { @is_behind(@stocks[key].copies[earlier].generator, inputs) })
+    (every earlier in 0..rank { @is_behind(@stocks[key].copies[earlier].generator, operands) })
       and if @stocks[key].witness is some(g) {
-        any input in inputs { @tracker.ancestors[input].has(g) }
+        any operand in operands { @tracker.ancestors[operand].has(g) }
       }
   }
 
-  claim @has_pushed(old self, inputs, generator)
+  claim @has_pushed(old self, operands, generator)
   claim identical(@stocks, old @stocks) and identical(@places, old @places)
 
   at = @depths.size
   is_used = @tracker.last_use[at] > at
-  depths = if is_used { inherit(edit @maps, @depths, inputs, place) } else { none }
+  depths = if is_used { inherit(edit @maps, @depths, operands, place) } else { none }
   @depths.push(depths)
-  @ancestors = proof_only(@ancestors + [ancestry.joined(@ancestors, inputs, generator)])
-  @tracker.push(inputs, if place is none { generator } else { none })
-  for input in inputs { @drop_if_finished(input) }
+  @ancestors = proof_only(@ancestors + [ancestry.joined(@ancestors, operands, generator)])
+  @tracker.push(operands, if place is none { generator } else { none })
+  for operand in operands { @drop_if_finished(operand) }
   @close_if_due()
 }
 
-// The depths of a stream that's made from the inputs, and from the copy in that place.
+// The depths of a stream that's made from the operands, and from the copy in that place.
 fn inherit(
   edit maps: DepthMaps,
   depths: [DepthMap],
-  inputs: [Position],
+  operands: [Position],
   place: Place?,
 ) -> DepthMap {
   proved require every map in depths { maps.owns(map) }
-  proved require every input in inputs { input < depths.size }
+  proved require every operand in operands { operand < depths.size }
   claim maps.extends(old maps) and maps.owns(result)
   claim every key: Size {
-    is_inherited(depth_at(result, key), maps, key, depths, inputs, place)
+    is_inherited(depth_at(result, key), maps, key, depths, operands, place)
   }
 
   var all: DepthMap = none
   if place is some(Place { key, rank }) { all = maps.single(key, Depth(rank + 1)) }
-  for input in inputs { all = maps.merged(depths[input], all) }
+  for operand in operands { all = maps.merged(depths[operand], all) }
 
   all
 }
@@ -370,14 +371,15 @@ spec fn is_inherited(
   maps: DepthMaps,
   key: Size,
   depths: [DepthMap],
-  inputs: [Position],
+  operands: [Position],
   place: Place?,
 ) -> Bool {
   own = if place is some(used) and used.key == key { used.rank + 1 } else { 0 }
-  (depth <= own or any input in inputs { depth <= depth_at(depths.get(input) else none, key) })
+  (depth <= own
+      or any operand in operands { depth <= depth_at(depths.get(operand) else none, key) })
     and (maps.is_forgotten(key)
       or (depth >= own
-        and every input in inputs { depth >= depth_at(depths.get(input) else none, key) }))
+        and every operand in operands { depth >= depth_at(depths.get(operand) else none, key) }))
 }
 
 // Closes the next key, if the latest instruction was its deadline.

@@ -21,7 +21,7 @@ pub fn History.add_stream(edit self, instruction: Instruction) -> Mark {
     :generate(_, generator, some(input)) => [8, u64(input), u64(generator), 0]
     :multiply(left, right) => [2, u64(left), u64(right), 0]
     :blend(when_zero, when_one, selector) => [3, u64(when_zero), u64(when_one), u64(selector)]
-    :delay(input, steps) => [4, u64(input), u64(steps), 0]
+    :delay(source, steps) => [4, u64(source), u64(steps), 0]
     :regenerate(source, generator) => [5, u64(source), u64(generator), 0]
   }
 

@@ -15,7 +15,7 @@ pub spec fn Plan.suits(self, program: Code) -> Bool {
   @steps.size == program.instructions.size
     and (every step in @steps { step.register < @register_count })
     and (every at, instruction in program.instructions {
-      every input in instruction.inputs() { is_kept(@steps, input, at + 1) }
+      every operand in instruction.bit_operands() { is_kept(@steps, operand, at + 1) }
     })
     and (every instruction in program.instructions {
       if instruction is :regenerate(source, _) { @steps[source].is_counted }
@@ -59,17 +59,17 @@ pub fn Plan.new(program: Code) -> Plan {
     if last_use[at] == at { free.push(register) }
     if instruction is :regenerate(source, _) { plan.steps[source].is_counted = true }
 
-    inputs = instruction.inputs()
-    for i, input in inputs {
+    operands = instruction.bit_operands()
+    for i, operand in operands {
       invariant is_allocated(
         plan,
         free,
         stream => last_use[stream] > at
-          or (last_use[stream] == at and stream < at and not inputs[..i].has(stream)),
+          or (last_use[stream] == at and stream < at and not operands[..i].has(stream)),
       )
 
-      if last_use[input] == at and not inputs[..i].has(input) {
-        free.push(plan.steps[input].register)
+      if last_use[operand] == at and not operands[..i].has(operand) {
+        free.push(plan.steps[operand].register)
       }
     }
   }
@@ -127,7 +127,7 @@ pub fn run(program: Code, plan: Plan, length: Length, seed: u64) -> List<Int> us
         registers[steps[when_one].register],
         registers[steps[selector].register],
       )
-      :delay(input, by) => bits.delay(edit out, registers[steps[input].register], length, by)
+      :delay(source, by) => bits.delay(edit out, registers[steps[source].register], length, by)
       :regenerate(source, generator) => {
         level = noise.level_of_count(ones[source], length)
         noise.generate(edit out, length, noise.key_of(seed, generator), level)

@@ -26,8 +26,8 @@ pub spec fn stream(instructions: [Instruction], length: Int, seed: u64, at: Int)
       times.map(t => if selector[t] { when_one[t] } else { when_zero[t] })
     }
     :delay(a, steps) => {
-      input = stream(instructions, length, seed, a)
-      times.map(t => input[(t - steps).floor_mod(length)])
+      source = stream(instructions, length, seed, a)
+      times.map(t => source[(t - steps).floor_mod(length)])
     }
     :regenerate(a, generator) => {
       counted = stream(instructions, length, seed, a).count(bit => bit)
@@ -56,7 +56,7 @@ pub spec fn is_exactly(instructions: [Instruction], at: Int, one: Bool) -> Bool 
       if one { left and right } else { left or right }
     }
 
-    // An input doesn't matter if the selector never chooses it.
+    // A side doesn't matter if the selector never chooses it.
     :blend(a, b, selector) => {
       (is_exactly(instructions, a, one) or is_exactly(instructions, selector, true))
         and (is_exactly(instructions, b, one) or is_exactly(instructions, selector, false))

@@ -7,7 +7,7 @@ import ./formula
 import ./reuse
 import ./code { Code, GeneratorNumber, Instruction, Position }
 
-// Gives each flagged instruction a regenerated copy of its last input, which is a multiplication's
+// Gives each flagged instruction a regenerated copy of its last factor, which is a multiplication's
 // right operand or a blend's selector. Descent is followed through the repairs so far, so an
 // instruction that an earlier repair has already cleared costs nothing. Nor does one that can use
 // an earlier one's copy. `shared` has an entry for each instruction, which is a generator if the
@@ -85,9 +85,10 @@ pub fn repaired(original: Code, shared: [GeneratorNumber?]) -> Code {
     spec earlier = made
     spec earlier_users = first_users
     var rewritten = moved(instruction, moved_to)
-    inputs = instruction.inputs()
-    if instruction.last_factor() is some(stale) and made.clashes(stale, inputs[..inputs.size - 1]) {
-      others = inputs[..inputs.size - 1]
+    operands = instruction.bit_operands()
+    if instruction.last_factor() is some(stale)
+        and made.clashes(stale, operands[..operands.size - 1]) {
+      others = operands[..operands.size - 1]
       proof repairs_a_use(
         made, original.instructions, shared, first_users, added_from, stale, others,
       )
@@ -102,7 +103,7 @@ pub fn repaired(original: Code, shared: [GeneratorNumber?]) -> Code {
       }
 
       fresh = usable else add_copy(edit out, moved_to[stale])
-      rewritten = with_last_input(rewritten, fresh.position)
+      rewritten = with_last_factor(rewritten, fresh.position)
       prove not would_clash(out.instructions, rewritten, fresh.position)
       made.push_repaired(stale, others, fresh)
       proof descends_repaired(
@@ -128,7 +129,7 @@ pub fn repaired(original: Code, shared: [GeneratorNumber?]) -> Code {
       }
 
       prove if rewritten.last_factor() is some(last) { not would_clash(before, rewritten, last) }
-      made.push(inputs, instruction.generator())
+      made.push(operands, instruction.generator())
       proof descends_unrepaired(earlier, made, before, moved_to, instruction, rewritten)
       proof follows_unrepaired(
         earlier, made, original.instructions, shared, first_users, added_from,
@@ -260,15 +261,15 @@ fn moved(instruction: Instruction, moved_to: [Position]) -> Instruction {
     :blend(when_zero, when_one, selector) => {
       :blend(moved_to[when_zero], moved_to[when_one], moved_to[selector])
     }
-    :delay(input, steps) => :delay(moved_to[input], steps)
+    :delay(source, steps) => :delay(moved_to[source], steps)
     :regenerate(source, generator) => :regenerate(moved_to[source], generator)
   }
 }
 
-fn with_last_input(instruction: Instruction, input: Position) -> Instruction {
+fn with_last_factor(instruction: Instruction, operand: Position) -> Instruction {
   match instruction {
-    :multiply(left, _) => :multiply(left, input)
-    :blend(when_zero, when_one, _) => :blend(when_zero, when_one, input)
+    :multiply(left, _) => :multiply(left, operand)
+    :blend(when_zero, when_one, _) => :blend(when_zero, when_one, operand)
     :generate(_, _, _) | :delay(_, _) | :regenerate(_, _) => panic("only a product can be flagged")
   }
 }

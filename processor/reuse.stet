@@ -59,7 +59,7 @@ pub spec fn carries_uses_before(
   }
 }
 
-// Which of a blend's inputs a search follows. A node usually takes in its own last value on the
+// Which side of a blend a search follows. A node usually takes in its own last value on the
 // same side each time, and following just that side is quick however long a weight goes unused.
 type Route = when_zero | when_one | both
 
@@ -143,50 +143,50 @@ fn with_gaps(
 
     maps.close_key(is_kept: false)
     marks.push(if last_use[at] > at { carried } else { none })
-    for input in instruction.inputs() {
-      if last_use[input] == at { marks[input] = none }
+    for operand in instruction.bit_operands() {
+      if last_use[operand] == at { marks[operand] = none }
     }
   }
 
   has_gap
 }
 
-// The instruction's inputs that are on the route, and that no repair replaces.
+// The instruction's operands that are on the route, and that no repair replaces.
 fn followed(instruction: Instruction, route: Route, is_sound: Bool) -> List<Position> {
-  claim every input in result {
+  claim every operand in result {
     match instruction {
       :generate(_, _, _) | :regenerate(_, _) => false
-      :delay(a, _) => input == a
-      :multiply(a, b) => input == a or (is_sound and input == b)
-      :blend(a, b, selector) => input == a or input == b or (is_sound and input == selector)
+      :delay(a, _) => operand == a
+      :multiply(a, b) => operand == a or (is_sound and operand == b)
+      :blend(a, b, selector) => operand == a or operand == b or (is_sound and operand == selector)
     }
   }
 
-  var inputs = instruction.inputs()
-  if not is_sound { _ = inputs.pop() }
+  var operands = instruction.bit_operands()
+  if not is_sound { _ = operands.pop() }
   if instruction is :blend(_, _, _) {
     match route {
-      :when_zero => _ = inputs.remove(1)
-      :when_one => _ = inputs.remove(0)
+      :when_zero => _ = operands.remove(1)
+      :when_one => _ = operands.remove(0)
       :both => {}
     }
   }
 
-  inputs
+  operands
 }
 
-// The marks of a stream that carries the inputs.
-fn inherit(edit maps: DepthMaps, marks: [DepthMap], inputs: [Position]) -> DepthMap {
+// The marks of a stream that carries the operands.
+fn inherit(edit maps: DepthMaps, marks: [DepthMap], operands: [Position]) -> DepthMap {
   proved require every map in marks { maps.owns(map) }
   claim maps.extends(old maps) and maps.owns(result)
   claim every key: Size {
     if depth_at(result, key) > 0 {
-      any input in inputs { depth_at(marks[input], key) > 0 }
+      any operand in operands { depth_at(marks[operand], key) > 0 }
     }
   }
 
   var all: DepthMap = none
-  for input in inputs { all = maps.merged(marks[input], all) }
+  for operand in operands { all = maps.merged(marks[operand], all) }
   all
 }
 

@@ -19,7 +19,7 @@ proof fn descends_unrepaired(
 ) {
   require has_descent(earlier.ancestors, out, moved_to) and instruction.reads_before(moved_to.size)
   require identical(rewritten, moved(instruction, moved_to))
-  require made.has_pushed(earlier, instruction.inputs(), instruction.generator())
+  require made.has_pushed(earlier, instruction.bit_operands(), instruction.generator())
   require out.size <= 1 << 56
   claim has_descent(made.ancestors, out + [rewritten], moved_to + [out.size])
 
@@ -38,8 +38,8 @@ proof fn descends_repaired(
   fresh: Fresh,
 ) {
   require has_descent(earlier.ancestors, out, moved_to) and instruction.reads_before(moved_to.size)
-  require instruction.last_factor() == source and instruction.inputs() == others + [source]
-  require identical(rewritten, with_last_input(moved(instruction, moved_to), fresh.position))
+  require instruction.last_factor() == source and instruction.bit_operands() == others + [source]
+  require identical(rewritten, with_last_factor(moved(instruction, moved_to), fresh.position))
   require out.get(fresh.position) is some(:regenerate(_, g)) and g == fresh.generator
   require made.has_pushed(earlier, others, fresh.generator)
   require out.size <= 1 << 56
@@ -150,7 +150,7 @@ proof fn repairs_a_use(
   require follows_original(made.ancestors, original, shared, first_users, added_from)
   require at < original.size and at < shared.size and original[at].reads_before(at)
   require ancestry.is_right_flag(original, at, shared[at])
-  require original[at].last_factor() == source and original[at].inputs() == others + [source]
+  require original[at].last_factor() == source and original[at].bit_operands() == others + [source]
   require any g: GeneratorNumber { made.ancestors[source].has(g) and made.is_behind(g, others) }
 
   claim reuse.source_at(original, shared, at) == source
@@ -172,7 +172,7 @@ proof fn follows_unrepaired(
   require follows_original(earlier.ancestors, original, shared, first_users, added_from)
   require at < original.size and original[at].reads_before(at)
   require if original[at].generator() is some(g) { g < added_from }
-  require made.has_pushed(earlier, original[at].inputs(), original[at].generator())
+  require made.has_pushed(earlier, original[at].bit_operands(), original[at].generator())
 
   claim follows_original(made.ancestors, original, shared, first_users, added_from)
 }
@@ -195,7 +195,7 @@ proof fn follows_repaired(
   require at < original.size and original[at].reads_before(at) and shared.size == original.size
   require every position, entry in shared { ancestry.is_right_flag(original, position, entry) }
   require reuse.source_at(original, shared, at) == source
-  require original[at].inputs() == others + [source]
+  require original[at].bit_operands() == others + [source]
   require made.has_pushed(earlier, others, generator)
   require first_users == earlier_users
     or (first_users == earlier_users + [at] and generator == added_from + earlier_users.size)
@@ -233,7 +233,7 @@ proof fn clashes_if_behind(
 ) {
   require made.ancestors.size == moved_to.size and instruction.reads_before(moved_to.size)
   require has_descent(made.ancestors, before, moved_to)
-  require instruction.last_factor() == source and instruction.inputs() == others + [source]
+  require instruction.last_factor() == source and instruction.bit_operands() == others + [source]
   require identical(rewritten, moved(instruction, moved_to))
   claim clashes_with_all_behind(made, before, rewritten, others)
 }
