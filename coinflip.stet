@@ -5,7 +5,7 @@ pub module
 
 part surveys
 
-import ./processor/ancestry
+import ./processor/ancestry { FlagTable }
 import ./processor/arithmetic
 import ./processor/bits
 import ./processor/blame
@@ -266,13 +266,11 @@ FlagLabel is Shown {
   }
 }
 
-// `shared` has an entry for each instruction, which is a generator if the instruction is flagged.
 // `history` lets a flag name the Builder's own Stream and Generator.
-pub type Program { code: Code, plan: Plan, shared: List<GeneratorNumber?>, history: History }
+pub type Program { code: Code, plan: Plan, flag_table: FlagTable, history: History }
   claim @plan.suits(@code)
-  claim @shared.size == @code.instructions.size
-  claim every at, entry in @shared { ancestry.is_right_flag(@code.instructions, at, entry) }
-  claim every at, entry in @shared {
+  claim ancestry.are_right_flags(@code.instructions, @flag_table)
+  claim every at, entry in @flag_table {
     if entry is some(g) { at < @history.streams.size and g < @history.generators.size }
   }
 
@@ -281,8 +279,8 @@ fn program_of(take built: Code, take marks: History) -> Program {
     and marks.generators.size == built.generators.size
   claim identical(result.code, built)
 
-  shared = ancestry.shared_generators(built)
-  prove every entry in shared {
+  flag_table = ancestry.flag_table(built)
+  prove every entry in flag_table {
     if entry is some(g) { g < built.generators.size }
   } by {
     if entry is some(g) and g >= built.generators.size {
@@ -290,7 +288,7 @@ fn program_of(take built: Code, take marks: History) -> Program {
     }
   }
 
-  Program { plan: Plan.new(built), shared, code: built, history: marks }
+  Program { plan: Plan.new(built), flag_table, code: built, history: marks }
 }
 
 // The inputs' names and current values, in the order that they were declared.
@@ -322,7 +320,7 @@ pub fn Program.with_setting(self, setting: [Fraction]) -> Program {
   // No flag or register depends on a value, so the slow part of building isn't done again.
   set = @code.with_setting(setting)
   proof ancestry.ignores_values(@code.instructions, set.instructions)
-  Program { code: set, plan: @plan, shared: @shared, history: @history }
+  Program { code: set, plan: @plan, flag_table: @flag_table, history: @history }
 }
 
 // A set program behaves like one that was built with those values written in.
@@ -348,7 +346,7 @@ pub proof fn setting_is_like_writing_in(
   }
 
   claim every at in 0..program.code.instructions.size {
-    (set.shared[at] is none) == (written.shared[at] is none)
+    (set.flag_table[at] is none) == (written.flag_table[at] is none)
   }
 
   meaning.ignores_inputs(set.code.instructions, written.code.instructions, length, seed)
@@ -375,7 +373,7 @@ pub fn Program.flags(self) -> List<Flag> {
   claim every flag in result { @is_true_flag(flag) }
 
   var flags = List<Flag>()
-  for position in 0..@shared.size {
+  for position in 0..@flag_table.size {
     if @flag_at(position) is some(flag) { flags.push(flag) }
   }
 
@@ -421,7 +419,7 @@ spec fn Program.is_true_flag(self, flag: Flag) -> Bool {
 }
 
 // Returns a program for the same arithmetic that has no flags, with regenerations inserted where
-// they're needed. One is shared by all the instructions that can use it. It has the same inputs,
+// they're needed. One serves all the instructions that can use it. It has the same inputs,
 // and its counts have the same names and order.
 pub fn Program.repaired(self) -> Program {
   claim result.flags().is_empty()
@@ -451,12 +449,12 @@ pub fn Program.repaired(self) -> Program {
     )
   }
 
-  if @shared.all(flag => flag is none) { return self }
+  if @flag_table.all(flag => flag is none) { return self }
 
   // It's proved to have no flags, so there are none to look for, and it never has to name a Stream.
-  sound = repair.repaired(@code, @shared)
-  shared = List<GeneratorNumber?>.filled(sound.instructions.size, none)
-  Program { plan: Plan.new(sound), shared, code: sound, history: History.new() }
+  sound = repair.repaired(@code, @flag_table)
+  flag_table = FlagTable.filled(sound.instructions.size, none)
+  Program { plan: Plan.new(sound), flag_table, code: sound, history: History.new() }
 }
 
 // What ordinary arithmetic gives for one of the program's counts.
@@ -465,7 +463,7 @@ spec fn Program.exact_value(self, count: Int) -> F64 {
 }
 
 fn Program.flag_at(self, position: Position) -> Flag? {
-  number = try @shared[position]
+  number = try @flag_table[position]
   Flag {
     stream: Stream { position, mark: @history.streams[position] },
     generator: Generator { number, mark: @history.generators[number] },
@@ -587,8 +585,8 @@ pub fn Program.compare(self, length: Length, seed: u64) -> List<Reading> uses no
     }
   }
 
-  estimates = arithmetic.estimates(@code.instructions, @shared, length)
-  blames = blame.blames(@code.instructions, @shared)
+  estimates = arithmetic.estimates(@code.instructions, @flag_table, length)
+  blames = blame.blames(@code.instructions, @flag_table)
   var readings = List<Reading>()
   for i, ones in @counts(length, seed) {
     counter = @code.counters[i]
@@ -643,7 +641,7 @@ pub fn Program.listing(self) -> Text {
   var lines = List<Text>()
   for input in @code.inputs { lines.push("input {input.name} = {input.value}") }
   for position, instruction in @code.instructions {
-    mark = if @shared[position] is some(generator) {
+    mark = if @flag_table[position] is some(generator) {
       "  ; flagged: shares g{generator}"
     } else {
       ""

@@ -82,7 +82,7 @@ fn Program.rows(self, length: Length, seeds: [u64]) -> List<Row> {
       and identical(row.inputs.value, @code.inputs)
   }
 
-  estimates = arithmetic.estimates(@code.instructions, @shared, length)
+  estimates = arithmetic.estimates(@code.instructions, @flag_table, length)
   var tallies = @code.counters.map(counter => Tally.new(estimates[counter.stream], length))
   for seed in seeds {
     for place, ones in @counts(length, seed) { tallies[place].add(ones) }

@@ -5,6 +5,9 @@ part proofs/ancestry
 import ./code { Code, GeneratorNumber, Instruction, Position, Sharing }
 import ./generator_set { GeneratorSet, GeneratorSets, has }
 
+// An entry for each instruction. That's the generator that gets it flagged, or none if it's sound.
+pub type FlagTable = List<GeneratorNumber?>
+
 // Follows a program one instruction at a time. Keeping all of each stream's ancestors would take
 // quadratic time and memory, so it keeps just enough for related streams to have one in common.
 //
@@ -79,22 +82,20 @@ pub fn Tracker.new(program: Code) -> Tracker {
   }
 }
 
-// Returns a generator that's behind both sides of a product in the next instruction. A blend
-// multiplies each side by its selector, but never one side by the other.
-pub fn Tracker.shared_generator(self, instruction: Instruction) -> GeneratorNumber? {
-  match instruction {
-    :multiply(left, right) => @common_ancestor(left, right)
-    :blend(when_zero, when_one, selector) => {
-      @common_ancestor(when_zero, selector) else @common_ancestor(when_one, selector)
-    }
-    :generate(_, _, _) | :delay(_, _) | :regenerate(_, _) => none
-  }
-}
-
 // Returns a generator that's behind both the stream and one of the others.
-pub fn Tracker.shared_with(self, stream: Position, others: [Position]) -> GeneratorNumber? {
+pub fn Tracker.common_ancestor(self, stream: Position, others: [Position]) -> GeneratorNumber? {
+  claim if result is some(g) {
+    any other in others { @are_related(other, stream, g) }
+  }
+
+  claim if result is none and @is_needed(stream) {
+    every other in others {
+      every g: GeneratorNumber { not (@is_needed(other) and @are_related(other, stream, g)) }
+    }
+  }
+
   for other in others {
-    if @common_ancestor(other, stream) is some(g) { return g }
+    if @ancestor_of_both(other, stream) is some(g) { return g }
   }
 
   none
@@ -107,7 +108,7 @@ pub fn Tracker.is_known_behind(self, generator: GeneratorNumber, streams: [Posit
   )
 }
 
-fn Tracker.common_ancestor(self, a: Position, b: Position) -> GeneratorNumber? {
+fn Tracker.ancestor_of_both(self, a: Position, b: Position) -> GeneratorNumber? {
   claim if result is some(g) { @are_related(a, b, g) }
   claim if result is none and @is_needed(a) and @is_needed(b) {
     every g: GeneratorNumber { not @are_related(a, b, g) }
@@ -180,19 +181,21 @@ pub fn Tracker.drop_if_finished(edit self, stream: Position) {
   if @last_use[stream] < @kept.size { @kept[stream] = none }
 }
 
-// For each instruction, a generator that gets it flagged, or none if it's sound.
-pub fn shared_generators(program: Code) -> List<GeneratorNumber?> {
-  claim result.size == program.instructions.size
-  claim every at, entry in result { is_right_flag(program.instructions, at, entry) }
+// Flags each instruction whose last factor is related to another operand. A blend multiplies each
+// side by its selector, but never one side by the other.
+pub fn flag_table(program: Code) -> FlagTable {
+  claim are_right_flags(program.instructions, result)
 
-  var tracker = Tracker.new(program), shared = List<GeneratorNumber?>()
+  var tracker = Tracker.new(program), flags = FlagTable()
   for at, instruction in program.instructions {
-    invariant tracker.ancestors.size == at and shared.size == at
+    invariant tracker.ancestors.size == at and flags.size == at
     invariant every stream in 0..at {
       every g: GeneratorNumber {
         tracker.ancestors[stream].has(g) == descends(program.instructions, stream, g)
       }
     }
+
+    invariant every done, entry in flags { is_right_flag(program.instructions, done, entry) }
 
     // A private generator has no descendants until its own instruction.
     invariant every later in at..program.instructions.size {
@@ -202,11 +205,19 @@ pub fn shared_generators(program: Code) -> List<GeneratorNumber?> {
       }
     }
 
-    shared.push(tracker.shared_generator(instruction))
-    tracker.push(instruction.bit_operands(), instruction.generator())
+    operands = instruction.bit_operands()
+    flag = if instruction.last_factor() is some(last) {
+      tracker.common_ancestor(last, others: operands[..operands.size - 1])
+    } else {
+      none
+    }
+
+    prove is_right_flag(program.instructions, at, flag)
+    flags.push(flag)
+    tracker.push(operands, instruction.generator())
   }
 
-  shared
+  flags
 }
 
 // The rule in the spec's words: whether a stream descends from a generator without being
@@ -245,6 +256,11 @@ pub spec fn clashes(instructions: [Instruction], at: Int, generator: Int) -> Boo
 pub spec fn is_right_flag(instructions: [Instruction], at: Int, flag: GeneratorNumber?) -> Bool {
   if flag is some(generator) { return clashes(instructions, at, generator) }
   every generator: GeneratorNumber { not clashes(instructions, at, generator) }
+}
+
+pub spec fn are_right_flags(instructions: [Instruction], flags: FlagTable) -> Bool {
+  flags.size == instructions.size
+    and every at, entry in flags { is_right_flag(instructions, at, entry) }
 }
 
 // Whether no instruction multiplies two descendants of any generator.

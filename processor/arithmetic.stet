@@ -1,8 +1,9 @@
 // Works a program out in ordinary arithmetic, along with how far chance alone could move each
 // answer if no related streams were combined.
+import ./ancestry { FlagTable }
 import ./averages { Average }
 import ./bits { Length }
-import ./code { GeneratorNumber, Instruction }
+import ./code { Instruction }
 import ./formula
 import ./noise
 
@@ -30,13 +31,8 @@ pub type Estimate {
   source: Spread? = none,
 }
 
-// Returns an estimate for each instruction's stream. `shared` has an entry for each instruction,
-// which is a generator if the instruction is flagged.
-pub fn estimates(
-  instructions: [Instruction],
-  shared: [GeneratorNumber?],
-  length: Length,
-) -> List<Estimate> {
+// Returns an estimate for each instruction's stream.
+pub fn estimates(instructions: [Instruction], flags: FlagTable, length: Length) -> List<Estimate> {
   claim result.size == instructions.size
   claim every at, estimate in result { identical(estimate.exact, formula.value(instructions, at)) }
 
@@ -49,7 +45,7 @@ pub fn estimates(
       :generate(value, _, _) => generated(value, Range { low: value, high: value })
       :multiply(left, right) => product(all[left], all[right])
       :blend(when_zero, when_one, selector) => {
-        mixed = mixture(all[when_zero], all[when_one], all[selector], shared[at] is not none)
+        mixed = mixture(all[when_zero], all[when_one], all[selector], flags[at] is not none)
         weight = all[selector].chance
         average = averages.blended(instructions, as_averages, weight.low, weight.high)
         if average.origin == at { mixed } else { averaged(mixed, all[average.origin], average) }

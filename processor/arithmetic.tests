@@ -2,7 +2,7 @@
 import ./noise { Fraction, Level }
 
 fn sound_estimates(instructions: [Instruction], length: Length) -> List<Estimate> {
-  estimates(instructions, List<GeneratorNumber?>.filled(instructions.size, none), length)
+  estimates(instructions, instructions.map(_ => none), length)
 }
 
 test "a product of many values that are rounded to one is likely to be all ones" {

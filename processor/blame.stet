@@ -1,6 +1,7 @@
 // Works out which flagged instructions a stream's value depends on. A regeneration ends a stream's
 // descent, but it keeps any error that was already there, so this follows it back to its source.
-import ./code { GeneratorNumber, Instruction, Position }
+import ./ancestry { FlagTable }
+import ./code { Instruction, Position }
 
 // Whether a stream is the other one, or is made from its bits or its count by any chain of
 // instructions.
@@ -51,39 +52,38 @@ pub fn dependencies(instructions: [Instruction], stream: Position) -> List<Bool>
 // stream would take quadratic time and memory.
 pub data Blame { earliest: Position, has_others: Bool }
 
-// `shared` has an entry for each instruction, which is a generator if the instruction is flagged.
 pub spec fn is_right_blame(
   instructions: [Instruction],
-  shared: [GeneratorNumber?],
+  flags: FlagTable,
   stream: Int,
   blame: Blame?,
 ) -> Bool {
   Blame { earliest, has_others } = blame
-    else return every at: Position { not is_flag_behind(instructions, shared, stream, at) }
+    else return every at: Position { not is_flag_behind(instructions, flags, stream, at) }
 
-  is_flag_behind(instructions, shared, stream, earliest)
+  is_flag_behind(instructions, flags, stream, earliest)
     and (every at: Position {
-      if is_flag_behind(instructions, shared, stream, at) { earliest <= at }
+      if is_flag_behind(instructions, flags, stream, at) { earliest <= at }
     })
     and has_others == any at: Position {
-      at != earliest and is_flag_behind(instructions, shared, stream, at)
+      at != earliest and is_flag_behind(instructions, flags, stream, at)
     }
 }
 
 spec fn is_flag_behind(
   instructions: [Instruction],
-  shared: [GeneratorNumber?],
+  flags: FlagTable,
   stream: Int,
   at: Int,
 ) -> Bool {
-  0 <= at < shared.size and shared[at] is not none and depends(instructions, stream, at)
+  0 <= at < flags.size and flags[at] is not none and depends(instructions, stream, at)
 }
 
 // Returns each stream's blame, which is none if it depends on no flag.
-pub fn blames(instructions: [Instruction], shared: [GeneratorNumber?]) -> List<Blame?> {
-  proved require code.is_ordered(instructions) and shared.size == instructions.size
+pub fn blames(instructions: [Instruction], flags: FlagTable) -> List<Blame?> {
+  proved require code.is_ordered(instructions) and flags.size == instructions.size
   claim result.size == instructions.size
-  claim every stream, blame in result { is_right_blame(instructions, shared, stream, blame) }
+  claim every stream, blame in result { is_right_blame(instructions, flags, stream, blame) }
 
   var all = List<Blame?>()
   for at, instruction in instructions {
@@ -96,7 +96,7 @@ pub fn blames(instructions: [Instruction], shared: [GeneratorNumber?]) -> List<B
       :delay(source, _) | :regenerate(source, _) => all[source]
     }
 
-    all.push(joined(inherited, shared[at].map(_ => Blame { earliest: at, has_others: false })))
+    all.push(joined(inherited, flags[at].map(_ => Blame { earliest: at, has_others: false })))
   }
 
   all

@@ -15,8 +15,8 @@ pub data Fresh { position: Position, generator: GeneratorNumber }
 type Stock {
   copies: List<Fresh> = [],
 
-  // A generator that's behind every instruction that has used one. Streams that share a copy are
-  // then related anyway, so after the deadline, there's no need to know which they are.
+  // A generator that's behind every instruction that has used one. Streams that use the same copy
+  // are then related anyway, so after the deadline, there's no need to know which they are.
   witness: GeneratorNumber? = none,
 }
 
@@ -27,8 +27,8 @@ pub type Copies {
   // This follows the program's own generators, and the copies of sources that have no key.
   pub readonly tracker: Tracker,
 
-  // A source has a key if several instructions might share a copy of it. The last that has it as a
-  // last factor is the key's deadline, and keys are numbered in that order.
+  // A source has a key if several instructions might use the same copy of it. The last that has it
+  // as a last factor is the key's deadline, and keys are numbered in that order.
   pub readonly keys: List<Size?>,
   pub readonly deadlines: List<Position>,
   stocks: List<Stock>,
@@ -139,7 +139,7 @@ pub spec fn Copies.has_pushed(
     and @tracker.generators == earlier.tracker.generators
 }
 
-// `is_reusable` says of each stream whether two instructions might share a copy of it.
+// `is_reusable` says of each stream whether two instructions might use the same copy of it.
 pub fn Copies.new(program: Code, is_reusable: [Bool]) -> Copies {
   proved require is_reusable.size == program.instructions.size
   claim result.ancestors.is_empty() and result.places.size == program.generators.size
@@ -206,15 +206,15 @@ pub fn Copies.clashes(edit self, source: Position, others: [Position]) -> Bool {
   claim identical(self, Copies { ..old self, maps: @maps })
   claim result == any g: GeneratorNumber { @ancestors[source].has(g) and @is_behind(g, others) }
 
-  if @tracker.shared_with(source, others) is not none { return true }
+  if @tracker.common_ancestor(source, others) is not none { return true }
   for other in others {
-    if @share_a_copy(source, other) { return true }
+    if @have_copy_in_common(source, other) { return true }
   }
 
   false
 }
 
-fn Copies.share_a_copy(edit self, a: Position, b: Position) -> Bool {
+fn Copies.have_copy_in_common(edit self, a: Position, b: Position) -> Bool {
   proved require @tracker.is_needed(a) and @tracker.is_needed(b)
   proved require every g: GeneratorNumber { not @tracker.are_related(a, b, g) }
   claim identical(self, Copies { ..old self, maps: @maps })
@@ -303,7 +303,7 @@ fn Copies.check_witness(edit self, key: Size, source: Position, others: [Positio
   }
 
   edit stock = @stocks[key]
-  if stock.copies.is_empty() { stock.witness = @tracker.shared_with(source, others) }
+  if stock.copies.is_empty() { stock.witness = @tracker.common_ancestor(source, others) }
   if stock.witness is some(g) and not @tracker.is_known_behind(g, others) { stock.witness = none }
 }
 

@@ -1,7 +1,7 @@
 // Rewrites a program so that nothing in it is flagged.
 part proofs/repair
 
-import ./ancestry
+import ./ancestry { FlagTable }
 import ./copies { Copies, Fresh }
 import ./formula
 import ./reuse
@@ -10,13 +10,9 @@ import ./code { Code, GeneratorNumber, Instruction, Position }
 // Gives each flagged instruction a regenerated copy of its last factor, which is a multiplication's
 // right operand or a blend's selector. Descent is followed through the repairs so far, so an
 // instruction that an earlier repair has already cleared costs nothing. Nor does one that can use
-// an earlier one's copy. `shared` has an entry for each instruction, which is a generator if the
-// instruction is flagged.
-pub fn repaired(original: Code, shared: [GeneratorNumber?]) -> Code {
-  proved require shared.size == original.instructions.size
-  proved require every at, entry in shared {
-    ancestry.is_right_flag(original.instructions, at, entry)
-  }
+// an earlier one's copy.
+pub fn repaired(original: Code, flags: FlagTable) -> Code {
+  proved require ancestry.are_right_flags(original.instructions, flags)
 
   claim is_same_arithmetic(original, result)
   claim ancestry.is_sound(result.instructions)
@@ -27,11 +23,11 @@ pub fn repaired(original: Code, shared: [GeneratorNumber?]) -> Code {
 
   spec added_from = original.generators.size
   var out = Code.new(original.generators, original.inputs)
-  is_reusable = reuse.reusable(original.instructions, shared)
+  is_reusable = reuse.reusable(original.instructions, flags)
   var made = Copies.new(original, is_reusable), moved_to = List<Position>()
   spec last_use = made.tracker.last_use
   spec var first_users: [Int] = []  // For each copy, the instruction that it was inserted for.
-  proof follows_at_first(original.instructions, shared, added_from)
+  proof follows_at_first(original.instructions, flags, added_from)
   for at, instruction in original.instructions {
     invariant moved_to.size == at
       and every position in moved_to { position < out.instructions.size }
@@ -74,11 +70,11 @@ pub fn repaired(original: Code, shared: [GeneratorNumber?]) -> Code {
     }
 
     invariant has_every_copy(
-      made, original.instructions, shared, out.instructions, moved_to, first_users, added_from,
+      made, original.instructions, flags, out.instructions, moved_to, first_users, added_from,
     )
     invariant first_users.size == out.generators.size - added_from
     invariant follows_original(
-      made.ancestors, original.instructions, shared, first_users, added_from,
+      made.ancestors, original.instructions, flags, first_users, added_from,
     )
 
     spec before = out.instructions
@@ -90,14 +86,14 @@ pub fn repaired(original: Code, shared: [GeneratorNumber?]) -> Code {
         and made.clashes(stale, operands[..operands.size - 1]) {
       others = operands[..operands.size - 1]
       proof repairs_a_use(
-        made, original.instructions, shared, first_users, added_from, stale, others,
+        made, original.instructions, flags, first_users, added_from, stale, others,
       )
       usable = made.usable(stale, others)
       proof clashes_if_behind(made, before, moved_to, instruction, rewritten, stale, others)
       prove would_clash(before, rewritten, moved_to[stale])
       proof if usable is none {
         needs_new_copy(
-          made, original.instructions, shared, before, moved_to, first_users, added_from, rewritten,
+          made, original.instructions, flags, before, moved_to, first_users, added_from, rewritten,
           stale, others,
         )
       }
@@ -111,7 +107,7 @@ pub fn repaired(original: Code, shared: [GeneratorNumber?]) -> Code {
       )
       spec first_users = if usable is none { first_users + [at] } else { first_users }
       proof follows_repaired(
-        earlier, made, original.instructions, shared, earlier_users, first_users, added_from, stale,
+        earlier, made, original.instructions, flags, earlier_users, first_users, added_from, stale,
         others, fresh.generator,
       )
       proof if usable is none {
@@ -131,9 +127,7 @@ pub fn repaired(original: Code, shared: [GeneratorNumber?]) -> Code {
       prove if rewritten.last_factor() is some(last) { not would_clash(before, rewritten, last) }
       made.push(operands, instruction.generator())
       proof descends_unrepaired(earlier, made, before, moved_to, instruction, rewritten)
-      proof follows_unrepaired(
-        earlier, made, original.instructions, shared, first_users, added_from,
-      )
+      proof follows_unrepaired(earlier, made, original.instructions, flags, first_users, added_from)
       proof adds_no_copy(before, rewritten, added_from)
     }
 

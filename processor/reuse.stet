@@ -1,24 +1,19 @@
 // Works out which streams' copies a repair might use again. Following a stream's copies is the slow
 // part of a repair, and there's no need if each instruction that could use one is made from the one
 // before, as when a node takes in its own last value. It then descends from every copy so far.
-//
-// Throughout, `shared` has an entry for each instruction, which is a generator if it's flagged.
-import ./code { GeneratorNumber, Instruction, Position }
+import ./ancestry { FlagTable }
+import ./code { Instruction, Position }
 import ./depth_maps { DepthMap, DepthMaps, depth_at }
 
 // The source that a repair may replace with a copy in this instruction, which is then a use of it.
-pub spec fn source_at(
-  instructions: [Instruction],
-  shared: [GeneratorNumber?],
-  at: Int,
-) -> Position? {
-  if shared.get(at) is some(some(_)) { instructions.get(at)?.last_factor() } else { none }
+pub spec fn source_at(instructions: [Instruction], flags: FlagTable, at: Int) -> Position? {
+  if flags.get(at) is some(some(_)) { instructions.get(at)?.last_factor() } else { none }
 }
 
 // Whether a stream is the other one, or is made from its bits by operands that no repair replaces.
 pub spec fn carries(
   instructions: [Instruction],
-  shared: [GeneratorNumber?],
+  flags: FlagTable,
   stream: Int,
   other: Int,
 ) -> Bool {
@@ -29,18 +24,18 @@ pub spec fn carries(
     return false
   }
 
-  is_sound = source_at(instructions, shared, stream) is none
+  is_sound = source_at(instructions, flags, stream) is none
   stream == other or match instructions[stream] {
     :generate(_, _, _) | :regenerate(_, _) => false
-    :delay(a, _) => carries(instructions, shared, a, other)
+    :delay(a, _) => carries(instructions, flags, a, other)
     :multiply(a, b) => {
-      carries(instructions, shared, a, other)
-        or (is_sound and carries(instructions, shared, b, other))
+      carries(instructions, flags, a, other)
+        or (is_sound and carries(instructions, flags, b, other))
     }
     :blend(a, b, selector) => {
-      carries(instructions, shared, a, other)
-        or carries(instructions, shared, b, other)
-        or (is_sound and carries(instructions, shared, selector, other))
+      carries(instructions, flags, a, other)
+        or carries(instructions, flags, b, other)
+        or (is_sound and carries(instructions, flags, selector, other))
     }
   }
 }
@@ -48,13 +43,13 @@ pub spec fn carries(
 // Whether the stream carries all the earlier uses of the source that's used at `next`.
 pub spec fn carries_uses_before(
   instructions: [Instruction],
-  shared: [GeneratorNumber?],
+  flags: FlagTable,
   stream: Int,
   next: Int,
 ) -> Bool {
   every use in 0..next {
-    if source_at(instructions, shared, use) == source_at(instructions, shared, next) {
-      carries(instructions, shared, stream, use)
+    if source_at(instructions, flags, use) == source_at(instructions, flags, next) {
+      carries(instructions, flags, stream, use)
     }
   }
 }
@@ -63,21 +58,21 @@ pub spec fn carries_uses_before(
 // same side each time, and following just that side is quick however long a weight goes unused.
 type Route = when_zero | when_one | both
 
-// For each stream, whether two instructions might share a copy of it.
-pub fn reusable(instructions: [Instruction], shared: [GeneratorNumber?]) -> List<Bool> {
-  proved require code.is_ordered(instructions) and shared.size == instructions.size
+// For each stream, whether two instructions might use the same copy of it.
+pub fn reusable(instructions: [Instruction], flags: FlagTable) -> List<Bool> {
+  proved require code.is_ordered(instructions) and flags.size == instructions.size
   claim result.size == instructions.size
   claim every at in 0..instructions.size {
-    if source_at(instructions, shared, at) is some(source) and not result[source] {
-      carries_uses_before(instructions, shared, at, at)
+    if source_at(instructions, flags, at) is some(source) and not result[source] {
+      carries_uses_before(instructions, flags, at, at)
     }
   }
 
-  (next_use, last_use) = (next_uses(instructions, shared), code.last_uses(instructions))
+  (next_use, last_use) = (next_uses(instructions, flags), code.last_uses(instructions))
   var suspects = List.filled(instructions.size, true)
   for route in Route.all {
     if suspects.has(true) {
-      suspects = with_gaps(instructions, shared, next_use, last_use, suspects, route)
+      suspects = with_gaps(instructions, flags, next_use, last_use, suspects, route)
     }
   }
 
@@ -90,19 +85,19 @@ pub fn reusable(instructions: [Instruction], shared: [GeneratorNumber?]) -> List
 // is its key. It's then forgotten, so a stream in a network has only a few.
 fn with_gaps(
   instructions: [Instruction],
-  shared: [GeneratorNumber?],
+  flags: FlagTable,
   next_use: [Position?],
   last_use: [Position],
   suspects: [Bool],
   route: Route,
 ) -> List<Bool> {
   proved require code.is_ordered(instructions)
-  proved require shared.size == instructions.size and suspects.size == instructions.size
-  proved require are_next_uses(instructions, shared, next_use)
+  proved require flags.size == instructions.size and suspects.size == instructions.size
+  proved require are_next_uses(instructions, flags, next_use)
   claim result.size == instructions.size
   claim every at in 0..instructions.size {
-    if source_at(instructions, shared, at) is some(source) and suspects[source] {
-      result[source] or carries_uses_before(instructions, shared, at, at)
+    if source_at(instructions, flags, at) is some(source) and suspects[source] {
+      result[source] or carries_uses_before(instructions, flags, at, at)
     }
   }
 
@@ -113,22 +108,22 @@ fn with_gaps(
     invariant marks.size == at and every map in marks { maps.owns(map) }
     invariant every stream, map in marks {
       every key: Size {
-        if depth_at(map, key) > 0 { carries_uses_before(instructions, shared, stream, key) }
+        if depth_at(map, key) > 0 { carries_uses_before(instructions, flags, stream, key) }
       }
     }
 
     invariant every done in 0..at {
-      if source_at(instructions, shared, done) is some(source) and suspects[source] {
+      if source_at(instructions, flags, done) is some(source) and suspects[source] {
         has_gap[source]
-          or (is_used[source] and carries_uses_before(instructions, shared, done, done))
+          or (is_used[source] and carries_uses_before(instructions, flags, done, done))
       }
     }
 
-    stale = if shared[at] is none { none } else { instruction.last_factor() }
-    prove stale == source_at(instructions, shared, at)
+    stale = if flags[at] is none { none } else { instruction.last_factor() }
+    prove stale == source_at(instructions, flags, at)
     var carried = inherit(edit maps, marks, followed(instruction, route, is_sound: stale is none))
     prove every key: Size {
-      if depth_at(carried, key) > 0 { carries_uses_before(instructions, shared, at, key) }
+      if depth_at(carried, key) > 0 { carries_uses_before(instructions, flags, at, key) }
     }
 
     if stale is some(source) and suspects[source] and not has_gap[source] {
@@ -194,33 +189,33 @@ fn inherit(edit maps: DepthMaps, marks: [DepthMap], operands: [Position]) -> Dep
 // them.
 spec fn are_next_uses(
   instructions: [Instruction],
-  shared: [GeneratorNumber?],
+  flags: FlagTable,
   next_use: [Position?],
 ) -> Bool {
   next_use.size == instructions.size and every at, entry in next_use {
     if entry is some(next) {
-      source = source_at(instructions, shared, at)
-      source_at(instructions, shared, next) == source
-        and every between in at + 1..next { source_at(instructions, shared, between) != source }
+      source = source_at(instructions, flags, at)
+      source_at(instructions, flags, next) == source
+        and every between in at + 1..next { source_at(instructions, flags, between) != source }
     }
   }
 }
 
 // For each use of a source, the next one.
-fn next_uses(instructions: [Instruction], shared: [GeneratorNumber?]) -> List<Position?> {
-  proved require code.is_ordered(instructions) and shared.size == instructions.size
-  claim are_next_uses(instructions, shared, result)
+fn next_uses(instructions: [Instruction], flags: FlagTable) -> List<Position?> {
+  proved require code.is_ordered(instructions) and flags.size == instructions.size
+  claim are_next_uses(instructions, flags, result)
 
   var next_use = List<Position?>.filled(instructions.size, none), earliest = copy next_use
   for at, instruction in reverse instructions {
     invariant every source, entry in earliest {
       if entry is some(first) {
-        source_at(instructions, shared, first) == source
-          and every before in at..first { source_at(instructions, shared, before) != source }
+        source_at(instructions, flags, first) == source
+          and every before in at..first { source_at(instructions, flags, before) != source }
       }
     }
 
-    if shared[at] is not none and instruction.last_factor() is some(source) {
+    if flags[at] is not none and instruction.last_factor() is some(source) {
       next_use[at] = replace(edit earliest[source], at)
     }
   }

@@ -7,14 +7,14 @@ fn flagged(builder: Builder) -> List<Stream> { builder.build().flags().map(flag 
 test "exactly the products of related streams are flagged" (calls: List<Call>) {
   built = scripts.build(calls)
   flags = built.program.flags()
-  shared = model.assembled(calls).shared_generators()
-  expect flags.size == shared.count(generators => not generators.is_empty())
+  clashes = model.assembled(calls).clashes()
+  expect flags.size == clashes.count(generators => not generators.is_empty())
   for i, stream in built.streams {
     flag = flags.first_where(candidate => candidate.stream == stream)
     expect if flag is some(found) {
-      shared[i].has(found.generator.number)
+      clashes[i].has(found.generator.number)
     } else {
-      shared[i].is_empty()
+      clashes[i].is_empty()
     }
   }
 }
@@ -38,7 +38,7 @@ test "a delay doesn't clear a stream's descent, and a regeneration does" {
   expect flagged(builder) == [with_delayed, fresh_twice]
 }
 
-test "a blend's inputs may be related to each other, but not to its selector" {
+test "a blend's sides may be related to each other, but not to its selector" {
   var builder = Builder.new()
   (x, y, selector) = (builder.generate(0.3), builder.generate(0.6), builder.generate(0.5))
   mixture = builder.blend(x, x, selector)

@@ -75,8 +75,8 @@ pub fn Assembly.counts(self, length: Size, seed: u64) -> List<Int> {
 }
 
 // For each stream, the generators that are behind both sides of a product in its instruction.
-pub fn Assembly.shared_generators(self) -> List<Set<Int>> {
-  var behind = List<Set<Int>>(), shared = List<Set<Int>>()
+pub fn Assembly.clashes(self) -> List<Set<Int>> {
+  var behind = List<Set<Int>>(), all = List<Set<Int>>()
   for step in @steps {
     var clash = Set<Int>()
     match step {
@@ -86,17 +86,17 @@ pub fn Assembly.shared_generators(self) -> List<Set<Int>> {
         behind.push(behind[a].union(behind[b]))
       }
       :blend(a, b, s) => {
-        inputs = behind[a].union(behind[b])
-        clash = inputs.intersection(behind[s])
-        behind.push(inputs.union(behind[s]))
+        sides = behind[a].union(behind[b])
+        clash = sides.intersection(behind[s])
+        behind.push(sides.union(behind[s]))
       }
       :delay(a, _) => behind.push(behind[a])
     }
 
-    shared.push(clash)
+    all.push(clash)
   }
 
-  shared
+  all
 }
 
 // What each count stands for in ordinary arithmetic.
@@ -127,7 +127,7 @@ fn Step.operands(self) -> List<Size> {
 // For each count, the flagged steps that it depends on, in order.
 pub fn Assembly.flags_by_count(self) -> List<List<Size>> {
   var behind = List<Set<Size>>()
-  for at, clash in @shared_generators() {
+  for at, clash in @clashes() {
     var flagged = Set<Size>()
     if not clash.is_empty() { flagged.add(at) }
     for operand in @steps[at].operands() { flagged.add_all(behind[operand]) }
@@ -234,7 +234,7 @@ fn Assembly.next_picked(self, earlier: [Picked], spreads: [Spread], length: Size
 
 // For each count, the ends of the range that chance would keep it in.
 pub fn Assembly.likely_ranges(self, length: Size) -> List<(F64, F64)> {
-  clashes = @shared_generators()
+  clashes = @clashes()
   var all = List<Spread>(), picks = List<Picked>()
   for at, step in @steps {
     picks.push(@next_picked(picks, all, length))
@@ -315,9 +315,7 @@ pub fn Assembly.repaired_without_sharing(self) -> Assembly {
   out
 }
 
-fn Assembly.first_flag(self) -> Size? {
-  @shared_generators().find_where(clash => not clash.is_empty())
-}
+fn Assembly.first_flag(self) -> Size? { @clashes().find_where(clash => not clash.is_empty()) }
 
 fn Assembly.reusing_a_copy(self, at: Size, added_from: Size) -> Assembly? {
   for fresh, step in @steps[..at] {

@@ -52,7 +52,7 @@ proof fn descends_repaired(
 spec fn has_every_copy(
   made: Copies,
   original: [Instruction],
-  shared: [GeneratorNumber?],
+  flags: FlagTable,
   out: [Instruction],
   moved_to: [Position],
   first_users: [Int],
@@ -62,7 +62,7 @@ spec fn has_every_copy(
     every position, done in out {
       if done is :regenerate(copied, generator) and copied == stream and generator >= added_from {
         first_users.get(generator - added_from) is some(user)
-          and reuse.source_at(original, shared, user) == source
+          and reuse.source_at(original, flags, user) == source
           and if made.keys.get(source) is some(some(_)) {
             any fresh in made.of(source) { fresh.position == position }
           }
@@ -77,7 +77,7 @@ spec fn has_every_copy(
 spec fn follows_original(
   ancestors: [SpecSet<Int>],
   original: [Instruction],
-  shared: [GeneratorNumber?],
+  flags: FlagTable,
   first_users: [Int],
   added_from: Int,
 ) -> Bool {
@@ -87,7 +87,7 @@ spec fn follows_original(
     and (every stream, all in ancestors {
       every g: GeneratorNumber {
         if first_users.get(g - added_from) is some(user)
-            and reuse.carries(original, shared, stream, user) {
+            and reuse.carries(original, flags, stream, user) {
           all.has(g)
         }
       }
@@ -95,7 +95,7 @@ spec fn follows_original(
     and every stream, all in ancestors {
       every g: GeneratorNumber {
         if all.has(g) {
-          root(g, shared, first_users, added_from) is some(earlier)
+          root(g, flags, first_users, added_from) is some(earlier)
             and ancestry.descends(original, stream, earlier)
         }
       }
@@ -105,19 +105,19 @@ spec fn follows_original(
 // One of the original's generators, or for a copy's, the one that its first user's flag names.
 spec fn root(
   generator: GeneratorNumber,
-  shared: [GeneratorNumber?],
+  flags: FlagTable,
   first_users: [Int],
   added_from: Int,
 ) -> GeneratorNumber? {
   if generator < added_from { return generator }
-  try shared.get(try first_users.get(generator - added_from))
+  try flags.get(try first_users.get(generator - added_from))
 }
 
 // Whether the others descend from every copy that has been made of the source.
 spec fn has_each_copy_behind(
   made: Copies,
   original: [Instruction],
-  shared: [GeneratorNumber?],
+  flags: FlagTable,
   first_users: [Int],
   added_from: Int,
   source: Position,
@@ -125,21 +125,21 @@ spec fn has_each_copy_behind(
 ) -> Bool {
   every g: GeneratorNumber {
     if first_users.get(g - added_from) is some(user)
-        and reuse.source_at(original, shared, user) == source {
+        and reuse.source_at(original, flags, user) == source {
       made.is_behind(g, others)
     }
   }
 }
 
-proof fn follows_at_first(original: [Instruction], shared: [GeneratorNumber?], added_from: Int) {
-  claim follows_original([], original, shared, [], added_from)
+proof fn follows_at_first(original: [Instruction], flags: FlagTable, added_from: Int) {
+  claim follows_original([], original, flags, [], added_from)
 }
 
 // Only a flagged instruction needs a repair, and it descends from the copies that it carries.
 proof fn repairs_a_use(
   made: Copies,
   original: [Instruction],
-  shared: [GeneratorNumber?],
+  flags: FlagTable,
   first_users: [Int],
   added_from: Int,
   source: Position,
@@ -147,15 +147,15 @@ proof fn repairs_a_use(
 ) {
   spec at = made.ancestors.size
 
-  require follows_original(made.ancestors, original, shared, first_users, added_from)
-  require at < original.size and at < shared.size and original[at].reads_before(at)
-  require ancestry.is_right_flag(original, at, shared[at])
+  require follows_original(made.ancestors, original, flags, first_users, added_from)
+  require at < original.size and at < flags.size and original[at].reads_before(at)
+  require ancestry.is_right_flag(original, at, flags[at])
   require original[at].last_factor() == source and original[at].bit_operands() == others + [source]
   require any g: GeneratorNumber { made.ancestors[source].has(g) and made.is_behind(g, others) }
 
-  claim reuse.source_at(original, shared, at) == source
-  claim if reuse.carries_uses_before(original, shared, at, at) {
-    has_each_copy_behind(made, original, shared, first_users, added_from, source, others)
+  claim reuse.source_at(original, flags, at) == source
+  claim if reuse.carries_uses_before(original, flags, at, at) {
+    has_each_copy_behind(made, original, flags, first_users, added_from, source, others)
   }
 }
 
@@ -163,25 +163,25 @@ proof fn follows_unrepaired(
   earlier: Copies,
   made: Copies,
   original: [Instruction],
-  shared: [GeneratorNumber?],
+  flags: FlagTable,
   first_users: [Int],
   added_from: Int,
 ) {
   spec at = earlier.ancestors.size
 
-  require follows_original(earlier.ancestors, original, shared, first_users, added_from)
+  require follows_original(earlier.ancestors, original, flags, first_users, added_from)
   require at < original.size and original[at].reads_before(at)
   require if original[at].generator() is some(g) { g < added_from }
   require made.has_pushed(earlier, original[at].bit_operands(), original[at].generator())
 
-  claim follows_original(made.ancestors, original, shared, first_users, added_from)
+  claim follows_original(made.ancestors, original, flags, first_users, added_from)
 }
 
 proof fn follows_repaired(
   earlier: Copies,
   made: Copies,
   original: [Instruction],
-  shared: [GeneratorNumber?],
+  flags: FlagTable,
   earlier_users: [Int],
   first_users: [Int],
   added_from: Size,
@@ -191,18 +191,18 @@ proof fn follows_repaired(
 ) {
   spec at = earlier.ancestors.size
 
-  require follows_original(earlier.ancestors, original, shared, earlier_users, added_from)
-  require at < original.size and original[at].reads_before(at) and shared.size == original.size
-  require every position, entry in shared { ancestry.is_right_flag(original, position, entry) }
-  require reuse.source_at(original, shared, at) == source
+  require follows_original(earlier.ancestors, original, flags, earlier_users, added_from)
+  require at < original.size and original[at].reads_before(at)
+  require ancestry.are_right_flags(original, flags)
+  require reuse.source_at(original, flags, at) == source
   require original[at].bit_operands() == others + [source]
   require made.has_pushed(earlier, others, generator)
   require first_users == earlier_users
     or (first_users == earlier_users + [at] and generator == added_from + earlier_users.size)
   require first_users.get(generator - added_from) is some(user)
-    and reuse.source_at(original, shared, user) == source
+    and reuse.source_at(original, flags, user) == source
 
-  claim follows_original(made.ancestors, original, shared, first_users, added_from)
+  claim follows_original(made.ancestors, original, flags, first_users, added_from)
 }
 
 // Whether the next instruction would clash with any descendant of a generator that's behind the
@@ -243,7 +243,7 @@ proof fn clashes_if_behind(
 proof fn needs_new_copy(
   made: Copies,
   original: [Instruction],
-  shared: [GeneratorNumber?],
+  flags: FlagTable,
   before: [Instruction],
   moved_to: [Position],
   first_users: [Int],
@@ -253,7 +253,7 @@ proof fn needs_new_copy(
   others: [Position],
 ) {
   require source < moved_to.size and source < made.keys.size
-  require has_every_copy(made, original, shared, before, moved_to, first_users, added_from)
+  require has_every_copy(made, original, flags, before, moved_to, first_users, added_from)
   require clashes_with_all_behind(made, before, next, others)
   require every fresh in made.of(source) {
     made.is_behind(fresh.generator, others)
@@ -261,7 +261,7 @@ proof fn needs_new_copy(
   }
 
   require if made.keys[source] is none {
-    has_each_copy_behind(made, original, shared, first_users, added_from, source, others)
+    has_each_copy_behind(made, original, flags, first_users, added_from, source, others)
   }
 
   claim has_no_usable_copy(before, next, moved_to[source], added_from)
