@@ -1,5 +1,15 @@
 // Rewrites a program so that nothing in it is flagged.
-part proofs/repair
+//
+// A repair writes the program out again, one instruction at a time. If an instruction's last
+// factor, which is a multiplication's right operand or a blend's selector, is related to another
+// operand, a regenerated copy takes its place. Descent is followed through the repairs so far, so
+// an instruction that an earlier repair has already cleared costs nothing. Nor does one that can
+// use an earlier one's copy.
+//
+// The code comes first, and then the terms that its claims use. proofs/repair.stet says why they
+// hold.
+part proofs/repair, proofs/repair/steps, proofs/repair/bookkeeping
+part proofs/repair/formulas, proofs/repair/soundness, proofs/repair/thrift
 
 import ./ancestry { FlagTable }
 import ./copies { Copies, Fresh }
@@ -7,13 +17,8 @@ import ./formula
 import ./reuse
 import ./code { Code, GeneratorNumber, Instruction, Position }
 
-// Gives each flagged instruction a regenerated copy of its last factor, which is a multiplication's
-// right operand or a blend's selector. Descent is followed through the repairs so far, so an
-// instruction that an earlier repair has already cleared costs nothing. Nor does one that can use
-// an earlier one's copy.
 pub fn repaired(original: Code, flags: FlagTable) -> Code {
   proved require ancestry.are_right_flags(original.instructions, flags)
-
   claim is_same_arithmetic(original, result)
   claim ancestry.is_sound(result.instructions)
   claim original.generators.is_prefix_of(result.generators)
@@ -21,133 +26,120 @@ pub fn repaired(original: Code, flags: FlagTable) -> Code {
   claim wastes_no_copy(result.instructions, original.generators.size)
   claim adds_only_copies(original, result)
 
-  spec added_from = original.generators.size
-  var out = Code.new(original.generators, original.inputs)
-  is_reusable = reuse.reusable(original.instructions, flags)
-  var made = Copies.new(original, is_reusable), moved_to = List<Position>()
-  spec last_use = made.tracker.last_use
-  spec var first_users: [Int] = []  // For each copy, the instruction that it was inserted for.
-  proof follows_at_first(original.instructions, flags, added_from)
+  var repair = Repair.new(original, flags)
   for at, instruction in original.instructions {
-    invariant moved_to.size == at
-      and every position in moved_to { position < out.instructions.size }
-    invariant original.generators.is_prefix_of(out.generators)
-    invariant every later in at..original.instructions.size {
-      if original.instructions[later].generator() is some(g) { out.is_available(g) }
-    }
+    invariant repair.has_done(at, original)
 
-    invariant every stream, position in moved_to {
-      identical(
-        formula.of(out.instructions, position, added_from),
-        formula.of(original.instructions, stream, added_from),
-      )
-    }
-
-    invariant ancestry.is_sound(out.instructions) and made.ancestors.size == at
-    invariant has_descent(made.ancestors, out.instructions, moved_to)
-    invariant made.tracker.last_use == last_use and made.tracker.generators == original.generators
-    invariant made.places.size == out.generators.size
-    invariant every source: Position {
-      every fresh in made.of(source) {
-        source < at
-          and fresh.position < out.instructions.size
-          and fresh.generator >= added_from
-          and out.instructions[fresh.position] is :regenerate(copied, g)
-          and copied == moved_to[source]
-          and g == fresh.generator
-      }
-    }
-
-    invariant wastes_no_copy(out.instructions, added_from) and out.counters.is_empty()
-    invariant out.instructions.size == at + out.generators.size - added_from
-    invariant regenerations(out.instructions)
-      == regenerations(original.instructions[..at]) + out.generators.size - added_from
-
-    // Each copy that's still of use can be found.
-    invariant made.keys.size == original.instructions.size
-    invariant every a, position in moved_to {
-      every b in 0..a { moved_to[b] < position }
-    }
-
-    invariant has_every_copy(
-      made, original.instructions, flags, out.instructions, moved_to, first_users, added_from,
-    )
-    invariant first_users.size == out.generators.size - added_from
-    invariant follows_original(
-      made.ancestors, original.instructions, flags, first_users, added_from,
-    )
-
-    spec before = out.instructions
-    spec earlier = made
-    spec earlier_users = first_users
-    var rewritten = moved(instruction, moved_to)
-    operands = instruction.bit_operands()
-    if instruction.last_factor() is some(stale)
-        and made.clashes(stale, operands[..operands.size - 1]) {
-      others = operands[..operands.size - 1]
-      proof repairs_a_use(
-        made, original.instructions, flags, first_users, added_from, stale, others,
-      )
-      usable = made.usable(stale, others)
-      proof clashes_if_behind(made, before, moved_to, instruction, rewritten, stale, others)
-      prove would_clash(before, rewritten, moved_to[stale])
-      proof if usable is none {
-        needs_new_copy(
-          made, original.instructions, flags, before, moved_to, first_users, added_from, rewritten,
-          stale, others,
-        )
-      }
-
-      fresh = usable else add_copy(edit out, moved_to[stale])
-      rewritten = with_last_factor(rewritten, fresh.position)
-      prove not would_clash(out.instructions, rewritten, fresh.position)
-      made.push_repaired(stale, others, fresh)
-      proof descends_repaired(
-        earlier, made, out.instructions, moved_to, instruction, rewritten, stale, others, fresh,
-      )
-      spec first_users = if usable is none { first_users + [at] } else { first_users }
-      proof follows_repaired(
-        earlier, made, original.instructions, flags, earlier_users, first_users, added_from, stale,
-        others, fresh.generator,
-      )
-      proof if usable is none {
-        adds_needed_copy(before, moved_to[stale], fresh.generator, rewritten, added_from)
-      } else {
-        adds_no_copy(before, rewritten, added_from)
-      }
-    } else {
-      prove if instruction.generator() is some(g) and original.generators.get(g) != :shared {
-        every all in made.ancestors { not all.has(g) }
-      } by {
-        if instruction.generator() is some(g) {
-          ancestry.unused_has_no_descendants(out.instructions, g)
-        }
-      }
-
-      prove if rewritten.last_factor() is some(last) { not would_clash(before, rewritten, last) }
-      made.push(operands, instruction.generator())
-      proof descends_unrepaired(earlier, made, before, moved_to, instruction, rewritten)
-      proof follows_unrepaired(earlier, made, original.instructions, flags, first_users, added_from)
-      proof adds_no_copy(before, rewritten, added_from)
-    }
-
-    proof formula.is_kept(out.instructions, rewritten, added_from)
-    proof ancestry.descent_is_kept(out.instructions, rewritten)
-    proof stays_sound(out.instructions, rewritten)
-    prove (rewritten is :regenerate(_, _)) == (instruction is :regenerate(_, _))
-    moved_to.push(out.add(rewritten))
+    repair.add(instruction)
   }
+
+  repair.add_counters(original)
+  repair.out
+}
+
+// A repair that's under way.
+type Repair {
+  out: Code,
+  moved_to: List<Position> = [],  // Where each of the original's streams so far is in `out`.
+  copies: Copies,
+
+  // The rest is only for the proof.
+  original: ProofOnly<Code>,
+  flags: ProofOnly<FlagTable>,
+
+  // For each copy, the position in the original of the instruction that it was inserted for.
+  first_users: ProofOnly<List<Int>> = proof_only([]),
+}
+
+fn Repair.new(original: Code, flags: FlagTable) -> Repair {
+  proved require ancestry.are_right_flags(original.instructions, flags)
+  claim result.has_done(0, original)
+
+  Repair {
+    out: Code.new(original.generators, original.inputs),
+    copies: Copies.new(original, reuse.reusable(original.instructions, flags)),
+    original: proof_only(original),
+    flags: proof_only(flags),
+  }
+}
+
+// Writes out the original's next instruction, with a copy of its last factor if it needs one.
+fn Repair.add(edit self, instruction: Instruction) {
+  proved require @is_right() and @is_next(instruction)
+  claim @is_after(old self) and @is_right()
+
+  operands = instruction.bit_operands()
+  if instruction.last_factor() is some(source) {
+    others = operands[..operands.size - 1]
+    if @copies.clashes(source, others) { return @add_with_copy(instruction, source, others) }
+  }
+
+  @add_unchanged(instruction, operands)
+}
+
+fn Repair.add_unchanged(edit self, instruction: Instruction, operands: [Position]) {
+  proved require @is_right() and @is_next(instruction) and not @needs_copy()
+  proved require operands == instruction.bit_operands()
+  claim @is_after(old self) and @is_right()
+
+  proof next_generator_is_unused(self)
+  @copies.push(operands, instruction.generator())
+  @moved_to.push(@out.add(moved(instruction, @moved_to)))
+  proof adding_unchanged_is_right(old self, self)
+}
+
+// Uses the earliest copy of the source that will do, or else inserts one.
+fn Repair.add_with_copy(edit self, instruction: Instruction, source: Position, others: [Position]) {
+  proved require @is_right() and @is_next(instruction) and @needs_copy()
+  proved require source == @source() and others == @others()
+  claim @is_after(old self) and @is_right()
+
+  fresh = @copies.usable(source, others) else @insert_copy(source)
+  @copies.push_repaired(source, others, fresh)
+  @moved_to.push(@out.add(with_last_factor(moved(instruction, @moved_to), fresh.position)))
+  proof adding_with_copy_is_right(old self, self, fresh)
+}
+
+fn Repair.insert_copy(edit self, source: Position) -> Fresh {
+  proved require source < @moved_to.size and @moved_to[source] < @out.instructions.size
+
+  @first_users = proof_only(@first_users + [@moved_to.size])
+  Fresh { position: @out.add_regeneration(@moved_to[source]), generator: @out.generators.size - 1 }
+}
+
+// Adds the original's counts, once all of its instructions are written out.
+fn Repair.add_counters(edit self, original: Code) {
+  proved require @has_done(original.instructions.size, original)
+  claim is_same_arithmetic(original, @out)
 
   for i, counter in original.counters {
-    invariant out.counters.size == i and every j, done in out.counters {
+    invariant @out.counters.size == i and every j, done in @out.counters {
       done.name == original.counters[j].name
-        and done.stream == moved_to[original.counters[j].stream]
+        and done.stream == @moved_to[original.counters[j].stream]
     }
 
-    out.add_counter(counter.name, moved_to[counter.stream])
+    @out.add_counter(counter.name, @moved_to[counter.stream])
   }
+}
 
-  out
+fn moved(instruction: Instruction, moved_to: [Position]) -> Instruction {
+  match instruction {
+    :generate(_, _, _) => instruction
+    :multiply(left, right) => :multiply(moved_to[left], moved_to[right])
+    :blend(when_zero, when_one, selector) => {
+      :blend(moved_to[when_zero], moved_to[when_one], moved_to[selector])
+    }
+    :delay(source, steps) => :delay(moved_to[source], steps)
+    :regenerate(source, generator) => :regenerate(moved_to[source], generator)
+  }
+}
+
+fn with_last_factor(instruction: Instruction, operand: Position) -> Instruction {
+  match instruction {
+    :multiply(left, _) => :multiply(left, operand)
+    :blend(when_zero, when_one, _) => :blend(when_zero, when_one, operand)
+    :generate(_, _, _) | :delay(_, _) | :regenerate(_, _) => panic("only a product can be flagged")
+  }
 }
 
 // Whether each count has its name and its formula, once the inserted regenerations are left out.
@@ -210,60 +202,5 @@ spec fn would_clash(earlier: [Instruction], next: Instruction, stream: Int) -> B
       :blend(a, b, _) => ancestry.descends(earlier, a, g) or ancestry.descends(earlier, b, g)
       :generate(_, _, _) | :delay(_, _) | :regenerate(_, _) => false
     }
-  }
-}
-
-fn add_copy(edit out: Code, stream: Position) -> Fresh {
-  spec before = old out.instructions
-  proved require stream < out.instructions.size
-  claim result.position == before.size and result.generator == old out.generators.size
-  claim identical(out.instructions, before + [:regenerate(stream, result.generator)])
-  claim regenerations(out.instructions) == regenerations(before) + 1
-  claim out.generators == old out.generators + [:private]
-  claim identical(out.inputs, old out.inputs) and out.counters == old out.counters
-
-  // No earlier stream changes, or descends from the copy.
-  claim every earlier in 0..before.size {
-    not ancestry.descends(before, earlier, result.generator) and every g: GeneratorNumber {
-      ancestry.descends(out.instructions, earlier, g) == ancestry.descends(before, earlier, g)
-    }
-  }
-
-  claim every added_from: Size {
-    every earlier in 0..before.size {
-      identical(
-        formula.of(out.instructions, earlier, added_from),
-        formula.of(before, earlier, added_from),
-      )
-    }
-  } by {
-    formula.is_kept(before, out.instructions[before.size], added_from)
-  }
-
-  claim if ancestry.is_sound(before) { ancestry.is_sound(out.instructions) }
-
-  fresh = Fresh { position: out.add_regeneration(stream), generator: out.generators.size - 1 }
-  proof ancestry.unused_has_no_descendants(before, fresh.generator)
-  proof ancestry.descent_is_kept(before, out.instructions[fresh.position])
-  fresh
-}
-
-fn moved(instruction: Instruction, moved_to: [Position]) -> Instruction {
-  match instruction {
-    :generate(_, _, _) => instruction
-    :multiply(left, right) => :multiply(moved_to[left], moved_to[right])
-    :blend(when_zero, when_one, selector) => {
-      :blend(moved_to[when_zero], moved_to[when_one], moved_to[selector])
-    }
-    :delay(source, steps) => :delay(moved_to[source], steps)
-    :regenerate(source, generator) => :regenerate(moved_to[source], generator)
-  }
-}
-
-fn with_last_factor(instruction: Instruction, operand: Position) -> Instruction {
-  match instruction {
-    :multiply(left, _) => :multiply(left, operand)
-    :blend(when_zero, when_one, _) => :blend(when_zero, when_one, operand)
-    :generate(_, _, _) | :delay(_, _) | :regenerate(_, _) => panic("only a product can be flagged")
   }
 }
