@@ -4,6 +4,7 @@ part proofs/ancestry
 
 import ./code { Code, GeneratorNumber, Instruction, Position, Sharing }
 import ./generator_set { GeneratorSet, GeneratorSets, has }
+import ./trees
 
 // An entry for each instruction. That's the generator that gets it flagged, or none if it's sound.
 pub type FlagTable = List<GeneratorNumber?>
@@ -13,8 +14,8 @@ pub type FlagTable = List<GeneratorNumber?>
 //
 // Two streams can only become related through a shared generator, or through a stream that's used
 // twice. So a shared generator is always kept, and a stream that's used twice keeps at least one
-// ancestor. A weight or a selector that's used once costs nothing. A stream's set shares its
-// branches with its operands' sets, and is dropped at its last use.
+// ancestor. A weight or a selector that's used once costs nothing. A stream's set has
+// branches in common with its operands' sets, and is dropped at its last use.
 pub type Tracker {
   pub readonly generators: List<Sharing>,
   pub readonly last_use: List<Position>,
@@ -26,7 +27,7 @@ pub type Tracker {
   examples: List<GeneratorNumber> = [],
 }
   claim @kept.size == @ancestors.size and @examples.size == @ancestors.size
-  claim every set in @kept { @sets.owns(set) }
+  claim every set in @kept { @sets.forest.owns(set) }
   claim every stream, all in @ancestors { all.has(@examples[stream]) }
   claim every stream, all in @ancestors {
     every g: GeneratorNumber {
@@ -47,7 +48,7 @@ pub type Tracker {
     every b in 0..@ancestors.size {
       every g: GeneratorNumber {
         if a != b and @is_needed(a) and @is_needed(b) and @are_related(a, b, g) {
-          generator_set.overlap(@kept[a], @kept[b])
+          trees.overlap(@kept[a], @kept[b])
         }
       }
     }
@@ -165,14 +166,14 @@ fn Tracker.keep_example(edit self, stream: Position) {
 
 // The union of the operands' sets.
 fn inherit(edit sets: GeneratorSets, kept: [GeneratorSet], operands: [Position]) -> GeneratorSet {
-  proved require every set in kept { sets.owns(set) }
-  claim sets.extends(old sets) and sets.owns(result)
+  proved require every set in kept { sets.forest.owns(set) }
+  claim sets.forest.extends((old sets).forest) and sets.forest.owns(result)
   claim every g: GeneratorNumber {
     has(result, g) == any operand in operands { has(kept[operand], g) }
   }
 
   var all: GeneratorSet = none
-  for operand in operands { all = sets.union(all, kept[operand]) }
+  for operand in operands { all = sets.merged(all, kept[operand]) }
   all
 }
 

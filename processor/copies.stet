@@ -41,7 +41,7 @@ pub type Copies {
 }
   claim @tracker.ancestors.size == @ancestors.size and @depths.size == @ancestors.size
   claim @stocks.size == @deadlines.size and @tracker.generators.size <= @places.size
-  claim every map in @depths { @maps.owns(map) }
+  claim every map in @depths { @maps.forest.owns(map) }
   claim every a, key in @keys {
     if key is some(k) {
       k < @stocks.size and every b in 0..a { @keys[b] != k }
@@ -220,7 +220,7 @@ fn Copies.have_copy_in_common(edit self, a: Position, b: Position) -> Bool {
   claim identical(self, Copies { ..old self, maps: @maps })
   claim result == any g: GeneratorNumber { @ancestors[a].has(g) and @ancestors[b].has(g) }
 
-  @maps.overlap(@depths[a], @depths[b])
+  @maps.have_common_key(@depths[a], @depths[b])
 }
 
 // The earliest copy of the source that none of the next instruction's other operands descend from.
@@ -351,9 +351,9 @@ fn inherit(
   operands: [Position],
   place: Place?,
 ) -> DepthMap {
-  proved require every map in depths { maps.owns(map) }
+  proved require every map in depths { maps.forest.owns(map) }
   proved require every operand in operands { operand < depths.size }
-  claim maps.extends(old maps) and maps.owns(result)
+  claim maps.extends(old maps) and maps.forest.owns(result)
   claim every key: Size {
     is_inherited(depth_at(result, key), maps, key, depths, operands, place)
   }

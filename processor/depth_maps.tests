@@ -12,7 +12,7 @@ test "merged maps have the depths and overlaps of plain lists, for the keys that
     single = (maps.single(key, its_depth), keys.map(k => if k == key { its_depth } else { 0 }))
     (a, plain_a) = made[made.size - 1 - rng.below(min(made.size, 8))]
     (b, plain_b) = if rng.below(2) == 0 { single } else { made[rng.below(made.size)] }
-    expect maps.overlap(a, b) == keys.any(k => depth(a, k) > 0 and depth(b, k) > 0)
+    expect maps.have_common_key(a, b) == keys.any(k => depth(a, k) > 0 and depth(b, k) > 0)
 
     merged = maps.merged(a, b)
     plain = List.filled_by(keys.size, i => max(plain_a[i], plain_b[i]))
@@ -35,7 +35,7 @@ test "a map whose keys are forgotten as it goes stays small" {
   for key in 0..1000 {
     single = maps.single(key, 1)
     map = maps.merged(map, single)
-    expect are_same(map, single)
+    expect trees.are_same(map, single)
     maps.close_key(is_kept: false)
   }
 }
@@ -46,9 +46,9 @@ test "large maps that meet again and again only cost what has changed" {
   for i in 0..size {
     (next_even, next_odd) = (maps.single(2 * i, 1), maps.single(2 * i + 1, 1))
     (even, odd) = (maps.merged(even, next_even), maps.merged(odd, next_odd))
-    expect not maps.overlap(even, odd)
+    expect not maps.have_common_key(even, odd)
     expect depth(maps.merged(even, odd), i) == 1
   }
 
-  expect maps.next_serial < 30 * size
+  expect maps.forest.next_serial < 30 * size
 }

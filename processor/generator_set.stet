@@ -1,33 +1,28 @@
-// Sets of generators. Related streams tend to have neighboring ones, so they're packed sixty-four
-// to a word. When one stream feeds a whole layer, each stream in that layer has nearly the same
-// set, so the sets are trees that share branches. They're like depth maps, whose leaves would take
-// thirty-two times the bits.
+// Sets of generators. When one stream feeds a whole layer, each stream in that layer has nearly the
+// same set, so the sets are trees. Related streams tend to have neighboring generators, so a leaf
+// packs sixty-four to a word. A depth map's leaf would take thirty-two times the bits.
 import ./code { GeneratorNumber }
-import ./depth_maps { middle_of }
+import ./trees { Forest, Halves, Leaf, Node, Tree, is_merge, value_at }
 
-// An empty set is none.
-pub type GeneratorSet = Frozen<Node>?
-
-// A node's words are all numbered in `least..=greatest`. It's split at the highest bit in which
-// those differ, so two sets' branches line up. Its serial shows when two sets share it.
-pub type Node { serial: Size, least: Size, greatest: Size, content: Content }
-  claim @content.fits(@least, @greatest)
+// A tree whose keys are generators. Those in the set have the value 1, so a merge is a union.
+pub type GeneratorSet = Tree<Words>
 
 // A leaf has just the words that are in use, in order, so a small set is one list however
 // scattered.
-type Content = leaf(List<Word>) | halves(Frozen<Node>, Frozen<Node>)
+pub data Words { list: List<Word> }
 
-data Word { index: Size, bits: u64 }
+pub data Word { index: Size, bits: u64 }
 
 const leaf_size = 64
 
-spec fn Content.fits(self, least: Int, greatest: Int) -> Bool {
-  match self {
-    :leaf(words) => is_rising(words) and every word in words { least <= word.index <= greatest }
-    :halves(low, high) => {
-      least <= min(low.least, high.least) and max(low.greatest, high.greatest) <= greatest
-    }
+pub Words is Leaf {
+  spec fn slot_of(key: Size) -> Int { key / 64 }
+
+  spec fn fits(self, least: Int, greatest: Int) -> Bool {
+    is_rising(@list) and every word in @list { least <= word.index <= greatest }
   }
+
+  spec fn value_at(self, _least: Int, key: Size) -> Int { Int(is_among(@list, key)) }
 }
 
 spec fn is_rising(words: [Word]) -> Bool {
@@ -45,25 +40,7 @@ spec fn is_among(words: [Word], generator: GeneratorNumber) -> Bool {
 }
 
 pub spec fn has(set: GeneratorSet, generator: GeneratorNumber) -> Bool {
-  set is some(node) and node.has(generator)
-}
-
-spec fn Node.has(self, generator: GeneratorNumber) -> Bool {
-  claim if result { @least <= generator / 64 <= @greatest }
-
-  if not @least <= generator / 64 <= @greatest { return false }
-  match @content {
-    :leaf(words) => is_among(words, generator)
-    :halves(low, high) => low.has(generator) or high.has(generator)
-  }
-}
-
-pub spec fn overlap(a: GeneratorSet, b: GeneratorSet) -> Bool {
-  any g: GeneratorNumber { has(a, g) and has(b, g) }
-}
-
-pub spec fn is_union(both: GeneratorSet, a: GeneratorSet, b: GeneratorSet) -> Bool {
-  every g: GeneratorNumber { has(both, g) == (has(a, g) or has(b, g)) }
+  value_at(set, generator) > 0
 }
 
 // allow(may-not-terminate): each call goes down a level, and a tree has at most one for each bit.
@@ -74,7 +51,9 @@ pub fn contains(set: GeneratorSet, generator: GeneratorNumber) -> Bool {
   if not node.least <= generator / 64 <= node.greatest { return false }
   match node.content {
     :leaf(words) => {
-      words.any(word => word.index == generator / 64 and ((word.bits >> (generator % 64)) & 1) == 1)
+      words.list.any(
+        word => word.index == generator / 64 and ((word.bits >> (generator % 64)) & 1) == 1
+      )
     }
     :halves(low, high) => contains(low, generator) or contains(high, generator)
   }
@@ -100,7 +79,7 @@ pub fn common(first: GeneratorSet, second: GeneratorSet) -> GeneratorNumber? {
 
   is_wider = a.greatest - a.least >= b.greatest - b.least
   match (a.content, b.content) {
-    (:leaf(ours), :leaf(theirs)) => first_in_both(ours, theirs)
+    (:leaf(ours), :leaf(theirs)) => first_in_both(ours.list, theirs.list)
     (:halves(low, high), other) if is_wider or other is :leaf(_) => {
       common(low, b) else common(high, b)
     }
@@ -140,53 +119,24 @@ fn first_in_both(ours: [Word], theirs: [Word]) -> GeneratorNumber? {
 
 // Makes sets.
 pub type GeneratorSets {
-  next_serial: Size = 0,
+  pub readonly forest: Forest<Words>,
 
-  // Two large sets may meet in each stream of a layer, so the unions of their branches are
-  // remembered by their serials, and shared too. This starts again when it has outgrown its room.
-  unions: Map<(Size, Size), GeneratorSet> = Map(),
-  room: Size,
-
-  // For the same reason, a leaf that's split again gets the same halves.
-  splits: Map<Size, (GeneratorSet, GeneratorSet)> = Map(),
-
-  // Every node that has been made, by its serial.
-  pub readonly nodes: ProofOnly<List<Frozen<Node>>> = proof_only([]),
+  // A leaf that's split again gets the same halves, so that their merges can be remembered too.
+  splits: Map<Size, Halves<Words>> = Map(),
 }
-  claim @nodes.size == @next_serial
-  claim every serial, node in @nodes {
-    node.serial == serial and if node.content is :halves(low, high) { @owns(low) and @owns(high) }
-  }
-
-  claim every pair, both in @unions {
-    max(pair.0, pair.1) < @nodes.size
-      and @owns(both)
-      and is_union(both, @nodes[pair.0], @nodes[pair.1])
+  claim every pair, both in @forest.merges {
+    is_merge(both, @forest.nodes[pair.0], @forest.nodes[pair.1])
   }
 
   claim every serial, parts in @splits {
-    serial < @nodes.size
-      and @owns(parts.0)
-      and @owns(parts.1)
-      and is_union(@nodes[serial], parts.0, parts.1)
+    serial < @forest.nodes.size
+      and @forest.owns_both(parts)
+      and is_merge(@forest.nodes[serial], parts.low, parts.high)
   }
-
-// Whether the set was made here, so that its serial stands for it.
-pub spec fn GeneratorSets.owns(self, set: GeneratorSet) -> Bool {
-  if set is some(node) {
-    node.serial < @nodes.size and identical(@nodes[node.serial], node)
-  }
-}
-
-// Whether this has all of the earlier one's sets.
-pub spec fn GeneratorSets.extends(self, earlier: GeneratorSets) -> Bool {
-  @nodes.size >= earlier.nodes.size
-    and every serial, node in earlier.nodes { identical(@nodes[serial], node) }
-}
 
 // There's room to remember as many words as the program has instructions, four times over.
 pub fn GeneratorSets.new(instruction_count: Size) -> GeneratorSets {
-  GeneratorSets { room: 4 * (instruction_count / leaf_size) }
+  GeneratorSets { forest: Forest.new(room: 4 * (instruction_count / leaf_size)) }
 }
 
 // Makes a set that also has the generator.
@@ -195,20 +145,21 @@ pub fn GeneratorSets.added(
   set: GeneratorSet,
   generator: GeneratorNumber,
 ) -> GeneratorSet {
-  proved require @owns(set)
-  claim @extends(old self) and @owns(result)
+  proved require @forest.owns(set)
+  claim @forest.extends(old @forest) and @forest.owns(result)
   claim every g: GeneratorNumber { has(result, g) == (has(set, g) or g == generator) }
 
   if contains(set, generator) { return set }
   single = @tree([Word { index: generator / 64, bits: u64(1) << (generator % 64) }])
-  @union(set, single)
+  @merged(set, single)
 }
 
+// Makes a set with the generators of both.
 // allow(may-not-terminate): each call halves the range of words.
-pub fn GeneratorSets.union(edit self, first: GeneratorSet, second: GeneratorSet) -> GeneratorSet {
-  proved require @owns(first) and @owns(second)
-  claim @extends(old self) and @owns(result)
-  claim is_union(result, first, second)
+pub fn GeneratorSets.merged(edit self, first: GeneratorSet, second: GeneratorSet) -> GeneratorSet {
+  proved require @forest.owns(first) and @forest.owns(second)
+  claim @forest.extends(old @forest) and @forest.owns(result)
+  claim is_merge(result, first, second)
 
   a = first else return second
   b = second else return a
@@ -216,118 +167,69 @@ pub fn GeneratorSets.union(edit self, first: GeneratorSet, second: GeneratorSet)
 
   (least, greatest) = (min(a.least, b.least), max(a.greatest, b.greatest))
   if a.content is :leaf(ours) and b.content is :leaf(theirs) {
-    words = merged(ours, theirs, span: greatest - least + 1)
-    if words == ours { return a }
-    if words == theirs { return b }
+    words = merged_words(ours.list, theirs.list, span: greatest - least + 1)
+    if words == ours.list { return a }
+    if words == theirs.list { return b }
     return @tree(words)
   }
 
-  middle = middle_of(least, greatest)
-  (a_low, a_high) = @halves(a, middle)
-  (b_low, b_high) = @halves(b, middle)
-
-  // Following one path down is quicker than remembering it.
-  is_forked = takes_work(a_low, b_low) and takes_work(a_high, b_high)
-  if is_forked and @unions.get((a.serial, b.serial)) is some(known) { return known }
-
-  (low, high) = (@union(a_low, b_low), @union(a_high, b_high))
-  both: GeneratorSet = if are_same(low, a_low) and are_same(high, a_high) {
-    a
-  } else if are_same(low, b_low) and are_same(high, b_high) {
-    b
-  } else {
-    @joined(low, high)
-  }
-
-  if @unions.size > @room { @unions.clear() }
-  if is_forked { @unions[(a.serial, b.serial)] = both }
-  both
+  middle = trees.middle_of(least, greatest)
+  (ours, theirs) = (@halves(a, middle), @halves(b, middle))
+  if @forest.known_merge(a, b, ours, theirs) is some(known) { return known }
+  both = Halves { low: @merged(ours.low, theirs.low), high: @merged(ours.high, theirs.high) }
+  @forest.finish_merge(a, b, ours, theirs, both)
 }
 
-// The parts of a set that are below the middle word, and from there on.
-fn GeneratorSets.halves(
+// Splits a set at the middle word, even if that's inside a leaf.
+inline fn GeneratorSets.halves(
   edit self,
-  node: Frozen<Node>,
+  node: Frozen<Node<Words>>,
   middle: Size,
-) -> (GeneratorSet, GeneratorSet) {
-  proved require @owns(node)
-  claim @extends(old self) and @owns(result.0) and @owns(result.1)
-  claim is_union(node, result.0, result.1)
+) -> Halves<Words> {
+  proved require @forest.owns(node)
+  claim @forest.extends(old @forest) and @forest.owns_both(result)
+  claim is_merge(node, result.low, result.high)
 
-  if node.least >= middle { return (none, node) }
-  if node.greatest < middle { return (node, none) }
-  match node.content {
-    :halves(low, high) => (low, high)
-    :leaf(words) => {
-      if @splits.get(node.serial) is some(known) { return known }
-      parts = @split(words, middle)
-      if @splits.size > @room { @splits.clear() }
-      @splits[node.serial] = parts
-      parts
-    }
+  if node.least < middle <= node.greatest and node.content is :leaf(words) {
+    if @splits.get(node.serial) is some(known) { return known }
+    parts = @split(words.list, middle)
+    if @splits.size > @forest.room { @splits.clear() }
+    @splits[node.serial] = parts
+    return parts
   }
+
+  trees.halves(node, middle)
 }
 
 // allow(may-not-terminate): each call halves the range of words.
 fn GeneratorSets.tree(edit self, take words: List<Word>) -> GeneratorSet {
   proved require is_rising(words)
-  claim @extends(old self) and @owns(result)
-  claim every g: GeneratorNumber { has(result, g) == is_among(old words, g) }
+  claim @forest.extends(old @forest) and @forest.owns(result)
+  claim every g: GeneratorNumber { value_at(result, g) == Int(is_among(old words, g)) }
 
   (least, greatest) = ((try words.first()).index, (try words.last()).index)
-  if words.size <= leaf_size { return @node(least, greatest, :leaf(words)) }
-  (low, high) = @split(words, middle_of(least, greatest))
-  @joined(low, high)
+  if words.size <= leaf_size {
+    return @forest.node(least, greatest, :leaf(Words { list: words }))
+  }
+
+  parts = @split(words, trees.middle_of(least, greatest))
+  @forest.joined(parts)
 }
 
 // allow(may-not-terminate): each call halves the range of words.
-fn GeneratorSets.split(edit self, words: [Word], middle: Size) -> (GeneratorSet, GeneratorSet) {
+fn GeneratorSets.split(edit self, words: [Word], middle: Size) -> Halves<Words> {
   proved require is_rising(words)
-  claim @extends(old self) and @owns(result.0) and @owns(result.1)
-  claim every g: GeneratorNumber { (has(result.0, g) or has(result.1, g)) == is_among(words, g) }
+  claim @forest.extends(old @forest) and @forest.owns_both(result)
+  claim every g: GeneratorNumber {
+    max(value_at(result.low, g), value_at(result.high, g)) == Int(is_among(words, g))
+  }
 
   below = words.count(word => word.index < middle)
-  (@tree(copy words[..below]), @tree(copy words[below..]))
-}
-
-fn GeneratorSets.joined(edit self, first: GeneratorSet, second: GeneratorSet) -> GeneratorSet {
-  proved require @owns(first) and @owns(second)
-  claim @extends(old self) and @owns(result)
-  claim is_union(result, first, second)
-
-  low = first else return second
-  high = second else return low
-  @node(min(low.least, high.least), max(low.greatest, high.greatest), :halves(low, high))
-}
-
-fn GeneratorSets.node(
-  edit self,
-  least: Size,
-  greatest: Size,
-  take content: Content,
-) -> GeneratorSet {
-  proved require content.fits(least, greatest)
-  proved require if content is :halves(low, high) { @owns(low) and @owns(high) }
-  claim @extends(old self) and @owns(result)
-  claim result is some(made)
-    and made.least == least
-    and made.greatest == greatest
-    and identical(made.content, old content)
-
-  made = Frozen.of(Node { serial: @next_serial, least, greatest, content })
-  @next_serial += 1
-  @nodes = proof_only(@nodes + [made])
-  made
-}
-
-fn are_same(a: GeneratorSet, b: GeneratorSet) -> Bool { a?.serial == b?.serial }
-
-fn takes_work(a: GeneratorSet, b: GeneratorSet) -> Bool {
-  a is not none and b is not none and not are_same(a, b)
+  Halves { low: @tree(copy words[..below]), high: @tree(copy words[below..]) }
 }
 
 // The span is the number of indexes that the words range over.
-fn merged(ours: [Word], theirs: [Word], span: Size) -> List<Word> {
+fn merged_words(ours: [Word], theirs: [Word], span: Size) -> List<Word> {
   proved require is_rising(ours) and is_rising(theirs)
   claim is_rising(result)
   claim every g: GeneratorNumber {

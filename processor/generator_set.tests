@@ -10,7 +10,7 @@ fn GeneratorSets.set_of(edit self, generators: [u8], spacing: Size = 1) -> Gener
 test "merged sets have a generator in common exactly when lists do" (a: [u8], b: [u8], c: [u8]) {
   var sets = GeneratorSets.new(1000)
   spacing = each(1, 250)
-  merged = sets.union(sets.set_of(a, spacing), sets.set_of(b, spacing))
+  merged = sets.merged(sets.set_of(a, spacing), sets.set_of(b, spacing))
   both = c.filter(generator => a.has(generator) or b.has(generator))
   expect common(merged, sets.set_of(c, spacing)) == both.min().map(least => spacing * least)
 }
@@ -36,7 +36,7 @@ test "sets that share branches have the generators of plain ones" {
     (b, plain_b) = made[rng.below(made.size)]
     expect common(a, b) == plain_a.intersection(plain_b).keys().min()
 
-    var set = sets.union(a, b), plain = plain_a.union(plain_b)
+    var set = sets.merged(a, b), plain = plain_a.union(plain_b)
     for _ in 0..rng.below(12) {
       extra = spread[rng.below(spread.size)]
       set = sets.added(set, extra)
@@ -55,9 +55,9 @@ test "large sets that meet again and again only cost what has changed" {
     (even, odd) = (sets.added(even, 4 * i), sets.added(odd, 4 * i + 1))
   }
 
-  before = sets.next_serial
-  for i in 0..size { _ = sets.union(sets.added(even, 4 * i + 2), odd) }
-  expect sets.next_serial - before < 20 * size
+  before = sets.forest.next_serial
+  for i in 0..size { _ = sets.merged(sets.added(even, 4 * i + 2), odd) }
+  expect sets.forest.next_serial - before < 20 * size
 }
 
 test "so does a small, scattered set that meets a large one again and again" {
@@ -66,7 +66,7 @@ test "so does a small, scattered set that meets a large one again and again" {
   for i in 0..size { large = sets.added(large, 4 * i) }
   for i in 0..leaf_size { small = sets.added(small, 4 * i * (size / leaf_size) + 1) }
 
-  before = sets.next_serial
-  for i in 0..size { _ = sets.union(sets.added(large, 4 * i + 2), small) }
-  expect sets.next_serial - before < 30 * size
+  before = sets.forest.next_serial
+  for i in 0..size { _ = sets.merged(sets.added(large, 4 * i + 2), small) }
+  expect sets.forest.next_serial - before < 30 * size
 }

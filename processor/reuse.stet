@@ -3,7 +3,7 @@
 // before, as when a node takes in its own last value. It then descends from every copy so far.
 import ./ancestry { FlagTable }
 import ./code { Instruction, Position }
-import ./depth_maps { DepthMap, DepthMaps, depth_at }
+import ./depth_maps { Depth, DepthMap, DepthMaps, depth_at }
 
 // The source that a repair may replace with a copy in this instruction, which is then a use of it.
 pub spec fn source_at(instructions: [Instruction], flags: FlagTable, at: Int) -> Position? {
@@ -58,6 +58,12 @@ pub spec fn carries_uses_before(
 // same side each time, and following just that side is quick however long a weight goes unused.
 type Route = when_zero | when_one | both
 
+// A set of positions. It's a depth map, and not a generator set, because only a map can forget its
+// keys. Every position in the set has the same depth.
+type Marks = DepthMap
+
+const marked: Depth = 1
+
 // For each stream, whether two instructions might use the same copy of it.
 pub fn reusable(instructions: [Instruction], flags: FlagTable) -> List<Bool> {
   proved require code.is_ordered(instructions) and flags.size == instructions.size
@@ -102,10 +108,12 @@ fn with_gaps(
   }
 
   size = instructions.size
-  var maps = DepthMaps.new(0, size), marks = List<DepthMap>()
+
+  // No set of marks has every key, so there's no need for room to remember one that does.
+  var maps = DepthMaps.new(key_count: 0, instruction_count: size), marks = List<Marks>()
   var is_used = List.filled(size, false), has_gap = List.filled(size, false)
   for at, instruction in instructions {
-    invariant marks.size == at and every map in marks { maps.owns(map) }
+    invariant marks.size == at and every map in marks { maps.forest.owns(map) }
     invariant every stream, map in marks {
       every key: Size {
         if depth_at(map, key) > 0 { carries_uses_before(instructions, flags, stream, key) }
@@ -119,18 +127,19 @@ fn with_gaps(
       }
     }
 
-    stale = if flags[at] is none { none } else { instruction.last_factor() }
-    prove stale == source_at(instructions, flags, at)
-    var carried = inherit(edit maps, marks, followed(instruction, route, is_sound: stale is none))
+    replaced = if flags[at] is none { none } else { instruction.last_factor() }
+    prove replaced == source_at(instructions, flags, at)
+    var carried =
+      inherit(edit maps, marks, followed(instruction, route, is_sound: replaced is none))
     prove every key: Size {
       if depth_at(carried, key) > 0 { carries_uses_before(instructions, flags, at, key) }
     }
 
-    if stale is some(source) and suspects[source] and not has_gap[source] {
+    if replaced is some(source) and suspects[source] and not has_gap[source] {
       if is_used[source] and depth_maps.depth(carried, at) == 0 {
         has_gap[source] = true
       } else if next_use[at] is some(next) {
-        carried = maps.merged(carried, maps.single(next, 1))
+        carried = maps.merged(carried, maps.single(next, marked))
       }
 
       is_used[source] = true
@@ -171,16 +180,16 @@ fn followed(instruction: Instruction, route: Route, is_sound: Bool) -> List<Posi
 }
 
 // The marks of a stream that carries the operands.
-fn inherit(edit maps: DepthMaps, marks: [DepthMap], operands: [Position]) -> DepthMap {
-  proved require every map in marks { maps.owns(map) }
-  claim maps.extends(old maps) and maps.owns(result)
+fn inherit(edit maps: DepthMaps, marks: [Marks], operands: [Position]) -> Marks {
+  proved require every map in marks { maps.forest.owns(map) }
+  claim maps.extends(old maps) and maps.forest.owns(result)
   claim every key: Size {
     if depth_at(result, key) > 0 {
       any operand in operands { depth_at(marks[operand], key) > 0 }
     }
   }
 
-  var all: DepthMap = none
+  var all: Marks = none
   for operand in operands { all = maps.merged(marks[operand], all) }
   all
 }

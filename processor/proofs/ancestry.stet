@@ -52,8 +52,8 @@ proof fn keeps_relations(
       if (tracker.last_use.get(other) else 0) > at
           and tracker.ancestors[other].has(g)
           and joined(tracker.ancestors, operands, generator).has(g) {
-        generator_set.overlap(tracker.kept[other], inherited)
-          and generator_set.overlap(inherited, tracker.kept[other])
+        trees.overlap(tracker.kept[other], inherited)
+          and trees.overlap(inherited, tracker.kept[other])
       }
     }
   }
