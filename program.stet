@@ -164,11 +164,6 @@ spec fn Program.feeds(self, position: Int, count: Int) -> Bool {
   blame.depends(@code.instructions, @code.counters.get(count)?.stream else -1, position)
 }
 
-spec fn Program.has_flag(self, count: Int, position: Int) -> Bool {
-  @feeds(position, count)
-    and any g: GeneratorNumber { ancestry.clashes(@code.instructions, position, g) }
-}
-
 spec fn Program.is_true_flag(self, flag: Flag) -> Bool {
   ancestry.clashes(@code.instructions, flag.stream.position, flag.generator.number)
 }

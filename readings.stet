@@ -28,6 +28,8 @@ pub data Reading {
 
 pub fn Reading.error(self) -> F64 { @measured - @exact }
 
+// A spoiled reading names its verdict's flag. `compare` proves that this is `earliest_flag`, but a
+// caller can make a Reading that leaves that field out.
 Reading is Shown {
   fn text(self) -> Text {
     others = if @has_several_flags { ", and other flags feed it too" } else { "" }
@@ -58,36 +60,16 @@ pub fn Program.compare(self, length: Length, seed: u64) -> List<Reading> uses no
       == (reading.likely_low <= reading.measured <= reading.likely_high)
   }
 
-  // No sound instruction is blamed.
+  // Whatever its verdict, a reading has its count's earliest flag, and a verdict blames no other.
+  claim every i, reading in result { @is_earliest_flag(i, reading.earliest_flag) }
   claim every reading in result {
-    if reading.verdict is :shared_randomness(flag) { @is_true_flag(flag) }
-  }
-
-  // The blame goes to the earliest flag that feeds the count, and there's none if no flag does.
-  claim every i, reading in result {
-    if reading.verdict is :shared_randomness(flag) {
-      @has_flag(i, flag.stream.position) and every at: Position {
-        if @has_flag(i, at) { flag.stream.position <= at }
+    match reading.verdict {
+      :within_noise => true
+      :shared_randomness(flag) => {
+        reading.earliest_flag
+          == FlagLabel { position: flag.stream.position, generator: flag.generator.number }
       }
-    }
-  }
-
-  claim every i, reading in result {
-    if reading.verdict is :unexplained {
-      every at: Position { not @has_flag(i, at) }
-    }
-  }
-
-  // Whatever its verdict, a reading has its count's earliest flag, and none if no flag feeds it.
-  claim every i, reading in result {
-    if reading.earliest_flag is some(flag) {
-      ancestry.clashes(@code.instructions, flag.position, flag.generator)
-        and @feeds(flag.position, i)
-        and every at: Position {
-          if @has_flag(i, at) { flag.position <= at }
-        }
-    } else {
-      every at: Position { not @has_flag(i, at) }
+      :unexplained => reading.earliest_flag is none
     }
   }
 
@@ -121,6 +103,22 @@ pub fn Program.compare(self, length: Length, seed: u64) -> List<Reading> uses no
   }
 
   readings
+}
+
+// Whether this is a true flag that feeds the count, with no other before it, or else is none
+// because no flag feeds the count.
+spec fn Program.is_earliest_flag(self, count: Int, label: FlagLabel?) -> Bool {
+  flag = label else return every at: Position { not @has_flag(count, at) }
+  ancestry.clashes(@code.instructions, flag.position, flag.generator)
+    and @feeds(flag.position, count)
+    and every at: Position {
+      if @has_flag(count, at) { flag.position <= at }
+    }
+}
+
+spec fn Program.has_flag(self, count: Int, position: Int) -> Bool {
+  @feeds(position, count)
+    and any g: GeneratorNumber { ancestry.clashes(@code.instructions, position, g) }
 }
 
 fn verdict_of(is_likely: Bool, cause: Flag?) -> Verdict {
