@@ -2,8 +2,8 @@ import coinflip { Builder, Program }
 import sim
 import tasks
 import ./model
-import ./scripts { Call }
-import ./surveys { first_seeds }
+import ./helpers/drawn { Call }
+import ./helpers/samples { first_seeds }
 
 fn flagged_for(program: Program, count: Int) -> List<Size> {
   program.flags_for(count).map(flag => flag.stream.position)
@@ -49,7 +49,7 @@ test "asking for the flags of a count that isn't there panics" {
 }
 
 test "a count's flags are those of the program's that it depends on" (calls: List<Call>) {
-  program = scripts.build(calls).program
+  program = drawn.build(calls).program
   for count, expected in model.assembled(calls).flags_by_count() {
     expect program.flags_for(count)
       == program.flags().filter(flag => expected.has(flag.stream.position))
@@ -138,7 +138,7 @@ test "so does the square of a mean of sensors, whose range one delay has widened
 }
 
 test "a reading knows whether several flags feed it" (calls: List<Call>) {
-  expect scripts.build(calls).program.compare(100, 1).map(reading => reading.has_several_flags)
+  expect drawn.build(calls).program.compare(100, 1).map(reading => reading.has_several_flags)
     == model.assembled(calls).flags_by_count().map(flags => flags.size > 1)
 }
 
@@ -148,7 +148,7 @@ test "a reading names a flag exactly when its count depends on one" (
   length: u8,
   seed: u64,
 ) {
-  program = scripts.build(calls).program
+  program = drawn.build(calls).program
   flags_by_count = model.assembled(calls).flags_by_count()
   for count, reading in program.compare(each(1, 50) * (Int(length) + 1), seed) {
     (text, flags) = ("{reading}", flags_by_count[count])

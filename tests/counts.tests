@@ -2,7 +2,7 @@ import coinflip { Builder }
 import sim
 import tasks
 import ./model
-import ./scripts { Call }
+import ./helpers/drawn { Call }
 
 type ShortLength = Int where 1 <= it <= 200
 
@@ -11,7 +11,7 @@ test "the counts are those of one bit at a time" (
   length: ShortLength,
   seed: u64,
 ) {
-  expect scripts.build(calls).program.counts(length, seed)
+  expect drawn.build(calls).program.counts(length, seed)
     == model.assembled(calls).counts(length, seed)
 }
 
@@ -33,8 +33,7 @@ const sample: List<Call> = [
 
 test "long streams have the counts of one bit at a time too" {
   length = each(2047, 2048, 5000)
-  expect scripts.build(sample).program.counts(length, 9)
-    == model.assembled(sample).counts(length, 9)
+  expect drawn.build(sample).program.counts(length, 9) == model.assembled(sample).counts(length, 9)
 }
 
 test "a run isn't changed by the runs before it" (
@@ -42,16 +41,16 @@ test "a run isn't changed by the runs before it" (
   length: ShortLength,
   seed: u64,
 ) {
-  program = scripts.build(calls).program
+  program = drawn.build(calls).program
   first = program.counts(length, seed)
   _ = program.counts(length + 1, seed +% 1)
   expect program.counts(length, seed) == first
-  expect scripts.build(calls).program.counts(length, seed) == first
+  expect drawn.build(calls).program.counts(length, seed) == first
 }
 
 // Users keep their results, so these numbers mustn't change from one version to the next.
 test "a seed's counts are fixed, and another seed's differ" {
-  program = scripts.build(sample).program
+  program = drawn.build(sample).program
   expect program.counts(100_000, 1) == [61_598, 61_598, 29_985, 29_735]
   expect program.counts(100_000, 2) == [62_071, 62_071, 30_421, 30_372]
 }
@@ -60,14 +59,14 @@ test "each call is charged for every bit, and a regeneration twice" (
   calls: List<Call>,
   length: ShortLength,
 ) {
-  program = scripts.build(calls).program
+  program = drawn.build(calls).program
   expect program.regeneration_count() == calls.count(call => call is :regenerate(_))
-  expect program.cycles(length) == scripts.completed(calls)
-    .sum(call => if call is :regenerate(_) { 2 * length } else { length })
+  expect program.cycles(length)
+    == drawn.completed(calls).sum(call => if call is :regenerate(_) { 2 * length } else { length })
 }
 
 test "a run holds only the streams that it still needs" (calls: List<Call>) {
-  (program, assembly) = (scripts.build(calls).program, model.assembled(calls))
+  (program, assembly) = (drawn.build(calls).program, model.assembled(calls))
   expect program.register_count() == assembly.register_count()
   expect program.repaired().register_count() == assembly.repaired().register_count()
 }

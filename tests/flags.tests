@@ -1,11 +1,11 @@
 import coinflip { Builder, Stream }
 import ./model
-import ./scripts { Call }
+import ./helpers/drawn { Call }
 
 fn flagged(builder: Builder) -> List<Stream> { builder.build().flags().map(flag => flag.stream) }
 
 test "exactly the products of related streams are flagged" (calls: List<Call>) {
-  built = scripts.build(calls)
+  built = drawn.build(calls)
   flags = built.program.flags()
   clashes = model.assembled(calls).clashes()
   expect flags.size == clashes.count(generators => not generators.is_empty())

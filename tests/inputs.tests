@@ -1,26 +1,8 @@
 import coinflip { Builder, Fraction, NamedValue, Program, Reading, Setting }
 import sim
 import tasks
-import ./scripts { Built, Call, Value }
-
-pub fn square() -> Program {
-  var builder = Builder.new()
-  x = builder.generate_from(builder.add_input("x", 0.6))
-  builder.count("square", builder.multiply(x, x))
-  builder.build()
-}
-
-// The first product's operands share a generator. The second's share only an input.
-pub fn two_products() -> Program {
-  var builder = Builder.new()
-  (a, b) = (builder.add_input("a", 0.5), builder.add_input("b", 0.5))
-  shared = builder.add_generator()
-  (first, second) = (builder.generate_from(a, shared), builder.generate_from(b, shared))
-  third = builder.generate_from(a)
-  builder.count("p", builder.multiply(first, second))
-  builder.count("q", builder.multiply(first, third))
-  builder.build()
-}
+import ./helpers/drawn { Call, with_inputs, written_in }
+import ./helpers/samples { square, two_products }
 
 test "an input is listed, and is generated at its starting value" {
   program = square()
@@ -135,25 +117,6 @@ test "a setting with too few or too many values is refused" {
   expect tasks.isolated(() => two_products().with_setting(setting)) fails tasks.StopReport { .. }
 }
 
-// In a generated program these Values stand for inputs, and the others stay fixed.
-const variables: List<Value> = [:third, :zero, :large]
-
-pub fn with_inputs(calls: [Call]) -> Built {
-  var start = Builder.new()
-  inputs = variables.map(value => start.add_input(value.name, value.fraction))
-  scripts.build_with(start, calls, (edit builder, value, generator) => {
-    at = variables.find(value) else return builder.generate(value.fraction, generator)
-    builder.generate_from(inputs[at], generator)
-  })
-}
-
-pub fn written_in(calls: [Call], setting: [Fraction]) -> Program {
-  scripts.build_with(Builder.new(), calls, (edit builder, value, generator) => {
-    at = variables.find(value) else return builder.generate(value.fraction, generator)
-    builder.generate(setting[at], generator)
-  }).program
-}
-
 // A Flag holds its own Builder's Stream, so two Builders' flags are compared by their text.
 fn expect_alike(a: Program, b: Program, length: Int, seed: u64) {
   expect a.counts(length, seed) == b.counts(length, seed) and a.cycles(length) == b.cycles(length)
@@ -175,7 +138,7 @@ test "a set program is like one with its values written in, repaired or not" (
   (built, written) = (with_inputs(calls), written_in(calls, setting))
   program = built.program.with_setting(earlier)
   bits = 4 * Int(length) + 1
-  expect_alike(built.program, scripts.build(calls).program, bits, seed)
+  expect_alike(built.program, drawn.build(calls).program, bits, seed)
   expect_alike(program.with_setting(setting), written, bits, seed)
   expect_alike(program.with_setting(setting).repaired(), written.repaired(), bits, seed)
   expect_alike(program.repaired().with_setting(setting), written.repaired(), bits, seed)

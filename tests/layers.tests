@@ -2,7 +2,7 @@
 import coinflip { Builder, Stream }
 import random
 import tasks
-import ./scale { mean }
+import ./helpers/shapes { mean }
 
 const pixel_count = 32_768
 

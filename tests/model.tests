@@ -1,5 +1,5 @@
 // A plain processor that works on one bit at a time, and calls nothing of the package's.
-import ./scripts { Call, picked }
+import ./helpers/drawn { Call, picked }
 
 const gamma: u64 = 0x9e37_79b9_7f4a_7c15
 
@@ -40,7 +40,7 @@ fn Assembly.new_generator(edit self) -> Size {
 // The program that the calls ask for.
 pub fn assembled(calls: [Call]) -> Assembly {
   var out = Assembly { steps: [], counted: [], generators: 2 }
-  for call in scripts.completed(calls) {
+  for call in drawn.completed(calls) {
     made = List.filled_by(out.steps.size, at => at)
     match call {
       :generate(value, :own) => out.steps.push(:generate(value.fraction, out.new_generator()))

@@ -3,7 +3,7 @@
 import coinflip { Builder, Length, Stream }
 import random
 import ./model
-import ./scripts { Call, Value }
+import ./helpers/drawn { Call, Value }
 
 // The ways to pass a stream through an instruction and get the same value back.
 type Route = direct | left | right | when_zero | when_one | selector
@@ -107,7 +107,7 @@ test "a small error is still caught after a filter or a regeneration" {
 fn expect_model_ranges(calls: [Call], length: Length, seed: u64) {
   assembly = model.assembled(calls)
   (ranges, blamed) = (assembly.likely_ranges(length), assembly.flags_by_count())
-  for i, reading in scripts.build(calls).program.compare(length, seed) {
+  for i, reading in drawn.build(calls).program.compare(length, seed) {
     (low, high) = ranges[i]
     expect (reading.likely_low - low).abs() < 1e-9 and (reading.likely_high - high).abs() < 1e-9
     is_inside = reading.likely_low <= reading.measured <= reading.likely_high

@@ -1,6 +1,6 @@
 import coinflip { Builder, FlagLabel, Length, Program, Reading, Verdict }
 import ./model
-import ./scripts { Call }
+import ./helpers/drawn { Call }
 
 // In how many of a thousand runs the program's first count is beyond its likely range.
 fn strays_per_thousand(program: Program, length: Length) -> Int {
@@ -13,7 +13,7 @@ fn strays_per_thousand(program: Program, length: Length) -> Int {
 }
 
 test "a reading has the count and the ordinary answer" (calls: List<Call>, seed: u64) {
-  program = scripts.build(calls).program
+  program = drawn.build(calls).program
   readings = program.compare(100, seed)
   expect readings.map(reading => reading.ones) == program.counts(100, seed)
   for i, exact in model.assembled(calls).exact_values() {

@@ -1,10 +1,10 @@
 import coinflip { Builder }
 import random
 import ./model
-import ./scripts { Call, Value }
+import ./helpers/drawn { Call, Value }
 
 test "a repaired program has no flags, and the same arithmetic" (calls: List<Call>) {
-  program = scripts.build(calls).program
+  program = drawn.build(calls).program
   repaired = program.repaired()
   expect repaired.flags().is_empty()
   expect repaired.compare(64, 1).map(reading => (reading.name, reading.exact))
@@ -12,7 +12,7 @@ test "a repaired program has no flags, and the same arithmetic" (calls: List<Cal
 }
 
 fn expect_plain_repair(calls: [Call], seed: u64) {
-  repaired = scripts.build(calls).program.repaired()
+  repaired = drawn.build(calls).program.repaired()
   expected = model.assembled(calls).repaired()
   expect repaired.listing() == expected.lines().join("\n")
   expect repaired.counts(70, seed) == expected.counts(70, seed)
@@ -68,7 +68,7 @@ test "where separate copies would regenerate no stream twice, they're what a rep
     })
 
     if Set.of(sources).size == sources.size {
-      expect scripts.build(calls).program.repaired().listing() == separate.lines().join("\n")
+      expect drawn.build(calls).program.repaired().listing() == separate.lines().join("\n")
       if sources.size > 1 { checked += 1 }
     }
   }
@@ -90,7 +90,7 @@ test "a repair leaves a sound count as it was, even if it depends on how far a s
 }
 
 test "each inserted regeneration is charged, and answers a flag" (calls: List<Call>) {
-  program = scripts.build(calls).program
+  program = drawn.build(calls).program
   repaired = program.repaired()
   inserted = repaired.regeneration_count() - program.regeneration_count()
   expect min(1, program.flags().size) <= inserted <= program.flags().size
@@ -98,7 +98,7 @@ test "each inserted regeneration is charged, and answers a flag" (calls: List<Ca
 }
 
 test "repairing a sound program changes no count" (calls: List<Call>, seed: u64) {
-  sound = scripts.build(calls).program.repaired()
+  sound = drawn.build(calls).program.repaired()
   expect sound.repaired().counts(100, seed) == sound.counts(100, seed)
 }
 
@@ -148,7 +148,7 @@ fn tangled_calls(seed: Int) -> List<Call> {
 test "once tangled programs are repaired, their answers are right" {
   var spoiled = 0
   for seed in 0..200 {
-    program = scripts.build(tangled_calls(seed)).program
+    program = drawn.build(tangled_calls(seed)).program
     before = program.compare(1 << 16, u64(seed))
     expect not before.any(reading => reading.verdict is :unexplained)
     if before.any(reading => reading.error().abs() > 0.02) { spoiled += 1 }

@@ -1,7 +1,7 @@
 // A stream whose bits repeat is worth fewer flips, in whichever operand it's used. A range has to
 // reach 3.3 standard deviations, or a sound count would leave it in one run in a thousand.
 import coinflip { Builder, Stream }
-import ./shapes
+import ./helpers/shapes
 
 const length = 1 << 15
 

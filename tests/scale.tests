@@ -1,14 +1,7 @@
 // Finding and repairing flags shouldn't cost much more than the program itself.
 import coinflip { Builder, Generator, Stream }
 import tasks
-
-// Adds up the streams, each divided by about how many there are.
-pub fn mean(edit builder: Builder, streams: [Stream]) -> Stream {
-  if streams is [only] { return only }
-  half = streams.size / 2
-  (left, right) = (mean(edit builder, streams[..half]), mean(edit builder, streams[half..]))
-  builder.blend(left, right, builder.generate(0.5))
-}
+import ./helpers/shapes { mean }
 
 test "a series of many powers is repaired in little memory" {
   regenerations = tasks.isolated(limits: tasks.Limits { memory: 64 << 20 }, () => {

@@ -1,6 +1,6 @@
 // A repair uses a copy that it already has, wherever it can.
 import coinflip { Builder, Program, Setting }
-import ./surveys { first_seeds }
+import ./helpers/samples { first_seeds }
 
 // The regenerations, cycles and counts of a run of 1,000 bits with the seed 1.
 fn figures(program: Program) -> (Size, Int, List<Int>) {

@@ -1,9 +1,8 @@
 import coinflip { Builder, Fraction, Program, Setting }
 import sim
 import tasks
-import ./inputs
-import ./scripts { Call }
-import ./surveys { Seeds, Settings, first_seeds, fixed }
+import ./helpers/drawn { Call, Seeds, Settings }
+import ./helpers/samples { first_seeds, fixed }
 
 fn contrast_curve() -> Program {
   var builder = Builder.new()
@@ -93,7 +92,7 @@ test "a sizing agrees with the survey at its length, and no shorter power of two
   size: u8,
 ) {
   (longest, tolerance) = (Int(size) + 1, each(0.0, 0.05, 0.25, 1.0))
-  program = inputs.with_inputs(calls).program
+  program = drawn.with_inputs(calls).program
   settings: List<Setting> = given.map(setting => copy setting[..])
   sizing = program.sizing(settings, seeds, tolerance, longest)
 
@@ -119,7 +118,7 @@ fn can_size(program: Program, settings: [Setting], seeds: [u64]) -> Bool {
 
 test "a sizing needs counts, seeds and settings, and checks a setting after one that fails" {
   sim.allow_panics(4)
-  program = inputs.two_products()
+  program = samples.two_products()
   expect can_size(program, [[0.7, 0.4]], [1])
   expect not can_size(program, [[0.7, 0.4], [0.7]], [1])
   expect not can_size(program, [[0.7, 0.4]], []) and not can_size(program, [], [1])

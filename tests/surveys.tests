@@ -1,20 +1,11 @@
 import coinflip { Builder, Fraction, Program, Setting }
 import sim
 import tasks
-import ./inputs
-import ./scripts { Call }
-
-pub fn first_seeds(count: Size) -> List<u64> { List.filled_by(count, seed => u64(seed)) }
-
-// Counts a stream of the value as h, and has no inputs.
-pub fn fixed(value: Fraction) -> Program {
-  var builder = Builder.new()
-  builder.count("h", builder.generate(value))
-  builder.build()
-}
+import ./helpers/drawn { Call, Seeds, Settings }
+import ./helpers/samples { first_seeds, fixed }
 
 test "a survey has a row for each count at each setting" {
-  rows = inputs.two_products().survey([[0.7, 0.4], [1.0, 0.0]], 1024, first_seeds(100))
+  rows = samples.two_products().survey([[0.7, 0.4], [1.0, 0.0]], 1024, first_seeds(100))
   expect rows.map(row => "{row}") == [
     "p at a=0.7 b=0.4: exact 0.2800, mean 0.4003, rms error 0.1213, 100 of 100 runs out of range",
     "q at a=0.7 b=0.4: exact 0.4900, mean 0.4903, rms error 0.0173, 0 of 100 runs out of range",
@@ -31,13 +22,10 @@ test "a program with no inputs takes the empty setting, and its rows don't say w
 }
 
 test "a row writes its values as a listing does" (value: Fraction) {
-  (_, written) = inputs.square().with_setting([value]).listing().lines()[0].cut_text(" = ")
-  row = inputs.square().survey([[value]], 1, [0])[0]
+  (_, written) = samples.square().with_setting([value]).listing().lines()[0].cut_text(" = ")
+  row = samples.square().survey([[value]], 1, [0])[0]
   expect written is some(text) and "{row}".starts_with("square at x={text}: ")
 }
-
-pub type Settings = List<[Fraction; 3]> where 1 <= it.size <= 3
-pub type Seeds = List<u64> where 1 <= it.size <= 5
 
 test "a survey is like rebuilding for each setting, and comparing with each seed" (
   calls: List<Call>,
@@ -46,11 +34,11 @@ test "a survey is like rebuilding for each setting, and comparing with each seed
   size: u8,
 ) {
   (length, runs) = (4 * Int(size) + 1, F64(seeds.size))
-  program = inputs.with_inputs(calls).program
+  program = drawn.with_inputs(calls).program
   rows = program.survey(settings.map(setting => copy setting[..]), length, seeds)
   var at = 0
   for setting in settings {
-    by_seed = seeds.map(seed => inputs.written_in(calls, setting).compare(length, seed))
+    by_seed = seeds.map(seed => drawn.written_in(calls, setting).compare(length, seed))
     for place, first in by_seed[0] {
       (row, readings) = (rows[at], by_seed.map(all => all[place]))
       expect row.name == first.name and row.place == place and row.setting() == setting[..]
@@ -76,7 +64,7 @@ test "a run is out of range if it's too low, as well as if it's too high" {
 }
 
 test "repeated settings and seeds are run again" {
-  program = inputs.square()
+  program = samples.square()
   [first, second] = program.survey([[0.3], [0.3]], 64, [1, 2, 1]) else panic("there are two rows")
   set = program.with_setting([0.3])
   expect first == second and first.runs == 3
@@ -99,7 +87,7 @@ fn can_survey(program: Program, settings: [Setting], seeds: [u64]) -> Bool {
 
 test "a survey needs seeds and settings, and each setting has to be the right size" {
   sim.allow_panics(5)
-  program = inputs.two_products()
+  program = samples.two_products()
   expect can_survey(program, [[0.7, 0.4]], [1])
   expect not can_survey(program, [[0.7, 0.4]], []) and not can_survey(program, [], [1])
   expect not can_survey(program, [[0.7], [0.7, 0.4]], [1])
@@ -115,7 +103,7 @@ test "a program with no counts has no rows, but its settings and seeds are still
 }
 
 test "a survey's memory doesn't grow with its seeds" {
-  (program, seeds) = (inputs.two_products(), first_seeds(200_000))
+  (program, seeds) = (samples.two_products(), first_seeds(200_000))
   rows = tasks.isolated(limits: tasks.Limits { memory: 1 << 20 }, () => {
     program.survey([[0.0, 1.0]], 1, seeds)
   })

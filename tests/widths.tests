@@ -1,6 +1,6 @@
 // A range that's too wide excuses a spoiled answer, and has designers pay for longer streams.
 import coinflip { Builder, Reading, Stream }
-import ./shapes
+import ./helpers/shapes
 
 fn are_spoiled_by(readings: [Reading], product: Stream) -> Bool {
   readings.all(reading => reading.verdict is :shared_randomness(flag) and flag.stream == product)

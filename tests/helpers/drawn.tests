@@ -1,4 +1,4 @@
-// Turns generated lists of calls into programs.
+// Turns lists of calls, which tests draw at random, into programs.
 import coinflip { Builder, Fraction, Generator, Program, Stream }
 
 pub table Value | fraction: F64 {
@@ -70,3 +70,26 @@ pub fn build_with(
 
   Built { program: builder.build(), streams }
 }
+
+// In a generated program these Values stand for inputs, and the others stay fixed.
+const variables: List<Value> = [:third, :zero, :large]
+
+pub fn with_inputs(calls: [Call]) -> Built {
+  var start = Builder.new()
+  inputs = variables.map(value => start.add_input(value.name, value.fraction))
+  build_with(start, calls, (edit builder, value, generator) => {
+    at = variables.find(value) else return builder.generate(value.fraction, generator)
+    builder.generate_from(inputs[at], generator)
+  })
+}
+
+pub fn written_in(calls: [Call], setting: [Fraction]) -> Program {
+  build_with(Builder.new(), calls, (edit builder, value, generator) => {
+    at = variables.find(value) else return builder.generate(value.fraction, generator)
+    builder.generate(setting[at], generator)
+  }).program
+}
+
+// What to survey a program from `with_inputs` with.
+pub type Settings = List<[Fraction; 3]> where 1 <= it.size <= 3
+pub type Seeds = List<u64> where 1 <= it.size <= 5

@@ -1,4 +1,4 @@
-// Builds the streams that the tests of ranges are about, and measures their runs.
+// Builds the shapes of stream that several files' tests use, and measures their runs.
 import coinflip { Builder, Length, Reading, Stream }
 
 pub fn regenerated(edit builder: Builder, input: Stream, times: Int) -> Stream {
@@ -15,6 +15,14 @@ pub fn filtered(edit builder: Builder, x: Stream, taps: Size) -> Stream {
   }
 
   y
+}
+
+// Adds up the streams, each divided by about how many there are.
+pub fn mean(edit builder: Builder, streams: [Stream]) -> Stream {
+  if streams is [only] { return only }
+  half = streams.size / 2
+  (left, right) = (mean(edit builder, streams[..half]), mean(edit builder, streams[half..]))
+  builder.blend(left, right, builder.generate(0.5))
 }
 
 // The stream's reading for each seed below `seeds`.
