@@ -1,6 +1,3 @@
-import sim
-import tasks
-
 test "streams that share a generator overlap as far as they can" {
   var builder = Builder.new()
   shared = builder.add_generator()
@@ -12,45 +9,6 @@ test "streams that share a generator overlap as far as they can" {
 }
 
 test "an empty program counts nothing" { expect Builder.new().build().counts(100, 1) == [] }
-
-test "a stream or a generator that this Builder never made is refused" {
-  sim.allow_panics(2)
-  var other = Builder.new()
-  stream = other.generate(0.5)
-  generator = other.add_generator()
-  expect tasks.isolated(() => {
-    var builder = Builder.new()
-    builder.delay(stream, 1)
-  }) fails tasks.StopReport { .. }
-
-  expect tasks.isolated(() => {
-    var builder = Builder.new()
-    builder.generate(0.5, generator)
-  }) fails tasks.StopReport { .. }
-}
-
-test "a flag's generator can't be shared if it belongs to one stream" {
-  sim.allow_panics(1)
-  var builder = Builder.new()
-  x = builder.generate(0.5)
-  own = if each(false, true) { builder.regenerate(x) } else { x }
-  _ = builder.multiply(own, own)
-  generator = builder.build().flags()[0].generator
-  expect tasks.isolated(() => {
-    var same = copy builder
-    same.generate(0.5, generator)
-  }) fails tasks.StopReport { .. }
-}
-
-test "a flag's generator can be shared again if it came from add_generator" {
-  var builder = Builder.new()
-  shared = builder.add_generator()
-  x = builder.generate(0.5, shared)
-  _ = builder.multiply(x, x)
-  generator = builder.build().flags()[0].generator
-  _ = builder.multiply(x, builder.generate(0.5, generator))
-  expect builder.build().flags().map(flag => flag.generator) == [shared, shared]
-}
 
 test "regenerating turns x AND x from x into its square" {
   var builder = Builder.new()

@@ -1,9 +1,9 @@
 import coinflip { Builder, Program }
 import sim
-import tasks
 import ./model
 import ./helpers/drawn { Call }
 import ./helpers/samples { first_seeds }
+import ./helpers/refusals { is_refused }
 
 fn flagged_for(program: Program, count: Int) -> List<Size> {
   program.flags_for(count).map(flag => flag.stream.position)
@@ -45,7 +45,7 @@ test "a flag that reaches a count by two paths is given once" {
 test "asking for the flags of a count that isn't there panics" {
   sim.allow_panics(1)
   (program, count) = (with_two_flags(), each(3, -1, Int.max_value(), Int.min_value()))
-  expect tasks.isolated(() => program.flags_for(count)) fails tasks.StopReport { .. }
+  expect is_refused(() => program.flags_for(count))
 }
 
 test "a count's flags are those of the program's that it depends on" (calls: List<Call>) {

@@ -2,11 +2,12 @@
 // for the one with the same number there.
 import coinflip { Builder, Generator, Input, Stream }
 import sim
-import tasks
+import ./helpers/refusals { is_refused }
 
 type Operand = left | right | when_zero | when_one | selector | delayed | regenerated | counted
 
-fn pass(take builder: Builder, stream: Stream, operand: Operand) {
+// These three each hand something to a copy of the Builder.
+fn pass(take builder: Builder, stream: Stream, operand: Operand = :counted) {
   own = builder.generate(0.5)
   match operand {
     :left => _ = builder.multiply(stream, own)
@@ -20,10 +21,11 @@ fn pass(take builder: Builder, stream: Stream, operand: Operand) {
   }
 }
 
-fn is_refused(builder: Builder, stream: Stream, operand: Operand = :counted) -> Bool {
-  tasks.isolated(() => pass(builder, stream, operand)) catch tasks.StopReport(_) { return true }
-  false
+fn pass_generator(take builder: Builder, generator: Generator) {
+  _ = builder.generate(0.5, generator)
 }
+
+fn pass_input(take builder: Builder, input: Input) { _ = builder.generate_from(input) }
 
 test "another Builder's stream is refused as any operand, though its number is in use here" {
   sim.allow_panics(1)
@@ -31,7 +33,8 @@ test "another Builder's stream is refused as any operand, though its number is i
   (stray, own) = (first.generate(0.25), second.generate(0.75))
   operand = each(Operand.all)
   expect stray.position == own.position and stray != own
-  expect is_refused(second, stray, operand) and not is_refused(second, own, operand)
+  expect is_refused(() => pass(second, stray, operand))
+  expect not is_refused(() => pass(second, own, operand))
 }
 
 test "so is its generator" {
@@ -40,23 +43,9 @@ test "so is its generator" {
   _ = (first.generate(0.25), second.generate(0.75))
   (stray, own) = (first.add_generator(), second.add_generator())
   expect stray.number == own.number
-  expect tasks.isolated(() => {
-    var same = copy second
-    same.generate(0.5, stray)
-  }) fails tasks.StopReport { .. }
+  expect is_refused(() => pass_generator(second, stray))
 
   expect second.generate(0.5, own).position == 1
-}
-
-fn refuses_input(builder: Builder, input: Input) -> Bool {
-  tasks.isolated(() => {
-    var same = copy builder
-    _ = same.generate_from(input)
-  }) catch tasks.StopReport(_) {
-    return true
-  }
-
-  false
 }
 
 test "so is its input, even if only the name or the starting value differs" {
@@ -65,8 +54,9 @@ test "so is its input, even if only the name or the starting value differs" {
   (name, value) = each(("z", 0.6), ("xx", 0.6), ("X", 0.6), ("x", 0.5))
   (stray, own) = (first.add_input("x", 0.6), second.add_input(name, value))
   expect stray.number == own.number and stray != own
-  expect refuses_input(second, stray) and not refuses_input(second, own)
-  expect refuses_input(Builder.new(), stray)
+  expect is_refused(() => pass_input(second, stray))
+  expect not is_refused(() => pass_input(second, own))
+  expect is_refused(() => pass_input(Builder.new(), stray))
 }
 
 test "a copy of a Builder accepts the inputs from before the copy, and can reuse a later name" {
@@ -76,8 +66,9 @@ test "a copy of a Builder accepts the inputs from before the copy, and can reuse
   var second = copy first
   _ = first.generate(0.5)
   (stray, own) = (first.add_input("y", 0.5), second.add_input("y", 0.5))
-  expect not refuses_input(second, x) and not refuses_input(second, own)
-  expect refuses_input(second, stray)
+  expect not is_refused(() => pass_input(second, x))
+  expect not is_refused(() => pass_input(second, own))
+  expect is_refused(() => pass_input(second, stray))
 }
 
 test "a stream from an input isn't taken for one from another, or from the same fixed value" {
@@ -87,7 +78,7 @@ test "a stream from an input isn't taken for one from another, or from the same 
   var second = copy first
   stray = first.generate_from(a)
   _ = if each(false, true) { second.generate_from(b) } else { second.generate(0.0) }
-  expect is_refused(second, stray)
+  expect is_refused(() => pass(second, stray))
 }
 
 test "a stream with a generator of its own isn't taken for one from a shared generator" {
@@ -95,7 +86,8 @@ test "a stream with a generator of its own isn't taken for one from a shared gen
   var alone = Builder.new(), sharing = Builder.new()
   private = alone.generate(0.5)
   shared = sharing.generate(0.5, sharing.add_generator())
-  expect is_refused(sharing, private) and is_refused(alone, shared)
+  expect is_refused(() => pass(sharing, private))
+  expect is_refused(() => pass(alone, shared))
 }
 
 test "nor is the generator, which a flag can name, taken for the shared one" {
@@ -105,10 +97,7 @@ test "nor is the generator, which a flag can name, taken for the shared one" {
   _ = alone.multiply(x, x)
   _ = sharing.add_generator()
   private = alone.build().flags()[0].generator
-  expect tasks.isolated(() => {
-    var same = copy sharing
-    same.generate(0.5, private)
-  }) fails tasks.StopReport { .. }
+  expect is_refused(() => pass_generator(sharing, private))
 }
 
 // Each choice differs from another in just one operand, or just in its kind.
@@ -143,20 +132,53 @@ test "copies of a Builder share their streams until their calls differ, and neve
   (a, b) = (each(0..choices), each(0..choices))
   made = diverge(edit first, x, y, a)
   _ = diverge(edit second, x, y, b)
-  expect is_refused(second, made) == (a != b)
+  expect is_refused(() => pass(second, made)) == (a != b)
 
   // These two calls are the same, but what came before them may not be.
   later = first.delay(x, 1)
   _ = second.delay(x, 1)
-  expect is_refused(second, later) == (a != b)
-  expect not is_refused(second, x)
+  expect is_refused(() => pass(second, later)) == (a != b)
+  expect not is_refused(() => pass(second, x))
 }
 
 test "a flag's stream can be passed back to its Builder" {
   var builder = Builder.new()
   x = builder.generate(0.5)
   _ = builder.multiply(x, x)
-  expect not is_refused(builder, builder.build().flags()[0].stream)
+  expect not is_refused(() => pass(builder, builder.build().flags()[0].stream))
+}
+
+test "a stream or a generator that this Builder never made is refused" {
+  sim.allow_panics(2)
+  var other = Builder.new()
+  stream = other.generate(0.5)
+  generator = other.add_generator()
+  expect is_refused(() => {
+    var builder = Builder.new()
+    builder.delay(stream, 1)
+  })
+
+  expect is_refused(() => pass_generator(Builder.new(), generator))
+}
+
+test "a flag's generator can't be shared if it belongs to one stream" {
+  sim.allow_panics(1)
+  var builder = Builder.new()
+  x = builder.generate(0.5)
+  own = if each(false, true) { builder.regenerate(x) } else { x }
+  _ = builder.multiply(own, own)
+  generator = builder.build().flags()[0].generator
+  expect is_refused(() => pass_generator(builder, generator))
+}
+
+test "a flag's generator can be shared again if it came from add_generator" {
+  var builder = Builder.new()
+  shared = builder.add_generator()
+  x = builder.generate(0.5, shared)
+  _ = builder.multiply(x, x)
+  generator = builder.build().flags()[0].generator
+  _ = builder.multiply(x, builder.generate(0.5, generator))
+  expect builder.build().flags().map(flag => flag.generator) == [shared, shared]
 }
 
 type Made = stream(Stream) | generator(Generator)

@@ -1,8 +1,8 @@
 import coinflip { Builder }
 import sim
-import tasks
 import ./model
 import ./helpers/drawn { Call }
+import ./helpers/refusals { is_refused }
 
 type ShortLength = Int where 1 <= it <= 200
 
@@ -94,5 +94,5 @@ test "a cycle total is exact while it fits in an Int, and panics once it doesn't
 
   _ = builder.generate(0.5)
   program = builder.build()
-  expect tasks.isolated(() => program.cycles(1 << 56)) fails tasks.StopReport { .. }
+  expect is_refused(() => program.cycles(1 << 56))
 }

@@ -1,8 +1,8 @@
 import coinflip { Builder, Fraction, NamedValue, Program, Reading, Setting }
 import sim
-import tasks
 import ./helpers/drawn { Call, with_inputs, written_in }
 import ./helpers/samples { square, two_products }
+import ./helpers/refusals { is_refused }
 
 test "an input is listed, and is generated at its starting value" {
   program = square()
@@ -57,22 +57,17 @@ test "inputs are given and listed first in the order declared, and a repair keep
     """
 }
 
-fn can_declare(names: [Str]) -> Bool {
-  tasks.isolated(() => {
-    var builder = Builder.new()
-    for name in names { _ = builder.add_input(name, 0.5) }
-  }) catch tasks.StopReport(_) {
-    return false
-  }
-
-  true
+fn declare(names: [Str]) {
+  var builder = Builder.new()
+  for name in names { _ = builder.add_input(name, 0.5) }
 }
 
 test "a name that's empty, repeated or has another character is refused" {
   sim.allow_panics(7)
-  expect can_declare(["x", "X", "xx", "_", "7", "2nd_sensor"])
-  expect not can_declare(["x", "x"]) and not can_declare(["x", "y", "x"])
-  for name in ["", "a b", "x\n", "-x", "é"] { expect not can_declare([name]) }
+  expect not is_refused(() => declare(["x", "X", "xx", "_", "7", "2nd_sensor"]))
+  expect is_refused(() => declare(["x", "x"]))
+  expect is_refused(() => declare(["x", "y", "x"]))
+  for name in ["", "a b", "x\n", "-x", "é"] { expect is_refused(() => declare([name])) }
 }
 
 test "of all the ASCII characters, just the letters, the digits and the underscore make a name" {
@@ -80,7 +75,7 @@ test "of all the ASCII characters, just the letters, the digits and the undersco
   var allowed = ""
   for byte in 0..128 {
     name = "{Char(u8(byte))}"
-    if can_declare([name]) { allowed.add(name) }
+    if not is_refused(() => declare([name])) { allowed.add(name) }
   }
 
   expect allowed == "0123456789ABCDEFGHIJKLMNOPQRSTUVWXYZ_abcdefghijklmnopqrstuvwxyz"
@@ -114,7 +109,7 @@ test "the flags are the same at every setting" (a: Fraction, b: Fraction) {
 test "a setting with too few or too many values is refused" {
   sim.allow_panics(1)
   setting: Setting = List.filled(each(0, 1, 3), 0.7)
-  expect tasks.isolated(() => two_products().with_setting(setting)) fails tasks.StopReport { .. }
+  expect is_refused(() => two_products().with_setting(setting))
 }
 
 // A Flag holds its own Builder's Stream, so two Builders' flags are compared by their text.

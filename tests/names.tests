@@ -1,23 +1,19 @@
 // A count's name is printed as it is, so it mustn't be able to start a line of its own.
 import coinflip { Builder, Program }
 import sim
-import tasks
+import ./helpers/refusals { is_refused }
 
-// A program with one input, one instruction and one count, or none if the name is refused.
-fn counted_as(name: Str) -> Program? {
-  tasks.isolated(() => {
-    var builder = Builder.new()
-    builder.count(name, builder.generate_from(builder.add_input("x", 0.6)))
-    builder.build()
-  }) catch tasks.StopReport(_) {
-    return none
-  }
+// A program with one input, one instruction and one count.
+fn counted_as(name: Str) -> Program {
+  var builder = Builder.new()
+  builder.count(name, builder.generate_from(builder.add_input("x", 0.6)))
+  builder.build()
 }
 
 test "a count's name can't have a line break, or another control character" {
   sim.allow_panics(1)
   name = each("a\ns9 = multiply s0 s0", "a\rb", "a\tb", "a{Char(u8(127))}")
-  expect counted_as(name)?.listing() == none
+  expect is_refused(() => counted_as(name))
 }
 
 test "any other name is printed as it is, even an empty one" {
@@ -29,10 +25,11 @@ test "any other name is printed as it is, even an empty one" {
 
 // The name is either refused for a control character, or printed within one line of each text.
 fn expect_no_forged_line(name: Str) {
-  found = counted_as(name)
-  expect (found is none) == name.chars.any(c => Int(c) <= 31 or Int(c) == 127)
+  has_control_character = name.chars.any(c => Int(c) <= 31 or Int(c) == 127)
+  expect is_refused(() => counted_as(name)) == has_control_character
+  if has_control_character { return }
 
-  program = found else return
+  program = counted_as(name)
   expect program.listing().lines()
     == ["input x = 0.6", "s0 = generate input x from g0", "count s0 as {name}"]
   for text in ["{program.compare(8, 1)[0]}", "{program.survey([[0.6]], 8, [1])[0]}"] {

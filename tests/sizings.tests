@@ -1,8 +1,8 @@
 import coinflip { Builder, Fraction, Program, Setting }
 import sim
-import tasks
 import ./helpers/drawn { Call, Seeds, Settings }
 import ./helpers/samples { first_seeds, fixed }
+import ./helpers/refusals { is_refused }
 
 fn contrast_curve() -> Program {
   var builder = Builder.new()
@@ -108,21 +108,14 @@ test "a sizing agrees with the survey at its length, and no shorter power of two
     == program.survey(settings, sizing.length, seeds).sorted_by(row => -row.rms_error)[0]
 }
 
-fn can_size(program: Program, settings: [Setting], seeds: [u64]) -> Bool {
-  _ = tasks.isolated(() => program.sizing(settings, seeds, 0.0, 1)) catch tasks.StopReport(_) {
-    return false
-  }
-
-  true
-}
-
 test "a sizing needs counts, seeds and settings, and checks a setting after one that fails" {
   sim.allow_panics(4)
   program = samples.two_products()
-  expect can_size(program, [[0.7, 0.4]], [1])
-  expect not can_size(program, [[0.7, 0.4], [0.7]], [1])
-  expect not can_size(program, [[0.7, 0.4]], []) and not can_size(program, [], [1])
-  expect not can_size(Builder.new().build(), [[]], [1])
+  expect not is_refused(() => program.sizing([[0.7, 0.4]], [1], 0.0, 1))
+  expect is_refused(() => program.sizing([[0.7, 0.4], [0.7]], [1], 0.0, 1))
+  expect is_refused(() => program.sizing([[0.7, 0.4]], [], 0.0, 1))
+  expect is_refused(() => program.sizing([], [1], 0.0, 1))
+  expect is_refused(() => Builder.new().build().sizing([[]], [1], 0.0, 1))
 }
 
 test "two counts may have one name, and the worst row's place tells them apart" {

@@ -3,6 +3,7 @@ import sim
 import tasks
 import ./helpers/drawn { Call, Seeds, Settings }
 import ./helpers/samples { first_seeds, fixed }
+import ./helpers/refusals { is_refused }
 
 test "a survey has a row for each count at each setting" {
   rows = samples.two_products().survey([[0.7, 0.4], [1.0, 0.0]], 1024, first_seeds(100))
@@ -77,29 +78,23 @@ test "if every run is off by the same amount, however small, that's exactly the 
   expect row.mean == 0.0 and row.rms_error == value
 }
 
-fn can_survey(program: Program, settings: [Setting], seeds: [u64]) -> Bool {
-  _ = tasks.isolated(() => program.survey(settings, 1, seeds)) catch tasks.StopReport(_) {
-    return false
-  }
-
-  true
-}
-
 test "a survey needs seeds and settings, and each setting has to be the right size" {
   sim.allow_panics(5)
   program = samples.two_products()
-  expect can_survey(program, [[0.7, 0.4]], [1])
-  expect not can_survey(program, [[0.7, 0.4]], []) and not can_survey(program, [], [1])
-  expect not can_survey(program, [[0.7], [0.7, 0.4]], [1])
-  expect not can_survey(program, [[0.7, 0.4], [0.7, 0.4, 0.1]], [1])
-  expect not can_survey(fixed(0.5), [[0.5]], [1])
+  expect not is_refused(() => program.survey([[0.7, 0.4]], 1, [1]))
+  expect is_refused(() => program.survey([[0.7, 0.4]], 1, []))
+  expect is_refused(() => program.survey([], 1, [1]))
+  expect is_refused(() => program.survey([[0.7], [0.7, 0.4]], 1, [1]))
+  expect is_refused(() => program.survey([[0.7, 0.4], [0.7, 0.4, 0.1]], 1, [1]))
+  expect is_refused(() => fixed(0.5).survey([[0.5]], 1, [1]))
 }
 
 test "a program with no counts has no rows, but its settings and seeds are still checked" {
   sim.allow_panics(2)
   program = Builder.new().build()
   expect program.survey([[]], 64, [1]).is_empty()
-  expect not can_survey(program, [[], [0.5]], [1]) and not can_survey(program, [[]], [])
+  expect is_refused(() => program.survey([[], [0.5]], 1, [1]))
+  expect is_refused(() => program.survey([[]], 1, []))
 }
 
 test "a survey's memory doesn't grow with its seeds" {
