@@ -43,10 +43,3 @@ pub fn reach(readings: [Reading]) -> (F64, F64) {
   first = readings[0]
   ((first.exact - first.likely_low) / deviation, (first.likely_high - first.exact) / deviation)
 }
-
-// Expects chance to stay in the stream's range, and each end to be at most `most` deviations away.
-pub fn expect_reach(take builder: Builder, stream: Stream, length: Length, most: F64) {
-  readings = runs(builder, stream, length, seeds: 2000)
-  (below, above) = reach(readings)
-  expect strays(readings) <= 1 and below <= most and above <= most
-}

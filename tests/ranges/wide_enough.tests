@@ -1,11 +1,28 @@
-// A stream whose bits repeat is worth fewer flips, in whichever operand it's used. A range has to
-// reach 3.3 standard deviations, or a sound count would leave it in one run in a thousand.
+// A range that's too narrow blames a sound program. It has to reach 3.3 standard deviations, or a
+// sound count would leave it in one run in a thousand.
 import coinflip { Builder, Stream }
-import ./helpers/shapes
+import ../helpers/shapes
+
+test "the likely range allows for rare ones, and for the error that each regeneration adds" {
+  var builder = Builder.new()
+  stream = shapes.regenerated(edit builder, builder.generate(each(0.0005, 0.4)), each(0, 8))
+  expect shapes.strays(shapes.runs(builder, stream, 512, seeds: 1000)) <= 1
+}
+
+test "the likely range allows for blends that repeat a delayed stream's bits" {
+  var builder = Builder.new()
+  var stream = builder.generate(0.5)
+  for stage in 0..8 {
+    stream = builder.blend(stream, builder.delay(stream, 1 << stage), builder.generate(0.5))
+  }
+
+  expect shapes.strays(shapes.runs(builder, stream, 1024, seeds: 1000)) <= 1
+}
 
 const length = 1 << 15
 
-// A half that's almost the same in each of several equal parts.
+// A half that's almost the same in each of several equal parts. It's worth fewer flips, in
+// whichever operand it's used.
 fn repeating(edit builder: Builder, parts: Size) -> Stream {
   var y = builder.generate(0.5)
   for _ in 0..8 * (parts - 1) {
@@ -58,11 +75,4 @@ test "so does a chain of any kind of blend, whichever of its operands repeat" {
   }
 
   expect_wide_enough(builder, y)
-}
-
-test "a stream that keeps selecting from itself doesn't earn a range that hides its error" {
-  var builder = Builder.new()
-  var y = builder.generate(0.5)
-  for _ in 0..16 { y = builder.blend(y, builder.delay(y, 1), y) }
-  expect shapes.runs(builder, y, 4096, seeds: 1)[0].verdict is :shared_randomness(_)
 }

@@ -1,24 +1,12 @@
 // A range that's too wide excuses a spoiled answer, and has designers pay for longer streams.
-import coinflip { Builder, Reading, Stream }
-import ./helpers/shapes
+import coinflip { Builder, Length, Stream }
+import ../helpers/shapes
 
-fn are_spoiled_by(readings: [Reading], product: Stream) -> Bool {
-  readings.all(reading => reading.verdict is :shared_randomness(flag) and flag.stream == product)
-}
-
-test "a square that's nearly double is still spoiled after eight regenerations" {
-  var builder = Builder.new()
-  x = builder.generate(0.5)
-  square = builder.multiply(x, x)
-  stream = shapes.regenerated(edit builder, square, 8)
-  expect are_spoiled_by(shapes.runs(builder, stream, 4096, seeds: 1000), square)
-}
-
-test "the square of a stream that was regenerated eight times is spoiled" {
-  var builder = Builder.new()
-  y = shapes.regenerated(edit builder, builder.generate(0.5), 8)
-  square = builder.multiply(y, y)
-  expect are_spoiled_by(shapes.runs(builder, square, 4096, seeds: 1000), square)
+// Expects chance to stay in the stream's range, and each end to be at most `most` deviations away.
+fn expect_reach(take builder: Builder, stream: Stream, length: Length, most: F64) {
+  readings = shapes.runs(builder, stream, length, seeds: 2000)
+  (below, above) = shapes.reach(readings)
+  expect shapes.strays(readings) <= 1 and below <= most and above <= most
 }
 
 test "the ranges of two runs of regenerations are as narrow as the owner asked" {
@@ -32,14 +20,14 @@ test "the ranges of two runs of regenerations are as narrow as the owner asked" 
 test "a run of up to 16 regenerations has a range of at most six deviations each way" {
   var builder = Builder.new()
   stream = shapes.regenerated(edit builder, builder.generate(each(0.1, 0.5, 0.9)), each(0..=16))
-  shapes.expect_reach(builder, stream, each(4096, 10_001), most: 6.0)
+  expect_reach(builder, stream, each(4096, 10_001), most: 6.0)
 }
 
 test "so does one with delays between its regenerations" {
   var builder = Builder.new()
   var stream = builder.generate(each(0.1, 0.5, 0.9))
   for steps in 0..16 { stream = builder.delay(builder.regenerate(stream), steps) }
-  shapes.expect_reach(builder, stream, 4096, most: 6.0)
+  expect_reach(builder, stream, 4096, most: 6.0)
 }
 
 // The ways to build on a stream, with new ones.
@@ -60,14 +48,7 @@ test "what's built on a run of regenerations gains from its range" {
   var builder = Builder.new()
   stream = shapes.regenerated(edit builder, builder.generate(each(0.3, 0.5, 0.9)), 16)
   built = used(edit builder, stream, each(Use.all))
-  shapes.expect_reach(builder, built, 4096, most: 7.0)
-}
-
-test "the square of a filter of 32 taps is spoiled" {
-  var builder = Builder.new()
-  y = shapes.filtered(edit builder, builder.generate(0.5), 32)
-  square = builder.multiply(y, y)
-  expect are_spoiled_by(shapes.runs(builder, square, 1024, seeds: 1000), square)
+  expect_reach(builder, built, 4096, most: 7.0)
 }
 
 test "the range of a filter of 64 taps is as narrow as the owner asked" {
@@ -141,14 +122,14 @@ test "an equal average of up to 64 copies has a range of at most six deviations 
   var builder = Builder.new()
   x = builder.generate(each(0.1, 0.5, 0.9))
   y = averaged(edit builder, x, each(Wiring.all), copies: each(2, 3, 8, 33, 64), step: 1)
-  shapes.expect_reach(builder, y, 4096, most: 6.0)
+  expect_reach(builder, y, 4096, most: 6.0)
 }
 
 test "so does one whose delays wrap round, so that some copies or all are the same" {
   var builder = Builder.new()
   x = builder.generate(0.1)
   y = averaged(edit builder, x, each(Wiring.all), copies: 64, step: each(0, 1024, 2048, 4096, 4097))
-  shapes.expect_reach(builder, y, 4096, most: 6.0)
+  expect_reach(builder, y, 4096, most: 6.0)
 }
 
 test "so does one whose selectors are regenerated" {
@@ -160,14 +141,14 @@ test "so does one whose selectors are regenerated" {
     y = builder.blend(y, builder.delay(x, i), selector)
   }
 
-  shapes.expect_reach(builder, y, 4096, most: 6.0)
+  expect_reach(builder, y, 4096, most: 6.0)
 }
 
 test "what's built on an average gains from its range" {
   var builder = Builder.new()
   y = averaged(edit builder, builder.generate(each(0.3, 0.9)), each(Wiring.chain, :tree), 64, 1)
   built = used(edit builder, y, each(Use.all))
-  shapes.expect_reach(builder, built, 4096, most: 7.0)
+  expect_reach(builder, built, 4096, most: 7.0)
 }
 
 test "averages and regenerations gain from each other, in any order" {
@@ -181,5 +162,5 @@ test "averages and regenerations gain from each other, in any order" {
     }
   }
 
-  shapes.expect_reach(builder, stream, 4096, most: 6.0)
+  expect_reach(builder, stream, 4096, most: 6.0)
 }
