@@ -44,12 +44,12 @@ fn time_instructions() {
   }
 }
 
-// Each step makes a stream from the one before, and from an input that every step shares.
+// Each step makes a stream from the one before, and from a gain that every step can use.
 fn time_analysis(title: Str, step: fn(edit Builder, Stream, Stream) -> Stream) {
   var builder = Builder.new()
-  input = builder.generate(0.999)
-  var stream = input
-  for _ in 0..steps { stream = step(edit builder, stream, input) }
+  gain = builder.generate(0.999)
+  var stream = gain
+  for _ in 0..steps { stream = step(edit builder, stream, gain) }
   builder.count("answer", stream)
 
   start = Clock.monotonic()
@@ -63,7 +63,7 @@ fn main() {
   time_instructions()
   Console.print("\nBuilding and repairing a chain of {steps} steps")
   time_analysis("product", (edit builder, last, _) => builder.multiply(last, builder.generate(0.9)))
-  time_analysis("power", (edit builder, last, input) => builder.multiply(last, input))
+  time_analysis("power", (edit builder, last, gain) => builder.multiply(last, gain))
   time_analysis("filter", (edit builder, last, _) => {
     builder.blend(last, builder.delay(last, 1), builder.generate(0.5))
   })

@@ -28,7 +28,7 @@ test "each generator is told apart from every other" {
 const spread: List<Size> =
   List.filled_by(8 * leaf_size, i => i / 4 * (i / 4) * 256 + [0, 1, 63, 64][i % 4])
 
-test "sets that share branches have the generators of plain ones" {
+test "sets with branches in common have the generators of plain ones" {
   var rng = random.new(each(0..40)), sets = GeneratorSets.new(each(0, 10_000))
   var made: List<(GeneratorSet, Set<Size>)> = [(none, Set())]
   for _ in 0..200 {
@@ -60,7 +60,7 @@ test "large sets that meet again and again only cost what has changed" {
   expect sets.forest.next_serial - before < 20 * size
 }
 
-test "so does a small, scattered set that meets a large one again and again" {
+test "a small, scattered set that keeps meeting a large one only costs what has changed" {
   size = 100_000
   var sets = GeneratorSets.new(size), large: GeneratorSet = none, small: GeneratorSet = none
   for i in 0..size { large = sets.added(large, 4 * i) }

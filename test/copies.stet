@@ -1,4 +1,4 @@
-// Repairs programs of up to a million instructions that share copies in different ways. Each should
+// Repairs programs of up to a million instructions that reuse copies in different ways. Each should
 // take seconds, where a search of the copies would take minutes.
 import coinflip { Builder, Stream }
 import tasks

@@ -118,7 +118,7 @@ test "a doubled answer names its flag, though regenerations and products have wi
     == "square: measured 0.5122, exact 0.2450, within noise, but s31 combines two streams that descend from g19"
 }
 
-test "so does the square of a mean of sensors, whose range one delay has widened" {
+test "the square of a mean of sensors names its flag, though one delay has widened its range" {
   var builder = Builder.new()
   var mean = builder.delay(builder.generate(0.5), 1)
   for i in 1..64 {

@@ -37,7 +37,7 @@ test "another Builder's stream is refused as any operand, though its number is i
   expect not is_refused(() => pass(second, own, operand))
 }
 
-test "so is its generator" {
+test "another Builder's generator is refused, though its number is in use here" {
   sim.allow_panics(1)
   var first = Builder.new(), second = Builder.new()
   _ = (first.generate(0.25), second.generate(0.75))
@@ -48,7 +48,7 @@ test "so is its generator" {
   expect second.generate(0.5, own).position == 1
 }
 
-test "so is its input, even if only the name or the starting value differs" {
+test "another Builder's input is refused, even if only its name or starting value differs" {
   sim.allow_panics(2)
   var first = Builder.new(), second = Builder.new()
   (name, value) = each(("z", 0.6), ("xx", 0.6), ("X", 0.6), ("x", 0.5))
@@ -90,7 +90,7 @@ test "a stream with a generator of its own isn't taken for one from a shared gen
   expect is_refused(() => pass(alone, shared))
 }
 
-test "nor is the generator, which a flag can name, taken for the shared one" {
+test "a private generator that a flag names isn't taken for another Builder's shared one" {
   sim.allow_panics(1)
   var alone = Builder.new(), sharing = Builder.new()
   x = alone.generate(0.5)

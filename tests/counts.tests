@@ -31,7 +31,7 @@ const sample: List<Call> = [
   :regenerate(0),
 ]
 
-test "long streams have the counts of one bit at a time too" {
+test "long streams have the counts of one bit at a time" {
   length = each(2047, 2048, 5000)
   expect drawn.build(sample).program.counts(length, 9) == model.assembled(sample).counts(length, 9)
 }

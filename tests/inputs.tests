@@ -62,7 +62,7 @@ fn declare(names: [Str]) {
   for name in names { _ = builder.add_input(name, 0.5) }
 }
 
-test "a name that's empty, repeated or has another character is refused" {
+test "an input's name is refused if it's empty, repeated or has a forbidden character" {
   sim.allow_panics(7)
   expect not is_refused(() => declare(["x", "X", "xx", "_", "7", "2nd_sensor"]))
   expect is_refused(() => declare(["x", "x"]))

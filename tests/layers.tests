@@ -98,7 +98,7 @@ test "layers that are fed by summaries take memory in step with their size, in e
 }
 
 // The pixels are squared again at the end, so the repair has to follow every pixel's copy.
-test "so do many layers that each have a summary of their own, in either order" {
+test "many layers with a summary each take memory in step with their size, in either order" {
   (size, bands, is_by_layers) = (8192, each(3, 32), each(true, false))
   regenerations = tasks.isolated(limits: tasks.Limits { memory: (bands + 8) * 600 * size }, () => {
     var builder = Builder.new()

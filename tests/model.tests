@@ -309,7 +309,7 @@ pub fn Assembly.repaired(self) -> Assembly {
 }
 
 // Gives each flag that's left a regeneration of its own.
-pub fn Assembly.repaired_without_sharing(self) -> Assembly {
+pub fn Assembly.repaired_without_reuse(self) -> Assembly {
   var out = copy self
   while out.first_flag() is some(at) { out.regenerate_before(at) }
   out

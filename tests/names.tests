@@ -16,7 +16,7 @@ test "a count's name can't have a line break, or another control character" {
   expect is_refused(() => counted_as(name))
 }
 
-test "any other name is printed as it is, even an empty one" {
+test "a count's name with no control character is printed as it is, even if it's empty" {
   name = each("lumière rouge: 1", "")
   var builder = Builder.new()
   builder.count(name, builder.generate(0.6))
@@ -42,7 +42,7 @@ test "no name adds a line to a listing, a reading or a row" (name: Text) {
   expect_no_forged_line(name)
 }
 
-test "nor does any of the first 256 characters, wherever it is in a name" {
+test "none of the first 256 characters adds a line, wherever it is in a count's name" {
   sim.allow_panics(4 * 33)
   for code in 0..256 {
     c = Char(u8(code))

@@ -64,7 +64,7 @@ test "however a node takes in its own last value, a repair takes memory in step 
 }
 
 // By the time that a weight comes round again, its last use has reached every node.
-test "so does a butterfly that has weights for each stage, and is applied twice" {
+test "a butterfly that has weights for each stage, applied twice, is repaired in little memory" {
   (join, step) = (each(Join.all), each(Step.nothing, Step.right))
   var builder = Builder.new()
   shared = builder.add_generator()

@@ -1,4 +1,4 @@
-import coinflip { Builder, FlagLabel, Length, Program, Reading, Verdict }
+import coinflip { Builder, FlagLabel, Reading, Verdict }
 import ./model
 import ./helpers/drawn { Call }
 

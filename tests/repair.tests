@@ -18,11 +18,14 @@ fn expect_plain_repair(calls: [Call], seed: u64) {
   expect repaired.counts(70, seed) == expected.counts(70, seed)
 }
 
-test "a repair has the instructions and counts of a plain one" (calls: List<Call>, seed: u64) {
+test "a repair has the instructions and counts of the plain model's" (
+  calls: List<Call>,
+  seed: u64,
+) {
   expect_plain_repair(calls, seed)
 }
 
-test "so does the repair of a tangled program" {
+test "the repair of a tangled program is that of the plain model" {
   for seed in 0..100 { expect_plain_repair(tangled_calls(seed), u64(seed)) }
 }
 
@@ -45,13 +48,13 @@ fn calls_with_gains(seed: Int) -> List<Call> {
   })
 }
 
-test "so does the repair of a program that keeps using a few streams" {
+test "the repair of a program that keeps using a few streams is that of the plain model" {
   var saved = 0
   for seed in 0..150 {
     calls = calls_with_gains(seed)
     expect_plain_repair(calls, u64(seed))
     plain = model.assembled(calls)
-    saved += plain.repaired_without_sharing().generators - plain.repaired().generators
+    saved += plain.repaired_without_reuse().generators - plain.repaired().generators
   }
 
   expect saved > 300
@@ -62,7 +65,7 @@ test "where separate copies would regenerate no stream twice, they're what a rep
   for seed in 0..600 {
     calls = tangled_calls(seed)[..10]
     original = model.assembled(calls)
-    separate = original.repaired_without_sharing()
+    separate = original.repaired_without_reuse()
     sources = separate.steps.filter_map(step => {
       if step is :regenerate(source, g) and g >= original.generators { source } else { none }
     })

@@ -16,7 +16,7 @@ test "a series of many powers is repaired in little memory" {
   expect regenerations == 30_000
 }
 
-// The ways that a stage can combine its input with new streams, which nothing else uses.
+// The ways that a stage can combine its source with new streams, which nothing else uses.
 type Stage = left | right | when_zero | when_one | selector | filter
 type Weight = generated | shared | product | complement | delayed | regenerated
 
@@ -32,14 +32,14 @@ fn weight(edit builder: Builder, kind: Weight, shared: Generator) -> Stream {
   }
 }
 
-fn staged(edit builder: Builder, input: Stream, stage: Stage, weight: Stream) -> Stream {
+fn staged(edit builder: Builder, source: Stream, stage: Stage, weight: Stream) -> Stream {
   match stage {
-    :left => builder.multiply(input, weight)
-    :right => builder.multiply(weight, input)
-    :when_zero => builder.blend(input, builder.generate(0.5), weight)
-    :when_one => builder.blend(builder.generate(0.5), input, weight)
-    :selector => builder.blend(weight, builder.generate(0.5), input)
-    :filter => builder.blend(input, builder.delay(input, 1), weight)
+    :left => builder.multiply(source, weight)
+    :right => builder.multiply(weight, source)
+    :when_zero => builder.blend(source, builder.generate(0.5), weight)
+    :when_one => builder.blend(builder.generate(0.5), source, weight)
+    :selector => builder.blend(weight, builder.generate(0.5), source)
+    :filter => builder.blend(source, builder.delay(source, 1), weight)
   }
 }
 
@@ -64,10 +64,10 @@ test "a chain of any kind of stage takes memory in proportion to its size" {
 
 test "a repair lets go of what it knew about each stream that it regenerates" {
   regenerations = tasks.isolated(limits: tasks.Limits { memory: 32 << 20 }, () => {
-    // Each input is used twice, so the total has to keep track of them all.
+    // Each source is used twice, so the total has to keep track of them all.
     var builder = Builder.new()
-    inputs = List.filled_by(16_000, _ => builder.generate(0.5))
-    total = mean(edit builder, inputs + inputs)
+    sources = List.filled_by(16_000, _ => builder.generate(0.5))
+    total = mean(edit builder, sources + sources)
     for steps in 0..10_000 { _ = builder.multiply(total, builder.delay(total, steps)) }
     builder.build().repaired().regeneration_count()
   })

@@ -25,7 +25,7 @@ test "a repaired contrast curve is sized" {
     """
 }
 
-test "one that generates three streams from its input is enough sooner" {
+test "a contrast curve with three streams from its input needs less length than a repaired one" {
   var builder = Builder.new()
   x = builder.add_input("x", 0.6)
   (a, b, c) = (builder.generate_from(x), builder.generate_from(x), builder.generate_from(x))
@@ -47,7 +47,7 @@ test "if no length is enough, a sizing gives the last power of two" {
     """
 }
 
-test "the longest length is considered too, if it's a power of two" {
+test "a sizing tries the longest length itself, if it's a power of two" {
   (longest, last) = each((1, 1), (2, 2), (3, 2), (63, 32), (64, 64), (65, 64))
   sizing = fixed(0.3).sizing([[]], [1], 0.0, longest)
   expect sizing.length == last and not sizing.is_enough

@@ -1,8 +1,8 @@
 // Builds the shapes of stream that several files' tests use, and measures their runs.
 import coinflip { Builder, Length, Reading, Stream }
 
-pub fn regenerated(edit builder: Builder, input: Stream, times: Int) -> Stream {
-  var stream = input
+pub fn regenerated(edit builder: Builder, source: Stream, times: Int) -> Stream {
+  var stream = source
   for _ in 0..times { stream = builder.regenerate(stream) }
   stream
 }

@@ -9,7 +9,7 @@ fn expect_reach(take builder: Builder, stream: Stream, length: Length, most: F64
   expect shapes.strays(readings) <= 1 and below <= most and above <= most
 }
 
-test "the ranges of two runs of regenerations are as narrow as the owner asked" {
+test "8 regenerations of 0.5 range within 0.359 to 0.641, and 16 of 0.1 within 0 to 0.216" {
   (value, times, low, high) = each((0.5, 8, 0.359, 0.641), (0.1, 16, 0.0, 0.216))
   var builder = Builder.new()
   stream = shapes.regenerated(edit builder, builder.generate(value), times)
@@ -23,7 +23,7 @@ test "a run of up to 16 regenerations has a range of at most six deviations each
   expect_reach(builder, stream, each(4096, 10_001), most: 6.0)
 }
 
-test "so does one with delays between its regenerations" {
+test "16 regenerations with delays between them have a range of at most six deviations" {
   var builder = Builder.new()
   var stream = builder.generate(each(0.1, 0.5, 0.9))
   for steps in 0..16 { stream = builder.delay(builder.regenerate(stream), steps) }
@@ -44,14 +44,14 @@ fn used(edit builder: Builder, stream: Stream, use: Use) -> Stream {
 }
 
 // The stream's margin and the next instruction's own are added, so these reach a little further.
-test "what's built on a run of regenerations gains from its range" {
+test "what's built on 16 regenerations has a range of at most seven deviations" {
   var builder = Builder.new()
   stream = shapes.regenerated(edit builder, builder.generate(each(0.3, 0.5, 0.9)), 16)
   built = used(edit builder, stream, each(Use.all))
   expect_reach(builder, built, 4096, most: 7.0)
 }
 
-test "the range of a filter of 64 taps is as narrow as the owner asked" {
+test "the range of a filter of 64 taps on 0.5 is within 0.434 to 0.566" {
   var builder = Builder.new()
   y = shapes.filtered(edit builder, builder.generate(0.5), 64)
   reading = shapes.runs(builder, y, 4096, seeds: 1)[0]
@@ -125,14 +125,14 @@ test "an equal average of up to 64 copies has a range of at most six deviations 
   expect_reach(builder, y, 4096, most: 6.0)
 }
 
-test "so does one whose delays wrap round, so that some copies or all are the same" {
+test "an average whose delays wrap round to the same copies has a range of at most six deviations" {
   var builder = Builder.new()
   x = builder.generate(0.1)
   y = averaged(edit builder, x, each(Wiring.all), copies: 64, step: each(0, 1024, 2048, 4096, 4097))
   expect_reach(builder, y, 4096, most: 6.0)
 }
 
-test "so does one whose selectors are regenerated" {
+test "an average whose selectors are regenerated has a range of at most six deviations" {
   var builder = Builder.new()
   x = builder.generate(0.1)
   var y = x
@@ -144,14 +144,14 @@ test "so does one whose selectors are regenerated" {
   expect_reach(builder, y, 4096, most: 6.0)
 }
 
-test "what's built on an average gains from its range" {
+test "what's built on an average has a range of at most seven deviations" {
   var builder = Builder.new()
   y = averaged(edit builder, builder.generate(each(0.3, 0.9)), each(Wiring.chain, :tree), 64, 1)
   built = used(edit builder, y, each(Use.all))
   expect_reach(builder, built, 4096, most: 7.0)
 }
 
-test "averages and regenerations gain from each other, in any order" {
+test "averages and regenerations in any order have a range of at most six deviations" {
   var builder = Builder.new()
   var stream = builder.generate(0.3)
   for _ in 0..3 {

@@ -44,7 +44,7 @@ test "a plain stream's range fits its spread, through every operand" {
   expect_fitting_range(builder, stream, most: 4.6)
 }
 
-test "so does that of a stream whose bits repeat" {
+test "the range of a stream whose bits repeat fits its spread, through every operand" {
   var builder = Builder.new()
   stream = passed(edit builder, smoothed(edit builder, :direct), each(Route.all))
   expect_fitting_range(builder, stream, most: 5.0)
@@ -77,7 +77,7 @@ test "a regeneration keeps the error of a stream whose bits repeat" {
   expect_fitting_range(builder, stream, most: 5.0)
 }
 
-test "a blend that falls as its selector rises has a range that fits too" {
+test "a blend that falls as its selector rises has a range that fits its spread" {
   var builder = Builder.new()
   selector = builder.regenerate(builder.generate(0.4))
   stream = builder.blend(builder.generate(1.0), builder.generate(0.0), selector)

@@ -79,7 +79,7 @@ fn picked(edit rng: random.Rng, streams: [Int]) -> Int {
   rng.choice(streams.last_items(4)) else panic("there's a stream")
 }
 
-test "so do those of tangled averages" {
+test "the ranges and verdicts of tangled averages follow the rules in NOTES.md" {
   length = each(100, 10_000)
   for seed in 0..100 {
     expect_model_ranges(averaging_calls(seed), length, u64(seed))

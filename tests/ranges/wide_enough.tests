@@ -38,7 +38,7 @@ fn expect_wide_enough(take builder: Builder, stream: Stream) {
   expect below > 3.3 and above > 3.3
 }
 
-test "a filter whose selectors repeat as its input does has a range that's wide enough" {
+test "a filter whose selectors repeat as its stream does has a range that's wide enough" {
   set_time_limit(120s)
   var builder = Builder.new()
   var y = repeating(edit builder, 4)
@@ -54,9 +54,9 @@ fn half(edit builder: Builder, repeats: Bool) -> Stream {
 }
 
 // The ways that a stage can combine the stream so far with a new one.
-type Stage = new_selector | new_input | new_inputs | exclusive_or
+type Stage = new_selector | new_side | new_sides | exclusive_or
 
-test "so does a chain of any kind of blend, whichever of its operands repeat" {
+test "a chain of any kind of blend has a range that's wide enough, whichever operands repeat" {
   set_time_limit(300s)
   (stage, first_repeats, others_repeat) = (each(Stage.all), each(false, true), each(false, true))
   var builder = Builder.new()
@@ -65,8 +65,8 @@ test "so does a chain of any kind of blend, whichever of its operands repeat" {
     (other, delayed) = (half(edit builder, others_repeat), builder.delay(y, 37 * i * i))
     y = match stage {
       :new_selector => builder.blend(y, delayed, other)
-      :new_input => builder.blend(delayed, other, half(edit builder, others_repeat))
-      :new_inputs => builder.blend(other, half(edit builder, others_repeat), delayed)
+      :new_side => builder.blend(delayed, other, half(edit builder, others_repeat))
+      :new_sides => builder.blend(other, half(edit builder, others_repeat), delayed)
       :exclusive_or => {
         opposite = builder.blend(builder.generate(1.0), builder.generate(0.0), y)
         builder.blend(y, opposite, other)

@@ -18,7 +18,7 @@ fn colour_sensor() -> Program {
   builder.build()
 }
 
-test "three channels share one copy of their gain" {
+test "three channels use one copy of their gain" {
   repaired = colour_sensor().repaired()
   expect figures(repaired) == (1, 15_000, [303, 157, 73])
   expect repaired.listing() == """
@@ -40,13 +40,13 @@ test "three channels share one copy of their gain" {
     """
 }
 
-test "a shared copy follows its input, whether that's set before the repair or after" {
+test "a reused copy follows its input, whether that's set before the repair or after" {
   (gain, counts) = each((0.3, [84, 35, 24]), (0.0, [0, 0, 0]), (1.0, [891, 473, 205]))
   expect colour_sensor().repaired().with_setting([gain]).counts(1000, 1) == counts
   expect colour_sensor().with_setting([gain]).repaired().counts(1000, 1) == counts
 }
 
-test "a sizing charges a shared copy once" {
+test "a sizing charges a reused copy once" {
   tenths: List<Setting> = List.filled_by(11, i => [F64(i) / 10.0])
   expect "{colour_sensor().repaired().sizing(tenths, first_seeds(100), 0.01, 65_536)}" == """
     length 8192 is enough, at 122880 cycles
@@ -54,7 +54,7 @@ test "a sizing charges a shared copy once" {
     """
 }
 
-test "a multiplication and a blend share a copy" {
+test "a multiplication and a blend use the same copy" {
   var builder = Builder.new()
   (x, one) = (builder.generate(0.6), builder.generate(1.0))
   builder.count("both", builder.multiply(x, x))
@@ -167,9 +167,9 @@ fn long_channels(is_wired_apart: Bool) -> Program {
   builder.build()
 }
 
-test "sharing copies saves cycles, and can cost registers" {
-  (shared, separate) = (long_channels(false).repaired(), long_channels(true).repaired())
-  expect (shared.regeneration_count(), shared.cycles(1), shared.register_count())
+test "reusing copies saves cycles, and can cost registers" {
+  (reused, separate) = (long_channels(false).repaired(), long_channels(true).repaired())
+  expect (reused.regeneration_count(), reused.cycles(1), reused.register_count())
     == (999, 4003, 1002)
   expect (separate.regeneration_count(), separate.cycles(1), separate.register_count())
     == (1998, 6001, 4)
