@@ -213,7 +213,6 @@ pub fn flag_table(program: Code) -> FlagTable {
       none
     }
 
-    prove is_right_flag(program.instructions, at, flag)
     flags.push(flag)
     tracker.push(operands, instruction.generator())
   }

@@ -28,6 +28,7 @@ pub fn repaired(original: Code, flags: FlagTable) -> Code {
 
   var repair = Repair.new(original, flags)
   for at, instruction in original.instructions {
+    // The repair so far is right.
     invariant repair.has_done(at, original)
 
     repair.add(instruction)

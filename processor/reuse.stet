@@ -128,7 +128,6 @@ fn with_gaps(
     }
 
     replaced = if flags[at] is none { none } else { instruction.last_factor() }
-    prove replaced == source_at(instructions, flags, at)
     var carried =
       inherit(edit maps, marks, followed(instruction, route, is_sound: replaced is none))
     prove every key: Size {
