@@ -24,6 +24,7 @@ None.
 ### Building and running
 - A value, or a regeneration's fraction of ones, is rounded to the nearest multiple of 2^-32 before it's generated. `exact` uses the value as it was given, and the likely range allows for both.
 - Streams that share a generator are compared with the same draws, so their AND is the smaller of them.
+- A delay that's a multiple of the length leaves a stream as it was.
 - An instruction is run, charged and repaired even if it feeds no count.
 - Counts may have the same name.
 - Inputs' names are case-sensitive, may begin with a digit, and may be the same as a count's.
@@ -42,7 +43,7 @@ None.
 
 ### Likely ranges
 - A count's likely range reaches `4 * sqrt(p * (1 - p) / n) + 16 / (3 * n)` past each end of the range of its chance p, and no further than that end if it's 0 or 1. Here n is the length, divided by the stream's variance factor.
-- The factor of a generated or regenerated stream is 1. A product or a blend has the largest of its operands' factors, unless it's an average. A blend's sides are the two streams that it chooses between. A blend with a delayed stream behind it adds a half if it's flagged, and otherwise half of its selector's factor or of its sides' larger one, whichever is less.
+- The factor of a generated or regenerated stream is 1. A product or a blend has the largest of its operands' factors, unless it's an average. A blend with a delayed stream behind it adds a half if it's flagged, and otherwise half of its selector's factor or of its sides' larger one, whichever is less.
 - An average is a blend whose sides are each one origin stream, or a delay or an average of it, and whose selector is a generated or regenerated stream, perhaps delayed. A blend of two copies with the same delay, modulo the length, is just that copy, whatever its selector.
 - An average's factor is its origin's, plus the larger of two terms. For the weight w, the first is `2w(1 - w) + (1 - w)^2 * a + w^2 * b`, where a and b are its sides' first terms. That gains `2w(1 - w) * sqrt(a * b)` if the sides have a selector's generator in common, or over 64 copies between them. The second is `w(1 - w) + (1 - w) * a + w * b`, for their second terms. Each takes the worst w that the selector's chance allows.
 - A product's or a blend's chance is anything that its operands' chances could give. As an operand, a regeneration's chance is anywhere in its source's likely range, and it forgets the delays and blends before it.
